@@ -1,5 +1,5 @@
 // The lines that clients send.
-import ./desk { Needs }
+import ./policy { Needs }
 import ./menu { Menu }
 import ./notice { Refusal }
 

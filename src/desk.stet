@@ -1,9 +1,9 @@
 // The calls that are at the desk.
+import ./policy { Needs }
 
 // A call's number. Tickets count up from 1 in order of arrival.
 pub type Ticket = distinct Int
 
-pub data Needs { topic: Text, language: Text }
 pub data Call { ticket: Ticket, needs: Needs, arrived: MonotonicTime }
 
 pub type Desk { pub readonly calls: List<Call> = [], tickets_issued: Int = 0 }

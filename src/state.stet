@@ -1,7 +1,8 @@
 // The state that all connections share. A change runs on a draft, so if it fails or panics, the
 // state stays as it was and the other connections carry on.
 import shared_state { SharedState }
-import ./desk { Desk, Needs, Ticket }
+import ./desk { Desk, Ticket }
+import ./policy { Needs }
 import ./notice { Refusal }
 
 const max_calls = 5000

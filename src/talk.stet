@@ -4,7 +4,8 @@ import shared_state
 import tasks
 import server/listener { Connection }
 import ./command { parse_opening }
-import ./desk { Needs, Ticket }
+import ./desk { Ticket }
+import ./policy { Needs }
 import ./menu { Menu }
 import ./notice { Farewell, Notice, Refusal }
 import ./state { Shared }
