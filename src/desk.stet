@@ -1,24 +1,230 @@
-// The calls that are at the desk.
-import ./policy { Needs }
+// The calls and the agents at the desk, and who is connected to whom.
+import ./policy { Needs, Policy, Skills }
 
-// A call's number. Tickets count up from 1 in order of arrival.
-pub type Ticket = distinct Int
+pub const max_chat_limit = 20
 
-pub data Call { ticket: Ticket, needs: Needs, arrived: MonotonicTime }
+pub type Ticket = distinct Int   // A call's number. Tickets count up from 1 in order of arrival.
+pub type AgentId = distinct Int  // Each sign-in gets a new one, even under the same name.
+pub type ChatLimit = Int where 1 <= it <= max_chat_limit
+pub type Priority = high | normal
 
-pub type Desk { pub readonly calls: List<Call> = [], tickets_issued: Int = 0 }
+pub data Chat { agent: AgentId, started: MonotonicTime }
 
-pub fn Desk.new() -> Desk { Desk {} }
+pub data Call {
+  ticket: Ticket,
+  needs: Needs,
+  priority: Priority,
+  arrived: MonotonicTime,
+  chat: Chat? = none,
+}
 
-pub fn Desk.arrive(edit self, needs: Needs, now: MonotonicTime) -> Ticket {
+pub fn Call.is_waiting(self) -> Bool { @chat is none }
+
+pub fn Call.is_with(self, id: AgentId) -> Bool { @chat is some(chat) and chat.agent == id }
+
+// What an agent signs in with.
+pub data Profile { name: Text, limit: ChatLimit, skills: Skills }
+
+pub data Agent {
+  profile: Frozen<Profile>,
+  last_turn: MonotonicTime,  // When they were last given a chat, or else when they signed in.
+  chat_count: Int = 0,
+}
+
+pub fn Agent.is_free(self) -> Bool { @chat_count < @profile.limit }
+
+// A call keeps its place in `calls` during its chat, so it's still there if its agent drops.
+pub type Desk {
+  pub readonly policy: Policy,
+  pub readonly calls: List<Call> = [],
+  pub readonly agents: Map<AgentId, Agent> = Map(),
+  tickets_issued: Int = 0,
+  sign_ins: Int = 0,
+}
+  // No agent has more chats than their limit.
+  claim every id, agent in @agents {
+    agent.chat_count == @calls.count(call => call.is_with(id))
+      and agent.chat_count <= agent.profile.limit
+  }
+  // Every chat is with an agent who is signed in and speaks the customer's language.
+  claim every call in @calls {
+    if call.chat is some(chat) {
+      @agents.get(chat.agent) is some(agent) and @policy.speaks(agent.profile.skills, call.needs)
+    }
+  }
+  // Calls are in order of arrival, and no two have the same ticket.
+  claim every j in 0..@calls.size {
+    every i in 0..j {
+      @calls[i].ticket < @calls[j].ticket and @calls[i].arrived <= @calls[j].arrived
+    }
+  }
+  claim every call in @calls { Int(call.ticket) <= @tickets_issued }
+  claim every id, _ in @agents { Int(id) <= @sign_ins }
+
+pub fn Desk.new(policy: Policy) -> Desk { Desk { policy } }
+
+pub fn Desk.arrive(edit self, needs: Needs, priority: Priority, now: MonotonicTime) -> Ticket {
+  require if @calls.last() is some(latest) { latest.arrived <= now }
+
+  // A new call waits behind all the others.
+  claim @calls == old @calls + [Call { ticket: result, needs, priority, arrived: now }]
+
   @tickets_issued += 1
   ticket = Ticket(@tickets_issued)
-  @calls.push(Call { ticket, needs, arrived: now })
+  @calls.push(Call { ticket, needs, priority, arrived: now })
   ticket
 }
 
 // Removes a call and returns it, or returns none if it has already ended.
 pub fn Desk.end_call(edit self, ticket: Ticket) -> Call? {
+  // The other calls stay as they were.
+  claim @calls == (old @calls).filter(call => call.ticket != ticket)
+
   at = try @calls.find_where(call => call.ticket == ticket)
-  @calls.remove(at)
+  call = @calls.remove(at)
+  if call.chat is some(chat) { @agents[chat.agent].chat_count -= 1 }
+  call
+}
+
+pub fn Desk.sign_in(edit self, profile: Profile, now: MonotonicTime) -> AgentId {
+  claim @calls == old @calls
+  claim @agents.get(result) is some(agent) and identical(agent.profile.value, profile)
+
+  @sign_ins += 1
+  id = AgentId(@sign_ins)
+  @agents[id] = Agent { profile: Frozen.of(profile), last_turn: now }
+  id
+}
+
+// Whether this agent could start a chat with this customer now.
+fn can_take(policy: Policy, agent: Agent, call: Call, now: MonotonicTime) -> Bool {
+  agent.is_free() and policy.accepts(agent.profile.skills, call.needs, now - call.arrived)
+}
+
+spec fn Desk.nobody_can_take(self, call: Call, now: MonotonicTime) -> Bool {
+  every _, agent in @agents { not can_take(@policy, agent, call, now) }
+}
+
+// Of the agents who could take a call, the one with the lowest rank gets it.
+fn Agent.rank(self, needs: Needs) -> (Int, Int, Int, MonotonicTime) {
+  skills = @profile.skills
+  (-skills.topics[needs.topic], -skills.languages[needs.language], @chat_count, @last_turn)
+}
+
+fn Desk.best_agent(self, call: Call, now: MonotonicTime) -> AgentId? {
+  claim if result is some(id) {
+    @agents.get(id) is some(agent) and can_take(@policy, agent, call, now)
+  } else {
+    @nobody_can_take(call, now)
+  }
+
+  candidates = @agents.keys().filter(id => can_take(@policy, @agents[id], call, now))
+  try candidates.min_by(id => @agents[id].rank(call.needs))
+}
+
+// Nothing has changed, except that waiting calls were given to agents who could take them.
+spec fn only_connected(was: Desk, desk: Desk, now: MonotonicTime) -> Bool {
+  desk.policy == was.policy
+    and desk.calls.size == was.calls.size
+    and every i, call in desk.calls {
+      call == was.calls[i]
+        or (was.calls[i] == Call { ..call, chat: none }
+          and call.chat is some(chat)
+          and was.agents.get(chat.agent) is some(agent)
+          and can_take(was.policy, agent, call, now))
+    }
+    and every id, agent in desk.agents {
+      was.agents.get(id) is some(earlier)
+        and identical(agent.profile, earlier.profile)
+        and (earlier.is_free() or not agent.is_free())
+    }
+}
+
+// No call that has just been connected has a waiting one like it ahead of it.
+spec fn nobody_passed_over(was: [Call], calls: [Call]) -> Bool {
+  was.size == calls.size and every j, later in calls {
+    every i in 0..j {
+      if was[j].is_waiting() and not later.is_waiting() and calls[i].is_waiting() {
+        calls[i].needs != later.needs or calls[i].priority != later.priority
+      }
+    }
+  }
+}
+
+// Starts a chat for the call at this position, and returns false if nobody can take it.
+fn Desk.try_to_connect(edit self, at: Size, now: MonotonicTime) -> Bool {
+  require at < @calls.size and @calls[at].is_waiting()
+  claim only_connected(old self, self, now)
+  claim every i, call in @calls {
+    if i != at or not result { call == (old @calls)[i] }
+  }
+
+  claim if result { not @calls[at].is_waiting() } else { @nobody_can_take(@calls[at], now) }
+
+  id = @best_agent(@calls[at], now) else return false
+  @calls[at].chat = Chat { agent: id, started: now }
+  edit agent = @agents[id]
+  agent.chat_count += 1
+  agent.last_turn = now
+  true
+}
+
+fn Desk.connect_priority(edit self, priority: Priority, now: MonotonicTime) -> List<Call> {
+  claim only_connected(old self, self, now)
+  claim nobody_passed_over(old @calls, @calls)
+  claim every i, call in @calls {
+    if call.priority != priority { call == (old @calls)[i] }
+  }
+
+  claim every call in @calls {
+    if call.priority == priority and call.is_waiting() { @nobody_can_take(call, now) }
+  }
+
+  // If nobody can take a call, nobody can take a later one with the same needs, whose bar is at
+  // least as high. Skipping those saves a search of the agents for each customer in a long line.
+  var unmet = Set<Needs>(), connected = List<Call>()
+  for at in 0..@calls.size {
+    invariant only_connected(old self, self, now)
+    invariant every i, call in @calls {
+      if i >= at or call.priority != priority { call == (old @calls)[i] }
+    }
+
+    invariant every i in 0..at {
+      if @calls[i].priority == priority and @calls[i].is_waiting() { unmet.has(@calls[i].needs) }
+    }
+
+    invariant nobody_passed_over(old @calls, @calls)
+    invariant every i, call in @calls {
+      if (if i < at {
+        call.priority == priority and call.is_waiting()
+      } else {
+        unmet.has(call.needs)
+      }) {
+        @nobody_can_take(call, now)
+      }
+    }
+
+    call = @calls[at]
+    if call.priority != priority or not call.is_waiting() or unmet.has(call.needs) { continue }
+    if @try_to_connect(at, now) { connected.push(@calls[at]) } else { unmet.add(@calls[at].needs) }
+  }
+
+  connected
+}
+
+// Starts every chat that can start now, and returns those calls.
+pub fn Desk.connect_waiting(edit self, now: MonotonicTime) -> List<Call> {
+  // A chat starts only with an agent who is free and good enough for that customer's wait.
+  claim only_connected(old self, self, now)
+
+  // Nobody is left waiting while there's such an agent.
+  claim every call in @calls {
+    if call.is_waiting() { @nobody_can_take(call, now) }
+  }
+
+  // Nobody is passed over for a later call with the same needs and priority.
+  claim nobody_passed_over(old @calls, @calls)
+
+  urgent = @connect_priority(:high, now)
+  urgent + @connect_priority(:normal, now)
 }

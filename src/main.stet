@@ -4,6 +4,7 @@ import net
 import tasks
 import server/listener
 import ./menu { Menu }
+import ./policy { Delay, Level, Policy }
 import ./state { Shared }
 import ./talk
 
@@ -11,9 +12,11 @@ const program = "support-line"
 
 // Connects customers to agents by skill, and carries their chats.
 data Options is cli.Cli {
-  listen: net.Address,  // where clients connect
-  topics: Text,         // what customers can call about, as in billing,tech
-  languages: Text,      // what they can speak, as in en,es
+  listen: net.Address,        // where clients connect
+  topics: Text,               // what customers can call about, as in billing,tech
+  languages: Text,            // what they can speak, as in en,es
+  step: Delay = 30s,          // how long a customer waits before the bar drops a level
+  language_level: Level = 3,  // the level that an agent needs in a customer's language
 }
 
 // The exit code is 2 for a bad option, and 1 for any other failure.
@@ -24,7 +27,8 @@ fn main() {
     "each topic and language needs its own name: 1 to 32 of a-z, 0-9 and -",
   )
 
-  with Shared = state.new() {
+  policy = Policy { step: options.step, language_level: options.language_level }
+  with Shared = state.new(policy) {
     has_listened = listener.serve(
       options.listen.host,
       options.listen.port,

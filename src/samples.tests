@@ -1,0 +1,21 @@
+// Values that several modules' tests share.
+import ./desk { ChatLimit, Desk, Profile }
+import ./policy { Level, Needs, Policy, Skills }
+
+pub const billing = Needs { topic: "billing", language: "en" }
+pub const tech = Needs { topic: "tech", language: "en" }
+
+pub fn new_desk() -> Desk { Desk.new(Policy { step: 30s, language_level: 3 }) }
+
+// The time that is this long after a test's start.
+pub fn at(elapsed: Duration) -> MonotonicTime { MonotonicTime.distant_past() + 1h + elapsed }
+
+// An agent with the same level in both topics.
+pub fn profile(level: Level, limit: ChatLimit = 1, english: Level = 3) -> Profile {
+  topics: Map<Text, Level> = Map.of_pairs([("billing", level), ("tech", level)])
+  Profile {
+    name: "ann",
+    limit,
+    skills: Skills { topics, languages: Map.of_pairs([("en", english)]) },
+  }
+}
