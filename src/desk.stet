@@ -96,6 +96,24 @@ pub fn Desk.sign_in(edit self, profile: Profile, now: MonotonicTime) -> AgentId 
   id
 }
 
+// Removes an agent, if they're still signed in, and returns the tickets of the chats that they had.
+pub fn Desk.sign_out(edit self, id: AgentId) -> List<Ticket> {
+  claim not @agents.has(id)
+
+  // Their customers wait again, with the same place and arrival time. No other call changes.
+  claim @calls.size == old @calls.size and every i, was in old @calls {
+    @calls[i] == if was.is_with(id) { Call { ..was, chat: none } } else { was }
+  }
+
+  tickets = @calls.filter(call => call.is_with(id)).map(call => call.ticket)
+  for edit call in @calls {
+    if call.is_with(id) { call.chat = none }
+  }
+
+  @agents.swap_remove(id)
+  tickets
+}
+
 // Whether this agent could start a chat with this customer now.
 fn can_take(policy: Policy, agent: Agent, call: Call, now: MonotonicTime) -> Bool {
   agent.is_free() and policy.accepts(agent.profile.skills, call.needs, now - call.arrived)

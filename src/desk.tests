@@ -52,3 +52,18 @@ test "a call ends only once, and frees its seat" {
   expect desk.end_call(first) is none
   expect desk.connect(1h) == [(second, agent)]
 }
+
+test "a dropped customer is ahead of later ones, and doesn't hold out all over again" {
+  var desk = new_desk()
+  expert = desk.sign_in(profile(level: 5), at(0s))
+  first = desk.arrive(billing, :normal, at(0s))
+  _ = desk.arrive(billing, :normal, at(10s))
+  expect desk.connect(10s) == [(first, expert)]
+
+  expect desk.sign_out(expert) == [first]
+  expect desk.sign_out(expert) == []
+  expect desk.calls[0].arrived == at(0s)
+
+  relief = desk.sign_in(profile(level: 4), at(45s))
+  expect desk.connect(45s) == [(first, relief)]
+}
