@@ -1,15 +1,21 @@
 // The lines that clients send.
-import ./policy { Needs }
+import ./desk { ChatLimit }
 import ./menu { Menu }
 import ./notice { Refusal }
+import ./policy { Level, Needs, Skills }
 
 // A connection's first line, which says who is on it.
-pub type Opening = | call(needs: Needs)
+pub type Opening = call(needs: Needs) | agent(token: Text, limit: ChatLimit, skills: Skills)
 
-pub fn parse_opening(line: [u8], menu: Menu) -> Opening fails Refusal {
+pub type CustomerCommand = | quit
+pub type AgentCommand = | quit
+
+pub fn Opening.parse(line: [u8], menu: Menu) -> Opening fails Refusal {
   text = line.utf8() else fail Refusal.bad_command
-  match text.words().list() {
+  words = text.words().list()
+  match words {
     ["call", topic, language] => :call(parse_needs(topic, language, menu))
+    ["agent", token, limit, ..] => :agent(token, parse_limit(limit), parse_skills(words[3..], menu))
     else => fail Refusal.bad_command
   }
 }
@@ -18,4 +24,53 @@ fn parse_needs(topic: Str, language: Str, menu: Menu) -> Needs fails Refusal {
   if not menu.topics.has(topic) { fail Refusal.unknown_topic }
   if not menu.languages.has(language) { fail Refusal.unknown_language }
   Needs { topic, language }
+}
+
+fn parse_limit(word: Str) -> ChatLimit fails Refusal {
+  number = word.parse_digits(10) else fail Refusal.bad_limit
+  ChatLimit.of(number) else fail Refusal.bad_limit
+}
+
+fn parse_skills(words: [Str], menu: Menu) -> Skills fails Refusal {
+  var topics = Map<Text, Level>(), languages = Map<Text, Level>()
+  for word in words {
+    (name, level) = parse_skill(word) else fail Refusal.bad_skills
+    if topics.has(name) or languages.has(name) { fail Refusal.bad_skills }
+    if menu.topics.has(name) {
+      topics[name] = level
+    } else if menu.languages.has(name) {
+      languages[name] = level
+    } else {
+      fail Refusal.unknown_skill
+    }
+  }
+
+  if topics.is_empty() or languages.is_empty() { fail Refusal.bad_skills }
+  Skills { topics, languages }
+}
+
+// Reads a word such as "billing=5".
+fn parse_skill(word: Str) -> (Str, Level)? {
+  (name, digits) = word.cut('=')
+  (name, try Level.of(try (try digits).parse_digits(10)))
+}
+
+pub fn CustomerCommand.parse(line: [u8]) -> CustomerCommand fails Refusal {
+  match first_word(line.utf8() else fail Refusal.bad_command) {
+    ("quit", "") => :quit
+    else => fail Refusal.bad_command
+  }
+}
+
+pub fn AgentCommand.parse(line: [u8]) -> AgentCommand fails Refusal {
+  match first_word(line.utf8() else fail Refusal.bad_command) {
+    ("quit", "") => :quit
+    else => fail Refusal.bad_command
+  }
+}
+
+// Returns the first word and the rest, without the spaces around either.
+fn first_word(text: Str) -> (Str, Str) {
+  (word, rest) = text.trim().cut(' ')
+  (word, (rest else "").trim())
 }

@@ -96,6 +96,10 @@ pub fn Desk.sign_in(edit self, profile: Profile, now: MonotonicTime) -> AgentId 
   id
 }
 
+pub fn Desk.agent_named(self, name: Str) -> AgentId? {
+  try @agents.keys().first_where(id => @agents[id].profile.name == name)
+}
+
 // Removes an agent, if they're still signed in, and returns the tickets of the chats that they had.
 pub fn Desk.sign_out(edit self, id: AgentId) -> List<Ticket> {
   claim not @agents.has(id)

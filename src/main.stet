@@ -3,6 +3,7 @@ import cli
 import net
 import tasks
 import server/listener
+import ./access { Access }
 import ./menu { Menu }
 import ./policy { Delay, Level, Policy }
 import ./state { Shared }
@@ -27,6 +28,7 @@ fn main() {
     "each topic and language needs its own name: 1 to 32 of a-z, 0-9 and -",
   )
 
+  access = Access.from_env()
   policy = Policy { step: options.step, language_level: options.language_level }
   with Shared = state.new(policy) {
     has_listened = listener.serve(
@@ -34,7 +36,7 @@ fn main() {
       options.listen.port,
       talk.options,
       port => Console.line("listening on {options.listen.line_with_port(port)}"),
-      connection => talk.handle_connection(edit connection, menu),
+      connection => talk.handle_connection(edit connection, menu, access),
       talk.send_goodbye,
     )
     if not has_listened { tasks.quit(1) }

@@ -9,7 +9,10 @@ const hello = "hello topics=billing,tech languages=en,es\n"
 fn with_server(scene: fn()) {
   scenarios.run(
     main,
-    settings: ["--listen=127.0.0.1:8090", "--topics=billing,tech", "--languages=en,es"],
+    settings: [
+      "--listen=127.0.0.1:8090", "--topics=billing,tech", "--languages=en,es",
+      "AGENT_TOKENS=ann:ann-0123456789abcdef,bob:bob-0123456789abcdef",
+    ],
     scene,
   )
 }
@@ -27,6 +30,11 @@ fn receive(connection: Str) -> Text { send(connection, "") }
 fn open(connection: Str, line: Str) -> Text {
   reply = send(connection, "{line}\n")
   reply.strip_prefix(hello) else panic("there was no greeting")
+}
+
+// Signs an agent in, on a connection that has their name.
+fn sign_in(name: Str, limit_and_skills: Str) -> Text {
+  open(name, "agent {name}-0123456789abcdef {limit_and_skills}")
 }
 
 test "a customer gets a ticket, and can hang up" {
@@ -72,5 +80,22 @@ test "a shutdown tells those who are waiting, and doesn't wait for them" {
     expect since.exit_codes() == [0]
     expect checkpoint().at - since.at < 1000
     expect receive("a") == "bye shutdown\n<closed>"
+  })
+}
+
+test "an agent needs a token" {
+  with_server(() => {
+    expect sign_in("eve", "1 tech=5 en=5") == "error bad_token\n<closed>"
+    expect sign_in("ann", "1 tech=5 en=5") == "welcome ann\n"
+    expect send("ann", "quit\nquit\n") == "bye quit\n<closed>"
+  })
+}
+
+test "an agent's second sign-in replaces the first" {
+  with_server(() => {
+    _ = sign_in("ann", "1 tech=5 en=5")
+    expect open("laptop", "agent ann-0123456789abcdef 1 tech=5 en=5") == "welcome ann\n"
+    expect receive("ann") == "bye replaced\n<closed>"
+    expect receive("laptop") == ""
   })
 }

@@ -3,17 +3,32 @@ import ./desk { Ticket }
 import ./menu { Menu }
 
 // Why a line from a client had no effect.
-pub type Refusal = bad_command | unknown_topic | unknown_language | line_full
+pub type Refusal =
+  | bad_command
+  | unknown_topic
+  | unknown_language
+  | unknown_skill
+  | bad_skills
+  | bad_limit
+  | bad_token
+  | try_later
+  | line_full
 
 // Why the server is closing a connection.
-pub type Farewell = quit | idle | line_too_long | server_full | shutdown
+pub type Farewell = quit | replaced | too_slow | idle | line_too_long | server_full | shutdown
 
-pub type Notice = hello(Menu) | ticket(Ticket) | error(Refusal) | bye(Farewell)
+pub type Notice =
+  | hello(Menu)
+  | ticket(Ticket)
+  | welcome(name: Text)
+  | error(Refusal)
+  | bye(Farewell)
 
 pub fn Notice.line(self) -> Text {
   match self {
     :hello(menu) => "hello topics={menu.topics.join(",")} languages={menu.languages.join(",")}\n"
     :ticket(ticket) => "ticket {Int(ticket)}\n"
+    :welcome(name) => "welcome {name}\n"
     :error(refusal) => "error {refusal.name}\n"
     :bye(farewell) => "bye {farewell.name}\n"
   }

@@ -1,27 +1,93 @@
-// The state that all connections share. A change runs on a draft, so if it fails or panics, the
-// state stays as it was and the other connections carry on.
-import shared_state { SharedState }
-import ./desk { Desk, Ticket }
+// The state that all connections share, and who is told of each change to it. A change runs on a
+// draft, so if it fails or panics, the state stays as it was and the other connections carry on.
+import shared_state { SharedState, Tx, Visitor }
+import ./command { AgentCommand, CustomerCommand }
+import ./desk { AgentId, Desk, Profile, Ticket }
+import ./notice { Farewell, Refusal }
+import ./outbox { Client, Outbox, Outboxes }
 import ./policy { Needs, Policy }
-import ./notice { Refusal }
 
 const max_calls = 5000
 
 pub shared port Shared = SharedState<State>
 
-// The desk is frozen so that only the changes that edit it have to copy it.
-pub type State { desk: Frozen<Desk> }
+// Everyone at the desk has an outbox. The desk is frozen so that only the changes that edit it have
+// to copy it.
+pub type State { desk: Frozen<Desk>, outboxes: Outboxes = Outboxes.new() }
+
+fn State.visit_tables(edit self, edit visitor: Visitor) { @outboxes.visit(edit visitor) }
 
 pub fn new(policy: Policy) -> SharedState<State> {
-  shared_state.new(State { desk: Frozen.of(Desk.new(policy)) })
+  shared_state.new(State { desk: Frozen.of(Desk.new(policy)) }, State.visit_tables)
 }
 
-pub fn State.call(edit self, needs: Needs) -> Ticket fails Refusal {
+pub fn State.call(edit self, edit tx: Tx, needs: Needs) -> Client fails Refusal {
   if @desk.calls.size >= max_calls { fail Refusal.line_full }
   now = Clock.monotonic()
-  @desk.edit_value(desk => desk.arrive(needs, :normal, now))
+  ticket = @desk.edit_value(desk => desk.arrive(needs, :normal, now))
+  @outboxes.open(:customer(ticket))
+  @outboxes.tell(edit tx, :customer(ticket), :ticket(ticket))
+  :customer(ticket)
 }
 
-pub fn State.hang_up(edit self, ticket: Ticket) {
-  _ = @desk.edit_value(desk => desk.end_call(ticket))
+// A sign-in replaces any earlier one by the same agent, whose connection may be dead without our
+// knowing it yet. That also keeps one person from having two limits.
+pub fn State.sign_in(edit self, edit tx: Tx, profile: Profile) -> Client {
+  if @desk.agent_named(profile.name) is some(earlier) {
+    @dismiss(edit tx, :agent(earlier), :replaced)
+  }
+
+  now = Clock.monotonic()
+  id = @desk.edit_value(desk => desk.sign_in(profile, now))
+  @outboxes.open(:agent(id))
+  @outboxes.tell(edit tx, :agent(id), :welcome(profile.name))
+  :agent(id)
 }
+
+// Carries out a line from a client, and answers with an error if it's refused.
+pub fn State.handle_line(edit self, edit tx: Tx, client: Client, line: [u8]) {
+  if @outboxes.is_closing(client) { return }
+  {
+    match client {
+      :customer(ticket) => @obey_customer(edit tx, ticket, CustomerCommand.parse(line))
+      :agent(id) => @obey_agent(edit tx, id, AgentCommand.parse(line))
+    }
+  } catch refusal {
+    @outboxes.tell(edit tx, client, :error(refusal))
+  }
+}
+
+fn State.obey_customer(edit self, edit tx: Tx, ticket: Ticket, command: CustomerCommand) {
+  match command {
+    :quit => @dismiss(edit tx, :customer(ticket), :quit)
+  }
+}
+
+fn State.obey_agent(edit self, edit tx: Tx, id: AgentId, command: AgentCommand) {
+  match command {
+    :quit => @dismiss(edit tx, :agent(id), :quit)
+  }
+}
+
+// Takes a client off the desk at once, and has their connection close.
+fn State.dismiss(edit self, edit tx: Tx, client: Client, farewell: Farewell) {
+  @leave_desk(client)
+  @outboxes.tell(edit tx, client, :bye(farewell))
+}
+
+// Forgets a client whose connection has ended. It's safe to repeat.
+pub fn State.disconnect(edit self, client: Client) {
+  @leave_desk(client)
+  @outboxes.remove(client)
+}
+
+fn State.leave_desk(edit self, client: Client) {
+  match client {
+    :customer(ticket) => _ = @desk.edit_value(desk => desk.end_call(ticket))
+    :agent(id) => _ = @desk.edit_value(desk => desk.sign_out(id))
+  }
+}
+
+pub fn State.has_output(self, client: Client) -> Bool { @outboxes.has_text(client) }
+
+pub fn State.collect_output(edit self, client: Client) -> Outbox { @outboxes.collect(client) }

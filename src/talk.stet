@@ -3,11 +3,12 @@ import net
 import shared_state
 import tasks
 import server/listener { Connection }
-import ./command { parse_opening }
-import ./desk { Ticket }
-import ./policy { Needs }
+import ./access { Access, verify }
+import ./command { Opening }
+import ./desk { Profile }
 import ./menu { Menu }
 import ./notice { Farewell, Notice, Refusal }
+import ./outbox { Client }
 import ./state { Shared }
 
 const max_line_size = 2048
@@ -19,41 +20,55 @@ pub const options: listener.Options = listener.Options {
   limits: tasks.Limits { cpu: :per_slice(10s), memory: 32 << 20 },
 }
 
-pub fn handle_connection(edit connection: Connection, menu: Menu) {
+pub fn handle_connection(edit connection: Connection, menu: Menu, access: Access) {
   connection.send(Notice.hello(menu).line())
   connection.mark_idle()
   line = connection.read_line(max_line_size)
 
   // A refused first line closes the connection, since the client may speak some other protocol.
-  serve(edit connection, line, menu) catch Refusal(refusal) {
+  serve(edit connection, Opening.parse(line, menu), access) catch Refusal(refusal) {
     connection.send(Notice.error(refusal).line())
   }
 }
 
-fn serve(edit connection: Connection, first_line: [u8], menu: Menu) {
-  match parse_opening(first_line, menu) {
-    :call(needs) => serve_customer(edit connection, needs)
+fn serve(edit connection: Connection, opening: Opening, access: Access) {
+  client = match opening {
+    :call(needs) => shared_state.change(Shared, (state, tx) => state.call(edit tx, needs))
+    :agent(token, limit, skills) => {
+      profile = Profile { name: verify(connection.socket, token, access.agents), limit, skills }
+      shared_state.change(Shared, (state, tx) => state.sign_in(edit tx, profile))
+    }
   }
+
+  converse(edit connection, Session { client })
 }
 
-// However a customer's connection ends, their call ends with it.
-unique type Customer { ticket: Ticket } cleanup hang_up(ticket)
+// However a connection ends, even in a panic, its client leaves the desk.
+unique type Session { client: Client } cleanup disconnect(client)
 
-fn hang_up(ticket: Ticket) {
-  shared_state.change(Shared, (state, _) => state.hang_up(ticket))
+fn disconnect(client: Client) {
+  shared_state.change(Shared, (state, _) => state.disconnect(client))
 }
 
-fn serve_customer(edit connection: Connection, needs: Needs) {
-  customer = Customer { ticket: shared_state.change(Shared, (state, _) => state.call(needs)) }
-  connection.send(Notice.ticket(customer.ticket).line())
+fn converse(edit connection: Connection, session: Session) {
+  client = session.client
+
+  // People may sit in silence for as long as they like. TCP keepalive drops a dead connection.
   connection.idle_timeout = forever
   loop {
-    connection.mark_idle()
-    if connection.read_line(max_line_size) == "quit" { break }
-    connection.send(Notice.error(:bad_command).line())
-  }
+    outbox = shared_state.change(Shared, (state, _) => state.collect_output(client))
+    connection.send(outbox.text)
+    if outbox.is_last { return }
 
-  connection.send(Notice.bye(:quit).line())
+    connection.mark_idle()
+    line = connection.read_line_or(
+      max_line_size,
+      client.notify(),
+      () => shared_state.read(Shared, state => state.has_output(client)),
+    ) else continue
+
+    shared_state.change(Shared, (state, tx) => state.handle_line(edit tx, client, line))
+  }
 }
 
 // The listener calls this whenever a connection ends, unless handle_connection returned normally.

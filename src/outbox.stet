@@ -1,0 +1,61 @@
+// What each client has yet to be sent. Only a client's own task writes to its socket, so its lines
+// stay in order and a slow reader delays nobody else.
+import shared_state { Table, Tx, Visitor }
+import tasks
+import ./desk { AgentId, Ticket }
+import ./notice { Notice }
+
+const max_outbox_size = 1 << 20
+const customer_told = tasks.Notify.new()
+const agent_told = tasks.Notify.new()
+
+pub type Client = customer(Ticket) | agent(AgentId)
+
+// The key that's woken when a line is added to this client's outbox.
+pub fn Client.notify(self) -> tasks.Notify {
+  match self {
+    :customer(ticket) => customer_told.derive(Int(ticket))
+    :agent(id) => agent_told.derive(Int(id))
+  }
+}
+
+// If `is_last` is set, the text ends with a `bye`, and the connection closes once that's sent.
+pub data Outbox { text: Text = "", is_last: Bool = false }
+
+pub type Outboxes { by_client: Table<Client, Outbox> = Table() }
+
+pub fn Outboxes.new() -> Outboxes { Outboxes {} }
+
+pub fn Outboxes.visit(edit self, edit visitor: Visitor) { @by_client.visit(edit visitor) }
+
+pub fn Outboxes.open(edit self, client: Client) { @by_client.put(client, Outbox {}) }
+
+pub fn Outboxes.remove(edit self, client: Client) { @by_client.remove(client) }
+
+pub fn Outboxes.has_text(self, client: Client) -> Bool { @by_client.at(client).text != "" }
+
+pub fn Outboxes.is_closing(self, client: Client) -> Bool { @by_client.at(client).is_last }
+
+pub fn Outboxes.tell(edit self, edit tx: Tx, client: Client, notice: Notice) {
+  if @is_closing(client) { return }
+  edit outbox = @by_client.at_to_edit(client)
+  is_full = outbox.text.size >= max_outbox_size
+  outbox.text.add(if is_full { Notice.bye(:too_slow).line() } else { notice.line() })
+  outbox.is_last = is_full or notice is :bye(_)
+  tx.wake_all(client.notify())
+}
+
+pub fn Outboxes.collect(edit self, client: Client) -> Outbox {
+  replace(edit @by_client.at_to_edit(client), Outbox {})
+}
+
+test "a client that falls far behind is told so, and then nothing more" {
+  var outboxes = Outboxes.new(), tx = Tx.for_test()
+  client = Client.agent(AgentId(1))
+  outboxes.open(client)
+  for _ in 0..100_000 { outboxes.tell(edit tx, client, :error(:bad_command)) }
+
+  outbox = outboxes.collect(client)
+  expect outbox.is_last and outbox.text.ends_with("error bad_command\nbye too_slow\n")
+  expect outbox.text.size < max_outbox_size + 100
+}
