@@ -1,12 +1,28 @@
-// Who may sign in as what.
+// Who may sign in as what, and who may go to the front of the line.
 import net
+import settings
 import server/auth_throttle
 import server/config { Tokens }
+import ./desk { Priority }
 import ./notice { Refusal }
 
-pub data Access { agents: Tokens }
+pub data Access { agents: Tokens, priority_codes: Tokens }
 
-pub fn Access.from_env() -> Access { Access { agents: config.tokens_from_env("AGENT_TOKENS") } }
+pub fn Access.from_env() -> Access {
+  Access {
+    agents: config.tokens_from_env("AGENT_TOKENS"),
+    priority_codes: if settings.has("PRIORITY_CODES") {
+      config.tokens_from_env("PRIORITY_CODES")
+    } else {
+      config.empty_tokens()
+    },
+  }
+}
+
+pub fn Access.priority_of(self, socket: net.Conn, code: Text?) -> Priority fails Refusal {
+  _ = verify(socket, code else return :normal, @priority_codes)
+  :high
+}
 
 // Returns the name of the token's owner.
 pub fn verify(socket: net.Conn, token: Str, tokens: Tokens) -> Text fails Refusal {

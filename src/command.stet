@@ -5,7 +5,9 @@ import ./notice { Refusal }
 import ./policy { Level, Needs, Skills }
 
 // A connection's first line, which says who is on it.
-pub type Opening = call(needs: Needs) | agent(token: Text, limit: ChatLimit, skills: Skills)
+pub type Opening =
+  | call(needs: Needs, priority_code: Text?)
+  | agent(token: Text, limit: ChatLimit, skills: Skills)
 
 pub type CustomerCommand = | quit
 pub type AgentCommand = | quit
@@ -14,7 +16,8 @@ pub fn Opening.parse(line: [u8], menu: Menu) -> Opening fails Refusal {
   text = line.utf8() else fail Refusal.bad_command
   words = text.words().list()
   match words {
-    ["call", topic, language] => :call(parse_needs(topic, language, menu))
+    ["call", topic, language] => :call(parse_needs(topic, language, menu), none)
+    ["call", topic, language, code] => :call(parse_needs(topic, language, menu), code)
     ["agent", token, limit, ..] => :agent(token, parse_limit(limit), parse_skills(words[3..], menu))
     else => fail Refusal.bad_command
   }

@@ -6,6 +6,7 @@ import server/listener
 import ./access { Access }
 import ./menu { Menu }
 import ./policy { Delay, Level, Policy }
+import ./rounds
 import ./state { Shared }
 import ./talk
 
@@ -38,6 +39,7 @@ fn main() {
       port => Console.line("listening on {options.listen.line_with_port(port)}"),
       connection => talk.handle_connection(edit connection, menu, access),
       talk.send_goodbye,
+      background: rounds.run,
     )
     if not has_listened { tasks.quit(1) }
   }

@@ -1,6 +1,6 @@
 // These tests run the real main on a simulated network and clock.
 import tasks
-import server/scenarios { checkpoint, send_sigterm, wait, write_bytes_until }
+import server/scenarios { checkpoint, close, send_sigterm, wait, write_bytes_until }
 
 with scenarios
 
@@ -12,6 +12,7 @@ fn with_server(scene: fn()) {
     settings: [
       "--listen=127.0.0.1:8090", "--topics=billing,tech", "--languages=en,es",
       "AGENT_TOKENS=ann:ann-0123456789abcdef,bob:bob-0123456789abcdef",
+      "PRIORITY_CODES=gold:gold-0123456789abcdef",
     ],
     scene,
   )
@@ -97,5 +98,72 @@ test "an agent's second sign-in replaces the first" {
     expect open("laptop", "agent ann-0123456789abcdef 1 tech=5 en=5") == "welcome ann\n"
     expect receive("ann") == "bye replaced\n<closed>"
     expect receive("laptop") == ""
+  })
+}
+
+test "a customer waits for the bar to drop, and is then introduced" {
+  with_server(() => {
+    _ = sign_in("ann", "1 billing=4 en=3")
+    _ = sign_in("bob", "1 billing=5 en=2 es=5")
+    _ = open("a", "call billing en")
+    wait(28s)
+    expect not receive("a").contains("connected")
+    wait(1s)
+    expect receive("a").ends_with("connected ann\n")
+    expect receive("ann").contains("chat 1 topic=billing language=en priority=normal waited=30\n")
+
+    close("a")
+    expect receive("ann").starts_with("ended 1\n")
+  })
+}
+
+test "only a real code puts a customer first" {
+  with_server(() => {
+    _ = open("a", "call tech en")
+    expect open("b", "call tech en please") == "error bad_token\n<closed>"
+    _ = open("c", "call tech en gold-0123456789abcdef")
+    expect sign_in("ann", "1 tech=5 en=5").contains("chat 2 topic=tech language=en priority=high")
+  })
+}
+
+test "however an agent drops, their customer is next" {
+  last_words = each("", "quit\n", "x".repeat(3000))
+  with_server(() => {
+    _ = sign_in("ann", "1 tech=5 en=5")
+    _ = open("a", "call tech en")
+    _ = open("b", "call tech en")
+    wait(1m)
+    if last_words != "" { expect send("ann", last_words).ends_with("<closed>") }
+    close("ann")
+    expect receive("a").starts_with("requeued\n")
+
+    expect sign_in("bob", "1 tech=3 en=5")
+      .contains("chat 1 topic=tech language=en priority=normal waited=61\n")
+    expect receive("a") == "connected bob\n"
+    expect not receive("b").contains("connected")
+  })
+}
+
+test "customers who call at once don't push an agent over their limit" {
+  with_server(() => {
+    _ = sign_in("ann", "2 tech=5 en=5")
+    replies = simulate(only: [], () => tasks.map_index(4, i => open("c{i}", "call tech en")))
+    connected = replies.filter(reply => reply.contains("connected"))
+    expect connected.sorted() == ["ticket 1\nconnected ann\n", "ticket 2\nconnected ann\n"]
+  })
+}
+
+test "both sides of a chat can drop while another agent signs in" {
+  with_server(() => {
+    _ = sign_in("ann", "2 tech=5 en=5")
+    _ = open("a", "call tech en")
+    _ = open("b", "call tech en")
+    _ = simulate(
+      only: [],
+      () => tasks.all(() => close("a"), () => close("ann"), () => sign_in("bob", "2 tech=5 en=5")),
+    )
+
+    heard = receive("b")
+    expect heard.starts_with("requeued\n") and heard.ends_with("connected bob\n")
   })
 }

@@ -1,5 +1,5 @@
 // The lines that the server sends.
-import ./desk { Ticket }
+import ./desk { Call, Ticket }
 import ./menu { Menu }
 
 // Why a line from a client had no effect.
@@ -21,6 +21,10 @@ pub type Notice =
   | hello(Menu)
   | ticket(Ticket)
   | welcome(name: Text)
+  | connected(agent_name: Text)
+  | chat(call: Call, waited: Duration)
+  | requeued
+  | ended(Ticket)
   | error(Refusal)
   | bye(Farewell)
 
@@ -29,6 +33,12 @@ pub fn Notice.line(self) -> Text {
     :hello(menu) => "hello topics={menu.topics.join(",")} languages={menu.languages.join(",")}\n"
     :ticket(ticket) => "ticket {Int(ticket)}\n"
     :welcome(name) => "welcome {name}\n"
+    :connected(agent_name) => "connected {agent_name}\n"
+    :chat(call, waited) =>
+      "chat {Int(call.ticket)} topic={call.needs.topic} language={call.needs.language}"
+        + " priority={call.priority.name} waited={waited.seconds()}\n"
+    :requeued => "requeued\n"
+    :ended(ticket) => "ended {Int(ticket)}\n"
     :error(refusal) => "error {refusal.name}\n"
     :bye(farewell) => "bye {farewell.name}\n"
   }

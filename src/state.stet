@@ -2,7 +2,7 @@
 // draft, so if it fails or panics, the state stays as it was and the other connections carry on.
 import shared_state { SharedState, Tx, Visitor }
 import ./command { AgentCommand, CustomerCommand }
-import ./desk { AgentId, Desk, Profile, Ticket }
+import ./desk { AgentId, Call, Desk, Priority, Profile, Ticket }
 import ./notice { Farewell, Refusal }
 import ./outbox { Client, Outbox, Outboxes }
 import ./policy { Needs, Policy }
@@ -21,10 +21,11 @@ pub fn new(policy: Policy) -> SharedState<State> {
   shared_state.new(State { desk: Frozen.of(Desk.new(policy)) }, State.visit_tables)
 }
 
-pub fn State.call(edit self, edit tx: Tx, needs: Needs) -> Client fails Refusal {
+pub fn State.call(edit self, edit tx: Tx, needs: Needs, priority: Priority) -> Client
+    fails Refusal {
   if @desk.calls.size >= max_calls { fail Refusal.line_full }
   now = Clock.monotonic()
-  ticket = @desk.edit_value(desk => desk.arrive(needs, :normal, now))
+  ticket = @desk.edit_value(desk => desk.arrive(needs, priority, now))
   @outboxes.open(:customer(ticket))
   @outboxes.tell(edit tx, :customer(ticket), :ticket(ticket))
   :customer(ticket)
@@ -71,21 +72,44 @@ fn State.obey_agent(edit self, edit tx: Tx, id: AgentId, command: AgentCommand) 
 
 // Takes a client off the desk at once, and has their connection close.
 fn State.dismiss(edit self, edit tx: Tx, client: Client, farewell: Farewell) {
-  @leave_desk(client)
+  @leave_desk(edit tx, client)
   @outboxes.tell(edit tx, client, :bye(farewell))
 }
 
 // Forgets a client whose connection has ended. It's safe to repeat.
-pub fn State.disconnect(edit self, client: Client) {
-  @leave_desk(client)
+pub fn State.disconnect(edit self, edit tx: Tx, client: Client) {
+  @leave_desk(edit tx, client)
   @outboxes.remove(client)
 }
 
-fn State.leave_desk(edit self, client: Client) {
+fn State.leave_desk(edit self, edit tx: Tx, client: Client) {
   match client {
-    :customer(ticket) => _ = @desk.edit_value(desk => desk.end_call(ticket))
-    :agent(id) => _ = @desk.edit_value(desk => desk.sign_out(id))
+    :customer(ticket) => @end_call(edit tx, ticket)
+    :agent(id) => @sign_out(edit tx, id)
   }
+}
+
+fn State.end_call(edit self, edit tx: Tx, ticket: Ticket) {
+  call = @desk.edit_value(desk => desk.end_call(ticket)) else return
+  if call.chat is some(chat) { @outboxes.tell(edit tx, :agent(chat.agent), :ended(ticket)) }
+}
+
+fn State.sign_out(edit self, edit tx: Tx, id: AgentId) {
+  tickets = @desk.edit_value(desk => desk.sign_out(id))
+  for ticket in tickets { @outboxes.tell(edit tx, :customer(ticket), :requeued) }
+}
+
+// Starts every chat that can start now.
+pub fn State.hold_round(edit self, edit tx: Tx) {
+  now = Clock.monotonic()
+  connected = @desk.edit_value(desk => desk.connect_waiting(now))
+  for call in connected { @introduce(edit tx, call) }
+}
+
+fn State.introduce(edit self, edit tx: Tx, call: Call) {
+  chat = call.chat else panic("a call that was just connected has a chat")
+  @outboxes.tell(edit tx, :customer(call.ticket), :connected(@desk.agents[chat.agent].profile.name))
+  @outboxes.tell(edit tx, :agent(chat.agent), :chat(call, chat.started - call.arrived))
 }
 
 pub fn State.has_output(self, client: Client) -> Bool { @outboxes.has_text(client) }

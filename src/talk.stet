@@ -33,7 +33,10 @@ pub fn handle_connection(edit connection: Connection, menu: Menu, access: Access
 
 fn serve(edit connection: Connection, opening: Opening, access: Access) {
   client = match opening {
-    :call(needs) => shared_state.change(Shared, (state, tx) => state.call(edit tx, needs))
+    :call(needs, code) => {
+      priority = access.priority_of(connection.socket, code)
+      shared_state.change(Shared, (state, tx) => state.call(edit tx, needs, priority))
+    }
     :agent(token, limit, skills) => {
       profile = Profile { name: verify(connection.socket, token, access.agents), limit, skills }
       shared_state.change(Shared, (state, tx) => state.sign_in(edit tx, profile))
@@ -47,7 +50,7 @@ fn serve(edit connection: Connection, opening: Opening, access: Access) {
 unique type Session { client: Client } cleanup disconnect(client)
 
 fn disconnect(client: Client) {
-  shared_state.change(Shared, (state, _) => state.disconnect(client))
+  shared_state.change(Shared, (state, tx) => state.disconnect(edit tx, client))
 }
 
 fn converse(edit connection: Connection, session: Session) {
