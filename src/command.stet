@@ -1,7 +1,7 @@
 // The lines that clients send.
-import ./desk { ChatLimit }
+import ./desk { ChatLimit, Ticket }
 import ./menu { Menu }
-import ./notice { Refusal }
+import ./notice { Message, Refusal, is_message }
 import ./policy { Level, Needs, Skills }
 
 // A connection's first line, which says who is on it.
@@ -9,8 +9,8 @@ pub type Opening =
   | call(needs: Needs, priority_code: Text?)
   | agent(token: Text, limit: ChatLimit, skills: Skills)
 
-pub type CustomerCommand = | quit
-pub type AgentCommand = | quit
+pub type CustomerCommand = say(Message) | quit
+pub type AgentCommand = say(ticket: Ticket, message: Message) | end(Ticket) | quit
 
 pub fn Opening.parse(line: [u8], menu: Menu) -> Opening fails Refusal {
   text = line.utf8() else fail Refusal.bad_command
@@ -60,6 +60,7 @@ fn parse_skill(word: Str) -> (Str, Level)? {
 
 pub fn CustomerCommand.parse(line: [u8]) -> CustomerCommand fails Refusal {
   match first_word(line.utf8() else fail Refusal.bad_command) {
+    ("say", text) => :say(parse_message(text))
     ("quit", "") => :quit
     else => fail Refusal.bad_command
   }
@@ -67,9 +68,23 @@ pub fn CustomerCommand.parse(line: [u8]) -> CustomerCommand fails Refusal {
 
 pub fn AgentCommand.parse(line: [u8]) -> AgentCommand fails Refusal {
   match first_word(line.utf8() else fail Refusal.bad_command) {
+    ("say", rest) => {
+      (ticket, text) = first_word(rest)
+      :say(parse_ticket(ticket), parse_message(text))
+    }
+    ("end", ticket) => :end(parse_ticket(ticket))
     ("quit", "") => :quit
     else => fail Refusal.bad_command
   }
+}
+
+fn parse_ticket(word: Str) -> Ticket fails Refusal {
+  Ticket(word.parse_digits(10) else fail Refusal.bad_command)
+}
+
+fn parse_message(text: Str) -> Message fails Refusal {
+  if not is_message(text) { fail Refusal.bad_message }
+  text
 }
 
 // Returns the first word and the rest, without the spaces around either.

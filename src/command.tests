@@ -23,3 +23,24 @@ test "skills need a topic and a language, each once, with levels from 1 to 5" {
 
 expect opening("agent secret 1 tech=5 en=5 fr=5") fails :unknown_skill
 expect opening([0xff]) fails :bad_command
+
+expect CustomerCommand.parse("say ¿Qué  tal? ") == :say("¿Qué  tal?")
+expect AgentCommand.parse("say 12 3 days") == :say(Ticket(12), "3 days")
+
+test "a message can't be empty, or hold what could forge a line" {
+  text = each("", "hi\rended 2", "\x1b[2J", "hi\u{2028}ended 2")
+  expect CustomerCommand.parse("say {text}") fails :bad_message
+  expect AgentCommand.parse("say 1 {text}") fails :bad_message
+}
+
+test "an agent has to name one ticket" {
+  line = each("end", "end 1 2", "end 99999999999999999999", "say hello")
+  expect AgentCommand.parse(line) fails :bad_command
+}
+
+test "no line makes a parser panic" (rest: List<u8>) {
+  line = concat([each("", "call ", "agent secret 1 ", "say ", "end "), rest])
+  _ = opening(line) catch _ {}
+  _ = CustomerCommand.parse(line) catch _ {}
+  _ = AgentCommand.parse(line) catch _ {}
+}

@@ -75,6 +75,15 @@ pub fn Desk.arrive(edit self, needs: Needs, priority: Priority, now: MonotonicTi
   ticket
 }
 
+// The agent that this customer is chatting with, if any.
+pub fn Desk.agent_of(self, ticket: Ticket) -> AgentId? {
+  claim every id: AgentId {
+    (result == id) == @calls.any(call => call.ticket == ticket and call.is_with(id))
+  }
+
+  @calls.first_where(call => call.ticket == ticket)?.chat?.agent
+}
+
 // Removes a call and returns it, or returns none if it has already ended.
 pub fn Desk.end_call(edit self, ticket: Ticket) -> Call? {
   // The other calls stay as they were.

@@ -167,3 +167,64 @@ test "both sides of a chat can drop while another agent signs in" {
     expect heard.starts_with("requeued\n") and heard.ends_with("connected bob\n")
   })
 }
+
+// Has ann chat with customers a and b, and bob with c, and reads all that they've been sent.
+fn start_three_chats() {
+  _ = sign_in("ann", "2 tech=5 en=5")
+  _ = sign_in("bob", "1 billing=5 en=5")
+  _ = open("a", "call tech en")
+  _ = open("b", "call tech en")
+  _ = open("c", "call billing en")
+  for agent in ["ann", "bob"] { _ = receive(agent) }
+}
+
+test "a message reaches only the other person in the chat" {
+  with_server(() => {
+    start_three_chats()
+    expect send("b", "say It won't start\nsay At all\n") == "ok\nok\n"
+    expect receive("ann") == "message 2 It won't start\nmessage 2 At all\n"
+    expect send("ann", "say 2 Is it plugged in?\n") == "ok\n"
+    expect receive("b") == "message Is it plugged in?\n"
+    for other in ["a", "c", "bob"] { expect receive(other) == "" }
+  })
+}
+
+test "nobody can speak in, or end, a chat that isn't theirs" {
+  with_server(() => {
+    start_three_chats()
+    _ = open("d", "call tech es")
+    expect send("d", "say Hello?\nend 1\n") == "error no_such_chat\nerror bad_command\n"
+    expect send("bob", "say 1 Hi\nend 1\nsay 4 Hi\nend 4\nend 9\n")
+      == "error no_such_chat\n".repeat(5)
+    for other in ["a", "d", "ann"] { expect receive(other) == "" }
+  })
+}
+
+test "an agent ends one chat, and the other goes on" {
+  with_server(() => {
+    start_three_chats()
+    expect send("ann", "say 1 Bye\nend 1\nsay 1 Wait\nsay 2 Hi\n")
+      .starts_with("ok\nended 1\nok\nerror no_such_chat\nok\n")
+    expect receive("a") == "message Bye\nbye chat_ended\n<closed>"
+    expect receive("b") == "message Hi\n"
+  })
+}
+
+test "a chat that both sides end at once ends only once" {
+  with_server(() => {
+    start_three_chats()
+    (heard, _) =
+      simulate(only: [], () => tasks.all(() => send("ann", "end 1\n"), () => send("a", "quit\n")))
+    expect heard.count("ended 1\n") == 1
+  })
+}
+
+test "a customer can't flood an agent" {
+  with_server(() => {
+    start_three_chats()
+    expect send("a", "say Hey\n".repeat(21)) == "ok\n".repeat(20) + "error too_fast\n"
+    expect send("b", "say Hi\n") == "ok\n"
+    expect receive("ann") == "message 1 Hey\n".repeat(20) + "message 2 Hi\n"
+    expect send("a", "say Sorry\n") == "ok\n"
+  })
+}

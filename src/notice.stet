@@ -2,6 +2,14 @@
 import ./desk { Call, Ticket }
 import ./menu { Menu }
 
+// With a control character, such as CR, a message could pass for another line or take over the
+// reader's terminal.
+pub type Message = Text where is_message(it)
+
+pub fn is_message(text: Str) -> Bool {
+  not text.is_empty() and not text.chars.any(char => char.is_unsafe_to_print())
+}
+
 // Why a line from a client had no effect.
 pub type Refusal =
   | bad_command
@@ -13,9 +21,20 @@ pub type Refusal =
   | bad_token
   | try_later
   | line_full
+  | bad_message
+  | no_such_chat
+  | too_fast
 
 // Why the server is closing a connection.
-pub type Farewell = quit | replaced | too_slow | idle | line_too_long | server_full | shutdown
+pub type Farewell =
+  | quit
+  | chat_ended
+  | replaced
+  | too_slow
+  | idle
+  | line_too_long
+  | server_full
+  | shutdown
 
 pub type Notice =
   | hello(Menu)
@@ -23,8 +42,11 @@ pub type Notice =
   | welcome(name: Text)
   | connected(agent_name: Text)
   | chat(call: Call, waited: Duration)
+  | from_agent(Message)
+  | from_customer(ticket: Ticket, message: Message)
   | requeued
   | ended(Ticket)
+  | ok
   | error(Refusal)
   | bye(Farewell)
 
@@ -37,8 +59,11 @@ pub fn Notice.line(self) -> Text {
     :chat(call, waited) =>
       "chat {Int(call.ticket)} topic={call.needs.topic} language={call.needs.language}"
         + " priority={call.priority.name} waited={waited.seconds()}\n"
+    :from_agent(message) => "message {message}\n"
+    :from_customer(ticket, message) => "message {Int(ticket)} {message}\n"
     :requeued => "requeued\n"
     :ended(ticket) => "ended {Int(ticket)}\n"
+    :ok => "ok\n"
     :error(refusal) => "error {refusal.name}\n"
     :bye(farewell) => "bye {farewell.name}\n"
   }

@@ -1,6 +1,7 @@
 // The state that all connections share, and who is told of each change to it. A change runs on a
 // draft, so if it fails or panics, the state stays as it was and the other connections carry on.
-import shared_state { SharedState, Tx, Visitor }
+import rate_limit { Bucket, BucketLimit }
+import shared_state { SharedState, Table, Tx, Visitor }
 import ./command { AgentCommand, CustomerCommand }
 import ./desk { AgentId, Call, Desk, Priority, Profile, Ticket }
 import ./notice { Farewell, Refusal }
@@ -9,13 +10,23 @@ import ./policy { Needs, Policy }
 
 const max_calls = 5000
 
+// Without this, anyone could call and flood an agent until the agent's outbox overflowed.
+const customer_pace = BucketLimit { n: 2, per: 1s, burst: 20 }
+
 pub shared port Shared = SharedState<State>
 
 // Everyone at the desk has an outbox. The desk is frozen so that only the changes that edit it have
 // to copy it.
-pub type State { desk: Frozen<Desk>, outboxes: Outboxes = Outboxes.new() }
+pub type State {
+  desk: Frozen<Desk>,
+  outboxes: Outboxes = Outboxes.new(),
+  paces: Table<Ticket, Bucket> = Table(),
+}
 
-fn State.visit_tables(edit self, edit visitor: Visitor) { @outboxes.visit(edit visitor) }
+fn State.visit_tables(edit self, edit visitor: Visitor) {
+  @outboxes.visit(edit visitor)
+  @paces.visit(edit visitor)
+}
 
 pub fn new(policy: Policy) -> SharedState<State> {
   shared_state.new(State { desk: Frozen.of(Desk.new(policy)) }, State.visit_tables)
@@ -26,6 +37,7 @@ pub fn State.call(edit self, edit tx: Tx, needs: Needs, priority: Priority) -> C
   if @desk.calls.size >= max_calls { fail Refusal.line_full }
   now = Clock.monotonic()
   ticket = @desk.edit_value(desk => desk.arrive(needs, priority, now))
+  @paces.put(ticket, Bucket.full(customer_pace, now))
   @outboxes.open(:customer(ticket))
   @outboxes.tell(edit tx, :customer(ticket), :ticket(ticket))
   :customer(ticket)
@@ -45,7 +57,7 @@ pub fn State.sign_in(edit self, edit tx: Tx, profile: Profile) -> Client {
   :agent(id)
 }
 
-// Carries out a line from a client, and answers with an error if it's refused.
+// Carries out a line from a client, and answers with `ok` or an error.
 pub fn State.handle_line(edit self, edit tx: Tx, client: Client, line: [u8]) {
   if @outboxes.is_closing(client) { return }
   {
@@ -53,6 +65,8 @@ pub fn State.handle_line(edit self, edit tx: Tx, client: Client, line: [u8]) {
       :customer(ticket) => @obey_customer(edit tx, ticket, CustomerCommand.parse(line))
       :agent(id) => @obey_agent(edit tx, id, AgentCommand.parse(line))
     }
+
+    @outboxes.tell(edit tx, client, :ok)
   } catch refusal {
     @outboxes.tell(edit tx, client, :error(refusal))
   }
@@ -60,14 +74,28 @@ pub fn State.handle_line(edit self, edit tx: Tx, client: Client, line: [u8]) {
 
 fn State.obey_customer(edit self, edit tx: Tx, ticket: Ticket, command: CustomerCommand) {
   match command {
+    :say(message) => {
+      agent = @desk.agent_of(ticket) else fail Refusal.no_such_chat
+      pace = @paces.at_to_edit(ticket).try_take(customer_pace, Clock.monotonic())
+      if pace is not :allowed { fail Refusal.too_fast }
+      @outboxes.tell(edit tx, :agent(agent), :from_customer(ticket, message))
+    }
     :quit => @dismiss(edit tx, :customer(ticket), :quit)
   }
 }
 
 fn State.obey_agent(edit self, edit tx: Tx, id: AgentId, command: AgentCommand) {
   match command {
+    :say(ticket, message) =>
+      @outboxes.tell(edit tx, @own_customer(id, ticket), :from_agent(message))
+    :end(ticket) => @dismiss(edit tx, @own_customer(id, ticket), :chat_ended)
     :quit => @dismiss(edit tx, :agent(id), :quit)
   }
+}
+
+fn State.own_customer(self, id: AgentId, ticket: Ticket) -> Client fails Refusal {
+  if @desk.agent_of(ticket) != id { fail Refusal.no_such_chat }
+  :customer(ticket)
 }
 
 // Takes a client off the desk at once, and has their connection close.
@@ -91,6 +119,7 @@ fn State.leave_desk(edit self, edit tx: Tx, client: Client) {
 
 fn State.end_call(edit self, edit tx: Tx, ticket: Ticket) {
   call = @desk.edit_value(desk => desk.end_call(ticket)) else return
+  @paces.remove(ticket)
   if call.chat is some(chat) { @outboxes.tell(edit tx, :agent(chat.agent), :ended(ticket)) }
 }
 
