@@ -28,10 +28,13 @@ pub data Profile { name: Text, limit: ChatLimit, skills: Skills }
 pub data Agent {
   profile: Frozen<Profile>,
   last_turn: MonotonicTime,  // When they were last given a chat, or else when they signed in.
+  rests_until: MonotonicTime,
   chat_count: Int = 0,
 }
 
-pub fn Agent.is_free(self) -> Bool { @chat_count < @profile.limit }
+pub fn Agent.is_free(self, now: MonotonicTime) -> Bool {
+  @chat_count < @profile.limit and now >= @rests_until
+}
 
 // A call keeps its place in `calls` during its chat, so it's still there if its agent drops.
 pub type Desk {
@@ -85,13 +88,25 @@ pub fn Desk.agent_of(self, ticket: Ticket) -> AgentId? {
 }
 
 // Removes a call and returns it, or returns none if it has already ended.
-pub fn Desk.end_call(edit self, ticket: Ticket) -> Call? {
+pub fn Desk.end_call(edit self, ticket: Ticket, now: MonotonicTime) -> Call? {
   // The other calls stay as they were.
   claim @calls == (old @calls).filter(call => call.ticket != ticket)
 
+  // If it was a chat, its agent gets a whole breather.
+  claim every call in old @calls {
+    if call.ticket == ticket and call.chat is some(chat) {
+      @agents.get(chat.agent)?.rests_until == now + @policy.breather
+    }
+  }
+
   at = try @calls.find_where(call => call.ticket == ticket)
   call = @calls.remove(at)
-  if call.chat is some(chat) { @agents[chat.agent].chat_count -= 1 }
+  if call.chat is some(chat) {
+    edit agent = @agents[chat.agent]
+    agent.chat_count -= 1
+    agent.rests_until = now + @policy.breather
+  }
+
   call
 }
 
@@ -101,7 +116,7 @@ pub fn Desk.sign_in(edit self, profile: Profile, now: MonotonicTime) -> AgentId 
 
   @sign_ins += 1
   id = AgentId(@sign_ins)
-  @agents[id] = Agent { profile: Frozen.of(profile), last_turn: now }
+  @agents[id] = Agent { profile: Frozen.of(profile), last_turn: now, rests_until: now }
   id
 }
 
@@ -129,7 +144,7 @@ pub fn Desk.sign_out(edit self, id: AgentId) -> List<Ticket> {
 
 // Whether this agent could start a chat with this customer now.
 fn can_take(policy: Policy, agent: Agent, call: Call, now: MonotonicTime) -> Bool {
-  agent.is_free() and policy.accepts(agent.profile.skills, call.needs, now - call.arrived)
+  agent.is_free(now) and policy.accepts(agent.profile.skills, call.needs, now - call.arrived)
 }
 
 spec fn Desk.nobody_can_take(self, call: Call, now: MonotonicTime) -> Bool {
@@ -167,7 +182,7 @@ spec fn only_connected(was: Desk, desk: Desk, now: MonotonicTime) -> Bool {
     and every id, agent in desk.agents {
       was.agents.get(id) is some(earlier)
         and identical(agent.profile, earlier.profile)
-        and (earlier.is_free() or not agent.is_free())
+        and (earlier.is_free(now) or not agent.is_free(now))
     }
 }
 
@@ -251,6 +266,13 @@ pub fn Desk.connect_waiting(edit self, now: MonotonicTime) -> List<Call> {
   // Nobody is left waiting while there's such an agent.
   claim every call in @calls {
     if call.is_waiting() { @nobody_can_take(call, now) }
+  }
+
+  // No agent gets a chat during their breather.
+  claim every i, call in @calls {
+    if (old @calls)[i].is_waiting() and call.chat is some(chat) {
+      (old @agents).get(chat.agent) is some(agent) and agent.rests_until <= now
+    }
   }
 
   // Nobody is passed over for a later call with the same needs and priority.

@@ -48,8 +48,8 @@ test "a call ends only once, and frees its seat" {
   first = desk.arrive(billing, :normal, at(0s))
   second = desk.arrive(billing, :normal, at(0s))
   expect desk.connect(0s) == [(first, agent)]
-  expect desk.end_call(first)?.ticket == first
-  expect desk.end_call(first) is none
+  expect desk.end_call(first, at(1m))?.ticket == first
+  expect desk.end_call(first, at(1m)) is none
   expect desk.connect(1h) == [(second, agent)]
 }
 
@@ -66,4 +66,19 @@ test "a dropped customer is ahead of later ones, and doesn't hold out all over a
 
   relief = desk.sign_in(profile(level: 4), at(45s))
   expect desk.connect(45s) == [(first, relief)]
+}
+
+test "a breather covers all of an agent's seats, and starts again after each chat" {
+  var desk = new_desk()
+  agent = desk.sign_in(profile(level: 5, limit: 3), at(0s))
+  first = desk.arrive(billing, :normal, at(0s))
+  second = desk.arrive(billing, :normal, at(0s))
+  _ = desk.connect(0s)
+  _ = desk.end_call(first, at(10s))
+  third = desk.arrive(billing, :normal, at(10s))
+  expect desk.connect(10s) == []
+
+  _ = desk.end_call(second, at(20s))
+  expect desk.connect(35s - 1us) == []
+  expect desk.connect(35s) == [(third, agent)]
 }

@@ -19,6 +19,7 @@ data Options is cli.Cli {
   languages: Text,            // what they can speak, as in en,es
   step: Delay = 30s,          // how long a customer waits before the bar drops a level
   language_level: Level = 3,  // the level that an agent needs in a customer's language
+  breather: Delay = 15s,      // how long an agent gets no new chat, after each one ends
 }
 
 // The exit code is 2 for a bad option, and 1 for any other failure.
@@ -30,7 +31,12 @@ fn main() {
   )
 
   access = Access.from_env()
-  policy = Policy { step: options.step, language_level: options.language_level }
+  policy = Policy {
+    step: options.step,
+    language_level: options.language_level,
+    breather: options.breather,
+  }
+
   with Shared = state.new(policy) {
     has_listened = listener.serve(
       options.listen.host,

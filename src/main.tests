@@ -228,3 +228,17 @@ test "a customer can't flood an agent" {
     expect send("a", "say Sorry\n") == "ok\n"
   })
 }
+
+test "an agent gets a breather, whoever ended the chat" {
+  (ender, line) = each(("ann", "end 1\n"), ("a", "quit\n"))
+  with_server(() => {
+    _ = sign_in("ann", "1 tech=5 en=5")
+    _ = open("a", "call tech en")
+    _ = open("b", "call tech en")
+    _ = send(ender, line)
+    wait(13.5s)
+    expect not receive("b").contains("connected")
+    wait(1s)
+    expect receive("b").ends_with("connected ann\n")
+  })
+}

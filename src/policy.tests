@@ -1,4 +1,4 @@
-const policy = Policy { step: 30s, language_level: 3 }
+const policy = Policy { step: 30s, language_level: 3, breather: 15s }
 const needs = Needs { topic: "billing", language: "es" }
 
 fn skills(billing: Level, es: Level) -> Skills {

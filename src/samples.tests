@@ -5,7 +5,9 @@ import ./policy { Level, Needs, Policy, Skills }
 pub const billing = Needs { topic: "billing", language: "en" }
 pub const tech = Needs { topic: "tech", language: "en" }
 
-pub fn new_desk() -> Desk { Desk.new(Policy { step: 30s, language_level: 3 }) }
+pub fn new_desk() -> Desk {
+  Desk.new(Policy { step: 30s, language_level: 3, breather: 15s })
+}
 
 // The time that is this long after a test's start.
 pub fn at(elapsed: Duration) -> MonotonicTime { MonotonicTime.distant_past() + 1h + elapsed }

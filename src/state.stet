@@ -118,7 +118,8 @@ fn State.leave_desk(edit self, edit tx: Tx, client: Client) {
 }
 
 fn State.end_call(edit self, edit tx: Tx, ticket: Ticket) {
-  call = @desk.edit_value(desk => desk.end_call(ticket)) else return
+  now = Clock.monotonic()
+  call = @desk.edit_value(desk => desk.end_call(ticket, now)) else return
   @paces.remove(ticket)
   if call.chat is some(chat) { @outboxes.tell(edit tx, :agent(chat.agent), :ended(ticket)) }
 }
