@@ -10,7 +10,7 @@ pub type Opening =
   | agent(token: Text, limit: ChatLimit, skills: Skills)
 
 pub type CustomerCommand = say(Message) | quit
-pub type AgentCommand = say(ticket: Ticket, message: Message) | end(Ticket) | quit
+pub type AgentCommand = say(ticket: Ticket, message: Message) | end(Ticket) | pause | resume | quit
 
 pub fn Opening.parse(line: [u8], menu: Menu) -> Opening fails Refusal {
   text = line.utf8() else fail Refusal.bad_command
@@ -73,6 +73,8 @@ pub fn AgentCommand.parse(line: [u8]) -> AgentCommand fails Refusal {
       :say(parse_ticket(ticket), parse_message(text))
     }
     ("end", ticket) => :end(parse_ticket(ticket))
+    ("pause", "") => :pause
+    ("resume", "") => :resume
     ("quit", "") => :quit
     else => fail Refusal.bad_command
   }

@@ -29,11 +29,12 @@ pub data Agent {
   profile: Frozen<Profile>,
   last_turn: MonotonicTime,  // When they were last given a chat, or else when they signed in.
   rests_until: MonotonicTime,
+  is_paused: Bool = false,
   chat_count: Int = 0,
 }
 
 pub fn Agent.is_free(self, now: MonotonicTime) -> Bool {
-  @chat_count < @profile.limit and now >= @rests_until
+  @chat_count < @profile.limit and now >= @rests_until and not @is_paused
 }
 
 // A call keeps its place in `calls` during its chat, so it's still there if its agent drops.
@@ -118,6 +119,14 @@ pub fn Desk.sign_in(edit self, profile: Profile, now: MonotonicTime) -> AgentId 
   id = AgentId(@sign_ins)
   @agents[id] = Agent { profile: Frozen.of(profile), last_turn: now, rests_until: now }
   id
+}
+
+// A paused agent gets no new chats, so they can finish a shift without dropping anyone.
+pub fn Desk.set_paused(edit self, id: AgentId, is_paused: Bool) {
+  require @agents.has(id)
+  claim @calls == old @calls
+
+  @agents[id].is_paused = is_paused
 }
 
 pub fn Desk.agent_named(self, name: Str) -> AgentId? {

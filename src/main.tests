@@ -242,3 +242,15 @@ test "an agent gets a breather, whoever ended the chat" {
     expect receive("b").ends_with("connected ann\n")
   })
 }
+
+test "a paused agent keeps their chats, and gets no more until they resume" {
+  with_server(() => {
+    _ = sign_in("ann", "2 tech=5 en=5")
+    _ = open("a", "call tech en")
+    _ = send("ann", "pause\nsay 1 Still here\n")
+    expect receive("a") == "message Still here\n"
+    expect not open("b", "call tech en").contains("connected")
+    _ = send("ann", "resume\n")
+    expect receive("b") == "connected ann\n"
+  })
+}

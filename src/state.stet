@@ -89,6 +89,8 @@ fn State.obey_agent(edit self, edit tx: Tx, id: AgentId, command: AgentCommand) 
     :say(ticket, message) =>
       @outboxes.tell(edit tx, @own_customer(id, ticket), :from_agent(message))
     :end(ticket) => @dismiss(edit tx, @own_customer(id, ticket), :chat_ended)
+    :pause => @desk.edit_value(desk => desk.set_paused(id, true))
+    :resume => @desk.edit_value(desk => desk.set_paused(id, false))
     :quit => @dismiss(edit tx, :agent(id), :quit)
   }
 }
