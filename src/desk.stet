@@ -6,7 +6,7 @@ pub const max_chat_limit = 20
 pub type Ticket = distinct Int   // A call's number. Tickets count up from 1 in order of arrival.
 pub type AgentId = distinct Int  // Each sign-in gets a new one, even under the same name.
 pub type ChatLimit = Int where 1 <= it <= max_chat_limit
-pub type Priority = high | normal
+pub type Priority = high | normal  // These are in the order that they're served.
 
 pub data Chat { agent: AgentId, started: MonotonicTime }
 

@@ -40,7 +40,7 @@ fn sign_in(name: Str, limit_and_skills: Str) -> Text {
 
 test "a customer gets a ticket, and can hang up" {
   with_server(() => {
-    expect open("a", "call billing en") == "ticket 1\n"
+    expect open("a", "call billing en") == "ticket 1\nwaiting position=1 level=5\n"
     expect send("a", "dance\n") == "error bad_command\n"
     expect send("a", "quit\r\n") == "bye quit\n<closed>"
   })
@@ -87,7 +87,7 @@ test "a shutdown tells those who are waiting, and doesn't wait for them" {
 test "an agent needs a token" {
   with_server(() => {
     expect sign_in("eve", "1 tech=5 en=5") == "error bad_token\n<closed>"
-    expect sign_in("ann", "1 tech=5 en=5") == "welcome ann\n"
+    expect sign_in("ann", "1 tech=5 en=5") == "welcome ann\nstatus ready chats=0/1 waiting=0\n"
     expect send("ann", "quit\nquit\n") == "bye quit\n<closed>"
   })
 }
@@ -95,7 +95,8 @@ test "an agent needs a token" {
 test "an agent's second sign-in replaces the first" {
   with_server(() => {
     _ = sign_in("ann", "1 tech=5 en=5")
-    expect open("laptop", "agent ann-0123456789abcdef 1 tech=5 en=5") == "welcome ann\n"
+    expect open("laptop", "agent ann-0123456789abcdef 1 tech=5 en=5")
+      == "welcome ann\nstatus ready chats=0/1 waiting=0\n"
     expect receive("ann") == "bye replaced\n<closed>"
     expect receive("laptop") == ""
   })
@@ -252,5 +253,32 @@ test "a paused agent keeps their chats, and gets no more until they resume" {
     expect not open("b", "call tech en").contains("connected")
     _ = send("ann", "resume\n")
     expect receive("b") == "connected ann\n"
+  })
+}
+
+test "a customer is told each change in where they stand, and nothing in between" {
+  with_server(() => {
+    _ = open("a", "call tech en")
+    expect open("b", "call tech en") == "ticket 2\nwaiting position=2 level=5\n"
+    expect receive("b") == ""
+    close("a")
+    expect receive("b") == "waiting position=1 level=5\n"
+    wait(30s)
+    expect receive("b") == "waiting position=1 level=4\n"
+
+    _ = sign_in("ann", "1 tech=5 en=5")
+    close("ann")
+    expect receive("b") == "connected ann\nrequeued\nwaiting position=1 level=4\n"
+  })
+}
+
+test "an agent is told their load, and how many are waiting for them" {
+  with_server(() => {
+    _ = open("a", "call tech en")
+    _ = open("b", "call tech en")
+    _ = open("c", "call tech es")
+    expect sign_in("ann", "1 tech=5 en=5").ends_with("status full chats=1/1 waiting=1\n")
+    expect send("ann", "end 1\n") == "ended 1\nok\nstatus resting chats=0/1 waiting=1\n"
+    expect send("ann", "pause\n") == "ok\nstatus paused chats=0/1 waiting=1\n"
   })
 }

@@ -1,6 +1,7 @@
 // The lines that the server sends.
 import ./desk { Call, Ticket }
 import ./menu { Menu }
+import ./standing { Load, Place }
 
 // With a control character, such as CR, a message could pass for another line or take over the
 // reader's terminal.
@@ -40,6 +41,8 @@ pub type Notice =
   | hello(Menu)
   | ticket(Ticket)
   | welcome(name: Text)
+  | waiting(Place)
+  | status(Load)
   | connected(agent_name: Text)
   | chat(call: Call, waited: Duration)
   | from_agent(Message)
@@ -55,6 +58,9 @@ pub fn Notice.line(self) -> Text {
     :hello(menu) => "hello topics={menu.topics.join(",")} languages={menu.languages.join(",")}\n"
     :ticket(ticket) => "ticket {Int(ticket)}\n"
     :welcome(name) => "welcome {name}\n"
+    :waiting(place) => "waiting position={place.position} level={place.bar}\n"
+    :status(load) =>
+      "status {load.availability.name} chats={load.chats}/{load.limit} waiting={load.waiting}\n"
     :connected(agent_name) => "connected {agent_name}\n"
     :chat(call, waited) =>
       "chat {Int(call.ticket)} topic={call.needs.topic} language={call.needs.language}"

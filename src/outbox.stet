@@ -22,15 +22,24 @@ pub fn Client.notify(self) -> tasks.Notify {
 // If `is_last` is set, the text ends with a `bye`, and the connection closes once that's sent.
 pub data Outbox { text: Text = "", is_last: Bool = false }
 
-pub type Outboxes { by_client: Table<Client, Outbox> = Table() }
+pub type Outboxes {
+  by_client: Table<Client, Outbox> = Table(),
+  standings_told: Table<Client, Notice> = Table(),
+}
 
 pub fn Outboxes.new() -> Outboxes { Outboxes {} }
 
-pub fn Outboxes.visit(edit self, edit visitor: Visitor) { @by_client.visit(edit visitor) }
+pub fn Outboxes.visit(edit self, edit visitor: Visitor) {
+  @by_client.visit(edit visitor)
+  @standings_told.visit(edit visitor)
+}
 
 pub fn Outboxes.open(edit self, client: Client) { @by_client.put(client, Outbox {}) }
 
-pub fn Outboxes.remove(edit self, client: Client) { @by_client.remove(client) }
+pub fn Outboxes.remove(edit self, client: Client) {
+  @by_client.remove(client)
+  @forget_standing(client)
+}
 
 pub fn Outboxes.has_text(self, client: Client) -> Bool { @by_client.at(client).text != "" }
 
@@ -44,6 +53,15 @@ pub fn Outboxes.tell(edit self, edit tx: Tx, client: Client, notice: Notice) {
   outbox.is_last = is_full or notice is :bye(_)
   tx.wake_all(client.notify())
 }
+
+// Tells a client where they stand, unless that's what they were last told.
+pub fn Outboxes.tell_standing(edit self, edit tx: Tx, client: Client, standing: Notice) {
+  if @standings_told.get(client) == standing { return }
+  @standings_told.put(client, standing)
+  @tell(edit tx, client, standing)
+}
+
+pub fn Outboxes.forget_standing(edit self, client: Client) { @standings_told.remove(client) }
 
 pub fn Outboxes.collect(edit self, client: Client) -> Outbox {
   replace(edit @by_client.at_to_edit(client), Outbox {})

@@ -25,6 +25,17 @@ pub fn Policy.hold_time(self, level: Level) -> Duration {
   @step * (expert - level)
 }
 
+// The lowest level in their topic that a customer accepts after this wait.
+pub fn Policy.bar(self, waited: Delay) -> Level {
+  claim every level: Level { (level >= result) == (waited >= @hold_time(level)) }
+
+  for level in novice..expert {
+    if waited >= @hold_time(level) { return level }
+  }
+
+  expert
+}
+
 // The agent's level in the topic, or none if no wait would make them good enough.
 pub fn Policy.topic_level(self, skills: Skills, needs: Needs) -> Level? {
   if (try skills.languages.get(needs.language)) < @language_level { return none }

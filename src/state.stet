@@ -7,6 +7,7 @@ import ./desk { AgentId, Call, Desk, Priority, Profile, Ticket }
 import ./notice { Farewell, Refusal }
 import ./outbox { Client, Outbox, Outboxes }
 import ./policy { Needs, Policy }
+import ./standing { Standings }
 
 const max_calls = 5000
 
@@ -128,14 +129,24 @@ fn State.end_call(edit self, edit tx: Tx, ticket: Ticket) {
 
 fn State.sign_out(edit self, edit tx: Tx, id: AgentId) {
   tickets = @desk.edit_value(desk => desk.sign_out(id))
-  for ticket in tickets { @outboxes.tell(edit tx, :customer(ticket), :requeued) }
+  for ticket in tickets {
+    @outboxes.tell(edit tx, :customer(ticket), :requeued)
+    @outboxes.forget_standing(:customer(ticket))
+  }
 }
 
-// Starts every chat that can start now.
+// Starts every chat that can start now, and then tells everyone whose standing has changed.
 pub fn State.hold_round(edit self, edit tx: Tx) {
   now = Clock.monotonic()
   connected = @desk.edit_value(desk => desk.connect_waiting(now))
   for call in connected { @introduce(edit tx, call) }
+
+  Standings { places, loads } = Standings.new(@desk, now)
+  for ticket, place in places {
+    @outboxes.tell_standing(edit tx, :customer(ticket), :waiting(place))
+  }
+
+  for id, load in loads { @outboxes.tell_standing(edit tx, :agent(id), :status(load)) }
 }
 
 fn State.introduce(edit self, edit tx: Tx, call: Call) {

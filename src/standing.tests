@@ -1,0 +1,21 @@
+import ./samples { at, billing, new_desk, profile, tech }
+
+test "a position counts only the waiting calls with the same needs, and high priority is first" {
+  var desk = new_desk()
+  agent = desk.sign_in(profile(level: 5), at(0s))
+  _ = desk.arrive(billing, :normal, at(0s))
+  _ = desk.connect_waiting(at(0s))
+  tickets = [
+    desk.arrive(billing, :normal, at(0s)),
+    desk.arrive(tech, :normal, at(10s)),
+    desk.arrive(Needs { ..billing, language: "es" }, :normal, at(20s)),
+    desk.arrive(billing, :normal, at(30s)),
+    desk.arrive(billing, :high, at(40s)),
+  ]
+
+  Standings { places, loads } = Standings.new(desk, at(60s))
+  expect places.size == 5
+  expect tickets.map(ticket => places[ticket].position) == [2, 1, 1, 3, 1]
+  expect tickets.map(ticket => places[ticket].bar) == [3, 4, 4, 4, 5]
+  expect loads[agent] == Load { availability: :full, chats: 1, limit: 1, waiting: 4 }
+}
