@@ -40,7 +40,7 @@ fn sign_in(name: Str, limit_and_skills: Str) -> Text {
 
 test "a customer gets a ticket, and can hang up" {
   with_server(() => {
-    expect open("a", "call billing en") == "ticket 1\nwaiting position=1 level=5\n"
+    expect open("a", "call billing en") == "ticket 1\nwaiting position=1 level=5 estimate=none\n"
     expect send("a", "dance\n") == "error bad_command\n"
     expect send("a", "quit\r\n") == "bye quit\n<closed>"
   })
@@ -259,16 +259,16 @@ test "a paused agent keeps their chats, and gets no more until they resume" {
 test "a customer is told each change in where they stand, and nothing in between" {
   with_server(() => {
     _ = open("a", "call tech en")
-    expect open("b", "call tech en") == "ticket 2\nwaiting position=2 level=5\n"
+    expect open("b", "call tech en") == "ticket 2\nwaiting position=2 level=5 estimate=none\n"
     expect receive("b") == ""
     close("a")
-    expect receive("b") == "waiting position=1 level=5\n"
+    expect receive("b") == "waiting position=1 level=5 estimate=none\n"
     wait(30s)
-    expect receive("b") == "waiting position=1 level=4\n"
+    expect receive("b") == "waiting position=1 level=4 estimate=none\n"
 
     _ = sign_in("ann", "1 tech=5 en=5")
     close("ann")
-    expect receive("b") == "connected ann\nrequeued\nwaiting position=1 level=4\n"
+    expect receive("b") == "connected ann\nrequeued\nwaiting position=1 level=4 estimate=none\n"
   })
 }
 
@@ -280,5 +280,22 @@ test "an agent is told their load, and how many are waiting for them" {
     expect sign_in("ann", "1 tech=5 en=5").ends_with("status full chats=1/1 waiting=1\n")
     expect send("ann", "end 1\n") == "ended 1\nok\nstatus resting chats=0/1 waiting=1\n"
     expect send("ann", "pause\n") == "ok\nstatus paused chats=0/1 waiting=1\n"
+  })
+}
+
+test "estimates come from chats that were finished, and not from those that were cut off" {
+  with_server(() => {
+    _ = sign_in("bob", "1 tech=5 en=5")
+    _ = open("a", "call tech en")
+    wait(30s)
+    close("bob")
+    _ = sign_in("ann", "1 tech=5 en=5")
+    wait(40s)
+    close("a")
+
+    // The first has only the breather to wait for. Each of the others has a chat and a breather.
+    expect open("b", "call tech en") == "ticket 2\nwaiting position=1 level=5 estimate=20\n"
+    expect open("c", "call tech en") == "ticket 3\nwaiting position=2 level=5 estimate=60\n"
+    expect open("d", "call tech en") == "ticket 4\nwaiting position=3 level=5 estimate=120\n"
   })
 }

@@ -58,7 +58,8 @@ pub fn Notice.line(self) -> Text {
     :hello(menu) => "hello topics={menu.topics.join(",")} languages={menu.languages.join(",")}\n"
     :ticket(ticket) => "ticket {Int(ticket)}\n"
     :welcome(name) => "welcome {name}\n"
-    :waiting(place) => "waiting position={place.position} level={place.bar}\n"
+    :waiting(place) =>
+      "waiting position={place.position} level={place.bar} estimate={seconds(place.estimate)}\n"
     :status(load) =>
       "status {load.availability.name} chats={load.chats}/{load.limit} waiting={load.waiting}\n"
     :connected(agent_name) => "connected {agent_name}\n"
@@ -73,4 +74,8 @@ pub fn Notice.line(self) -> Text {
     :error(refusal) => "error {refusal.name}\n"
     :bye(farewell) => "bye {farewell.name}\n"
   }
+}
+
+fn seconds(duration: Duration?) -> Text {
+  if duration is some(known) { "{known.seconds()}" } else { "none" }
 }

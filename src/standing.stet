@@ -1,9 +1,13 @@
 // Where everyone stands: each waiting customer's place in line, and each agent's load.
 import ./desk { Agent, AgentId, Call, Desk, Priority, Ticket }
+import ./estimate { Helper, Outlook, RecentChats }
 import ./policy { Level, Needs }
 
+// Estimates are rounded up to this, so that one that's counting down isn't news in every round.
+const estimate_step = 10s
+
 // `position` counts from 1, among the customers with the same needs.
-pub data Place { position: Int, bar: Level }
+pub data Place { position: Int, bar: Level, estimate: Duration? }
 
 pub type Availability = ready | full | resting | paused
 
@@ -61,14 +65,23 @@ fn loads_of(desk: Desk, lines: [Line], now: MonotonicTime) -> Map<AgentId, Load>
   loads
 }
 
-pub fn Standings.new(desk: Desk, now: MonotonicTime) -> Standings {
+pub fn Standings.new(desk: Desk, recent: RecentChats, now: MonotonicTime) -> Standings {
   lines = lines_of(desk)
   loads = loads_of(desk, lines, now)
   var places = Map<Ticket, Place>()
   for line in lines {
+    // An agent's time is split among their lines by how many are waiting in each.
+    helpers = line.team.map(((id, level)) => Helper {
+      agent: desk.agents[id],
+      level,
+      share: F64(line.calls.size) / F64(loads[id].waiting),
+    })
+
+    outlook = Outlook.new(desk.policy, helpers, recent.typical_length(line.needs.topic), now)
     for ahead, call in line.calls {
       waited = now - call.arrived
-      places[call.ticket] = Place { position: ahead + 1, bar: desk.policy.bar(waited) }
+      estimate = outlook.estimate(ahead + 1, waited)?.round_up(estimate_step)
+      places[call.ticket] = Place { position: ahead + 1, bar: desk.policy.bar(waited), estimate }
     }
   }
 

@@ -13,9 +13,23 @@ test "a position counts only the waiting calls with the same needs, and high pri
     desk.arrive(billing, :high, at(40s)),
   ]
 
-  Standings { places, loads } = Standings.new(desk, at(60s))
+  Standings { places, loads } = Standings.new(desk, RecentChats.new(), at(60s))
   expect places.size == 5
   expect tickets.map(ticket => places[ticket].position) == [2, 1, 1, 3, 1]
   expect tickets.map(ticket => places[ticket].bar) == [3, 4, 4, 4, 5]
   expect loads[agent] == Load { availability: :full, chats: 1, limit: 1, waiting: 4 }
+}
+
+test "an estimate allows for the other lines that an agent serves" {
+  var desk = new_desk(), recent = RecentChats.new()
+  recent.add("billing", 44s)
+  _ = desk.sign_in(profile(level: 5), at(0s))
+  _ = desk.arrive(billing, :normal, at(0s))
+  _ = desk.connect_waiting(at(0s))
+  other = desk.arrive(tech, :normal, at(0s))
+  ticket = desk.arrive(billing, :normal, at(0s))
+  expect Standings.new(desk, recent, at(0s)).places[ticket].estimate == 2m
+
+  _ = desk.end_call(other, at(0s))
+  expect Standings.new(desk, recent, at(0s)).places[ticket].estimate == 1m
 }

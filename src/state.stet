@@ -4,6 +4,7 @@ import rate_limit { Bucket, BucketLimit }
 import shared_state { SharedState, Table, Tx, Visitor }
 import ./command { AgentCommand, CustomerCommand }
 import ./desk { AgentId, Call, Desk, Priority, Profile, Ticket }
+import ./estimate { RecentChats }
 import ./notice { Farewell, Refusal }
 import ./outbox { Client, Outbox, Outboxes }
 import ./policy { Needs, Policy }
@@ -16,10 +17,11 @@ const customer_pace = BucketLimit { n: 2, per: 1s, burst: 20 }
 
 pub shared port Shared = SharedState<State>
 
-// Everyone at the desk has an outbox. The desk is frozen so that only the changes that edit it have
-// to copy it.
+// Everyone at the desk has an outbox. The large parts are frozen, so that only the changes that
+// edit one have to copy it.
 pub type State {
   desk: Frozen<Desk>,
+  recent: Frozen<RecentChats> = Frozen.of(RecentChats.new()),
   outboxes: Outboxes = Outboxes.new(),
   paces: Table<Ticket, Bucket> = Table(),
 }
@@ -124,7 +126,10 @@ fn State.end_call(edit self, edit tx: Tx, ticket: Ticket) {
   now = Clock.monotonic()
   call = @desk.edit_value(desk => desk.end_call(ticket, now)) else return
   @paces.remove(ticket)
-  if call.chat is some(chat) { @outboxes.tell(edit tx, :agent(chat.agent), :ended(ticket)) }
+  if call.chat is some(chat) {
+    @recent.edit_value(recent => recent.add(call.needs.topic, now - chat.started))
+    @outboxes.tell(edit tx, :agent(chat.agent), :ended(ticket))
+  }
 }
 
 fn State.sign_out(edit self, edit tx: Tx, id: AgentId) {
@@ -141,7 +146,7 @@ pub fn State.hold_round(edit self, edit tx: Tx) {
   connected = @desk.edit_value(desk => desk.connect_waiting(now))
   for call in connected { @introduce(edit tx, call) }
 
-  Standings { places, loads } = Standings.new(@desk, now)
+  Standings { places, loads } = Standings.new(@desk, @recent, now)
   for ticket, place in places {
     @outboxes.tell_standing(edit tx, :customer(ticket), :waiting(place))
   }

@@ -1,0 +1,76 @@
+import ./desk { ChatLimit }
+import ./samples { at, new_desk, profile }
+
+fn busy_agent(limit: ChatLimit = 1) -> Agent {
+  Agent {
+    profile: Frozen.of(profile(5, limit)),
+    last_turn: at(0s),
+    rests_until: at(0s),
+    chat_count: limit,
+  }
+}
+
+fn outlook(team: [(Agent, Level)], chat_length: Duration?) -> Outlook {
+  helpers = team.map(member => Helper { agent: member.0, level: member.1, share: 1.0 })
+  Outlook.new(new_desk().policy, helpers, chat_length, at(0s))
+}
+
+test "a topic goes by its own last twenty chats, or else by everyone's" {
+  var recent = RecentChats.new()
+  expect recent.typical_length("billing") is none
+  recent.add("billing", 21m)
+  for _ in 0..19 { recent.add("billing", 1m) }
+  expect recent.typical_length("billing") == 2m
+  expect recent.typical_length("tech") == 2m
+
+  recent.add("billing", 1m)
+  recent.add("tech", 1h)
+  expect recent.typical_length("billing") == 1m
+  expect recent.typical_length("tech") == 1h
+}
+
+test "busy seats share the line, and each takes a chat and a breather to come free" {
+  two_seats = outlook([(busy_agent(limit: 2), 5)], 105s)
+  expect [1, 2, 3].map(position => two_seats.estimate(position, 0s)) == [1m, 2m, 3m]
+}
+
+test "an estimate is the sooner of a busy expert and the bar dropping to a free agent" {
+  team: List<(Agent, Level)> = [(busy_agent(), 5), (Agent { ..busy_agent(), chat_count: 0 }, 2)]
+  expect outlook(team, each(10m, none)).estimate(1, waited: 20s) == 70s
+  expect outlook(team, 25s).estimate(1, waited: 20s) == 40s
+}
+
+test "an empty seat comes free when its agent's breather is over" {
+  resting = Agent { ..busy_agent(), chat_count: 0, rests_until: at(11s) }
+  expect outlook([(resting, 5)], 1m).estimate(1, 0s) == 11s
+}
+
+test "there's no estimate without an agent at work, or a chat to go by" {
+  paused = Agent { ..busy_agent(), chat_count: 0, is_paused: true }
+  expect outlook([], 1m).estimate(1, 1h) is none
+  expect outlook([(paused, 5)], 1m).estimate(1, 1h) is none
+  expect outlook([(busy_agent(), 5)], none).estimate(1, 1h) is none
+}
+
+type Chats = Int where 0 <= it <= 3
+
+test "an estimate is never negative, or shorter for someone further back" (
+  agents: List<(Level, Chats, u8)>,
+  chat_seconds: u8,
+  waited_seconds: u8,
+) {
+  var team: List<(Agent, Level)> = [(busy_agent(), 1)]
+  for (level, chat_count, rest) in agents {
+    team.push(
+      (Agent { ..busy_agent(limit: 3), chat_count, rests_until: at(1s * Int(rest)) }, level)
+    )
+  }
+
+  line = outlook(team, 1s * Int(chat_seconds))
+  var previous = 0s
+  for position in 1..=20 {
+    estimate = line.estimate(position, 1s * Int(waited_seconds)) else panic("there's no estimate")
+    expect estimate >= previous
+    previous = estimate
+  }
+}
