@@ -6,11 +6,12 @@ import server/config { Tokens }
 import ./desk { Priority }
 import ./notice { Refusal }
 
-pub data Access { agents: Tokens, priority_codes: Tokens }
+pub data Access { agents: Tokens, supervisors: Tokens, priority_codes: Tokens }
 
 pub fn Access.from_env() -> Access {
   Access {
     agents: config.tokens_from_env("AGENT_TOKENS"),
+    supervisors: config.tokens_from_env("SUPERVISOR_TOKENS"),
     priority_codes: if settings.has("PRIORITY_CODES") {
       config.tokens_from_env("PRIORITY_CODES")
     } else {

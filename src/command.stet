@@ -8,9 +8,11 @@ import ./policy { Level, Needs, Skills }
 pub type Opening =
   | call(needs: Needs, priority_code: Text?)
   | agent(token: Text, limit: ChatLimit, skills: Skills)
+  | supervisor(token: Text)
 
 pub type CustomerCommand = say(Message) | quit
 pub type AgentCommand = say(ticket: Ticket, message: Message) | end(Ticket) | pause | resume | quit
+pub type SupervisorCommand = report | quit
 
 pub fn Opening.parse(line: [u8], menu: Menu) -> Opening fails Refusal {
   text = line.utf8() else fail Refusal.bad_command
@@ -19,6 +21,7 @@ pub fn Opening.parse(line: [u8], menu: Menu) -> Opening fails Refusal {
     ["call", topic, language] => :call(parse_needs(topic, language, menu), none)
     ["call", topic, language, code] => :call(parse_needs(topic, language, menu), code)
     ["agent", token, limit, ..] => :agent(token, parse_limit(limit), parse_skills(words[3..], menu))
+    ["supervisor", token] => :supervisor(token)
     else => fail Refusal.bad_command
   }
 }
@@ -78,6 +81,10 @@ pub fn AgentCommand.parse(line: [u8]) -> AgentCommand fails Refusal {
     ("quit", "") => :quit
     else => fail Refusal.bad_command
   }
+}
+
+pub fn SupervisorCommand.parse(line: [u8]) -> SupervisorCommand? {
+  SupervisorCommand.from_name(try line.trim().utf8())
 }
 
 fn parse_ticket(word: Str) -> Ticket fails Refusal {

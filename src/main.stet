@@ -37,7 +37,7 @@ fn main() {
     breather: options.breather,
   }
 
-  with Shared = state.new(policy) {
+  with Shared = state.new(policy, menu.topics) {
     has_listened = listener.serve(
       options.listen.host,
       options.listen.port,

@@ -12,6 +12,7 @@ fn with_server(scene: fn()) {
     settings: [
       "--listen=127.0.0.1:8090", "--topics=billing,tech", "--languages=en,es",
       "AGENT_TOKENS=ann:ann-0123456789abcdef,bob:bob-0123456789abcdef",
+      "SUPERVISOR_TOKENS=sue:sue-0123456789abcdef",
       "PRIORITY_CODES=gold:gold-0123456789abcdef",
     ],
     scene,
@@ -297,5 +298,46 @@ test "estimates come from chats that were finished, and not from those that were
     expect open("b", "call tech en") == "ticket 2\nwaiting position=1 level=5 estimate=20\n"
     expect open("c", "call tech en") == "ticket 3\nwaiting position=2 level=5 estimate=60\n"
     expect open("d", "call tech en") == "ticket 4\nwaiting position=3 level=5 estimate=120\n"
+  })
+}
+
+test "a supervisor sees the waits and the abandoned calls by topic" {
+  with_server(() => {
+    expect open("sue", "supervisor sue-0123456789abcdef") == "welcome sue\n"
+    for customer in ["a", "b", "c", "d", "e"] { _ = open(customer, "call tech en") }
+    wait(10s)
+    close("b")  // After 12 s.
+    wait(10s)
+    _ = send("c", "quit\n")  // After 21.5 s.
+    _ = sign_in("ann", "1 tech=5 en=5")
+
+    expect send("sue", "report\n")
+      == "topic billing waiting=0 longest_wait=none chatting=0"
+        + " answered=0 answered_after=none abandoned=0 abandoned_after=none\n"
+        + "topic tech waiting=2 longest_wait=21 chatting=1"
+        + " answered=1 answered_after=22 abandoned=2 abandoned_after=16\nok\n"
+    expect send("sue", "end 1\nquit\n") == "error bad_command\nbye quit\n<closed>"
+  })
+}
+
+test "a dropped call is answered only once, and is abandoned only if it ends while waiting" {
+  with_server(() => {
+    _ = sign_in("ann", "2 tech=5 en=5")
+    for customer in ["a", "b"] { _ = open(customer, "call tech en") }
+    close("ann")
+    _ = sign_in("bob", "1 tech=5 en=5")
+    for customer in ["a", "b"] { _ = send(customer, "quit\n") }
+    expect open("sue", "supervisor sue-0123456789abcdef\nreport").contains(
+      "tech waiting=0 longest_wait=none chatting=0 answered=2 answered_after=0 abandoned=1"
+    )
+  })
+}
+
+test "a token is good for only its own role" {
+  with_server(() => {
+    expect open("a", "supervisor ann-0123456789abcdef\nreport") == "error bad_token\n<closed>"
+    expect open("b", "supervisor gold-0123456789abcdef") == "error bad_token\n<closed>"
+    expect sign_in("gold", "1 tech=5 en=5") == "error bad_token\n<closed>"
+    expect sign_in("sue", "1 tech=5 en=5") == "error bad_token\n<closed>"
   })
 }

@@ -1,6 +1,7 @@
 // The lines that the server sends.
 import ./desk { Call, Ticket }
 import ./menu { Menu }
+import ./report { TopicReport }
 import ./standing { Load, Place }
 
 // With a control character, such as CR, a message could pass for another line or take over the
@@ -49,6 +50,7 @@ pub type Notice =
   | from_customer(ticket: Ticket, message: Message)
   | requeued
   | ended(Ticket)
+  | topic(name: Text, report: TopicReport)
   | ok
   | error(Refusal)
   | bye(Farewell)
@@ -70,10 +72,20 @@ pub fn Notice.line(self) -> Text {
     :from_customer(ticket, message) => "message {Int(ticket)} {message}\n"
     :requeued => "requeued\n"
     :ended(ticket) => "ended {Int(ticket)}\n"
+    :topic(name, report) => topic_line(name, report)
     :ok => "ok\n"
     :error(refusal) => "error {refusal.name}\n"
     :bye(farewell) => "bye {farewell.name}\n"
   }
+}
+
+fn topic_line(name: Str, report: TopicReport) -> Text {
+  answered = report.outcomes.answered
+  abandoned = report.outcomes.abandoned
+  "topic {name} waiting={report.waiting} longest_wait={seconds(report.longest_wait)}"
+    + " chatting={report.chatting}"
+    + " answered={answered.count} answered_after={seconds(answered.average())}"
+    + " abandoned={abandoned.count} abandoned_after={seconds(abandoned.average())}\n"
 }
 
 fn seconds(duration: Duration?) -> Text {

@@ -8,6 +8,7 @@ import ./estimate { RecentChats }
 import ./notice { Farewell, Refusal }
 import ./outbox { Client, Outbox, Outboxes }
 import ./policy { Needs, Policy }
+import ./report { History, TopicReport }
 import ./standing { Standings }
 
 const max_calls = 5000
@@ -21,6 +22,7 @@ pub shared port Shared = SharedState<State>
 // edit one have to copy it.
 pub type State {
   desk: Frozen<Desk>,
+  history: Frozen<History>,
   recent: Frozen<RecentChats> = Frozen.of(RecentChats.new()),
   outboxes: Outboxes = Outboxes.new(),
   paces: Table<Ticket, Bucket> = Table(),
@@ -31,8 +33,9 @@ fn State.visit_tables(edit self, edit visitor: Visitor) {
   @paces.visit(edit visitor)
 }
 
-pub fn new(policy: Policy) -> SharedState<State> {
-  shared_state.new(State { desk: Frozen.of(Desk.new(policy)) }, State.visit_tables)
+pub fn new(policy: Policy, topics: [Text]) -> SharedState<State> {
+  state = State { desk: Frozen.of(Desk.new(policy)), history: Frozen.of(History.new(topics)) }
+  shared_state.new(state, State.visit_tables)
 }
 
 pub fn State.call(edit self, edit tx: Tx, needs: Needs, priority: Priority) -> Client
@@ -129,6 +132,8 @@ fn State.end_call(edit self, edit tx: Tx, ticket: Ticket) {
   if call.chat is some(chat) {
     @recent.edit_value(recent => recent.add(call.needs.topic, now - chat.started))
     @outboxes.tell(edit tx, :agent(chat.agent), :ended(ticket))
+  } else {
+    @history.edit_value(history => history.add_abandoned(call, now))
   }
 }
 
@@ -156,8 +161,13 @@ pub fn State.hold_round(edit self, edit tx: Tx) {
 
 fn State.introduce(edit self, edit tx: Tx, call: Call) {
   chat = call.chat else panic("a call that was just connected has a chat")
+  @history.edit_value(history => history.add_answered(call, chat.started))
   @outboxes.tell(edit tx, :customer(call.ticket), :connected(@desk.agents[chat.agent].profile.name))
   @outboxes.tell(edit tx, :agent(chat.agent), :chat(call, chat.started - call.arrived))
+}
+
+pub fn State.report(self) -> Map<Text, TopicReport> {
+  @history.report(@desk.calls, Clock.monotonic())
 }
 
 pub fn State.has_output(self, client: Client) -> Bool { @outboxes.has_text(client) }

@@ -4,7 +4,7 @@ import shared_state
 import tasks
 import server/listener { Connection }
 import ./access { Access, verify }
-import ./command { Opening }
+import ./command { Opening, SupervisorCommand }
 import ./desk { Profile }
 import ./menu { Menu }
 import ./notice { Farewell, Notice, Refusal }
@@ -32,6 +32,8 @@ pub fn handle_connection(edit connection: Connection, menu: Menu, access: Access
 }
 
 fn serve(edit connection: Connection, opening: Opening, access: Access) {
+  // People may sit in silence for as long as they like. TCP keepalive drops a dead connection.
+  connection.idle_timeout = forever
   client = match opening {
     :call(needs, code) => {
       priority = access.priority_of(connection.socket, code)
@@ -40,6 +42,10 @@ fn serve(edit connection: Connection, opening: Opening, access: Access) {
     :agent(token, limit, skills) => {
       profile = Profile { name: verify(connection.socket, token, access.agents), limit, skills }
       shared_state.change(Shared, (state, tx) => state.sign_in(edit tx, profile))
+    }
+    :supervisor(token) => {
+      name = verify(connection.socket, token, access.supervisors)
+      return supervise(edit connection, name)
     }
   }
 
@@ -55,9 +61,6 @@ fn disconnect(client: Client) {
 
 fn converse(edit connection: Connection, session: Session) {
   client = session.client
-
-  // People may sit in silence for as long as they like. TCP keepalive drops a dead connection.
-  connection.idle_timeout = forever
   loop {
     outbox = shared_state.change(Shared, (state, _) => state.collect_output(client))
     connection.send(outbox.text)
@@ -71,6 +74,23 @@ fn converse(edit connection: Connection, session: Session) {
     ) else continue
 
     shared_state.change(Shared, (state, tx) => state.handle_line(edit tx, client, line))
+  }
+}
+
+// A supervisor is sent only what they ask for, so they need no outbox.
+fn supervise(edit connection: Connection, name: Str) {
+  connection.send(Notice.welcome(name).line())
+  loop {
+    connection.mark_idle()
+    match SupervisorCommand.parse(connection.read_line(max_line_size)) {
+      some(:report) => {
+        reports = shared_state.read(Shared, state => state.report())
+        for topic, report in reports { connection.send(Notice.topic(topic, report).line()) }
+        connection.send(Notice.ok.line())
+      }
+      some(:quit) => return connection.send(Notice.bye(:quit).line())
+      none => connection.send(Notice.error(:bad_command).line())
+    }
   }
 }
 
