@@ -63,6 +63,17 @@ pub type Desk {
       @calls[i].ticket < @calls[j].ticket and @calls[i].arrived <= @calls[j].arrived
     }
   }
+  // Whichever method starts a chat, it leaves no earlier customer like that one waiting.
+  claim every method {
+    every later in @calls {
+      later.is_waiting() or (old @calls).has(later) or every call in @calls {
+        if call.is_waiting() and call.needs == later.needs and call.priority == later.priority {
+          call.arrived >= later.arrived and call.ticket > later.ticket
+        }
+      }
+    }
+  }
+  // No ticket or agent's id is given out twice.
   claim every call in @calls { Int(call.ticket) <= @tickets_issued }
   claim every id, _ in @agents { Int(id) <= @sign_ins }
 
@@ -157,6 +168,14 @@ pub fn Desk.sign_out(edit self, id: AgentId) -> List<Ticket> {
 
 // Whether this agent could start a chat with this customer now.
 fn can_take(policy: Policy, agent: Agent, call: Call, now: MonotonicTime) -> Bool {
+  claim result
+    == (agent.chat_count < agent.profile.limit
+      and agent.rests_until <= now
+      and not agent.is_paused
+      and policy.speaks(agent.profile.skills, call.needs)
+      and agent.profile.skills.topics.get(call.needs.topic) is some(level)
+      and now - call.arrived >= policy.step * (5 - level))
+
   agent.is_free(now) and policy.accepts(agent.profile.skills, call.needs, now - call.arrived)
 }
 
@@ -213,6 +232,10 @@ spec fn nobody_passed_over(was: [Call], calls: [Call]) -> Bool {
 // Starts a chat for the call at this position, and returns false if nobody can take it.
 fn Desk.try_to_connect(edit self, at: Size, now: MonotonicTime) -> Bool {
   require at < @calls.size and @calls[at].is_waiting()
+  proved require every call in @calls[..at] {
+    not call.is_waiting() or call.needs != @calls[at].needs or call.priority != @calls[at].priority
+  }
+
   claim only_connected(old self, self, now)
   claim every i, call in @calls {
     if i != at or not result { call == (old @calls)[i] }
@@ -249,18 +272,14 @@ fn Desk.connect_priority(edit self, priority: Priority, now: MonotonicTime) -> L
     }
 
     invariant every i in 0..at {
-      if @calls[i].priority == priority and @calls[i].is_waiting() { unmet.has(@calls[i].needs) }
+      if @calls[i].priority == priority and @calls[i].is_waiting() {
+        unmet.has(@calls[i].needs) and @nobody_can_take(@calls[i], now)
+      }
     }
 
     invariant nobody_passed_over(old @calls, @calls)
-    invariant every i, call in @calls {
-      if (if i < at {
-        call.priority == priority and call.is_waiting()
-      } else {
-        unmet.has(call.needs)
-      }) {
-        @nobody_can_take(call, now)
-      }
+    invariant every i in at..@calls.size {
+      if unmet.has(@calls[i].needs) { @nobody_can_take(@calls[i], now) }
     }
 
     call = @calls[at]
