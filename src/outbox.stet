@@ -6,24 +6,19 @@ import ./desk { AgentId, Ticket }
 import ./notice { Notice }
 
 const max_outbox_size = 1 << 20
-const customer_told = tasks.Notify.new()
-const agent_told = tasks.Notify.new()
 
 pub type Client = customer(Ticket) | agent(AgentId)
 
-// The key that's woken when a line is added to this client's outbox.
-pub fn Client.notify(self) -> tasks.Notify {
-  match self {
-    :customer(ticket) => customer_told.derive(Int(ticket))
-    :agent(id) => agent_told.derive(Int(id))
-  }
-}
+// Each connection has a bell of its own, which is rung when a line is added to its outbox.
+pub type Bell = tasks.Notify
 
 // If `is_last` is set, the text ends with a `bye`, and the connection closes once that's sent.
 pub data Outbox { text: Text = "", is_last: Bool = false }
 
 pub type Outboxes {
   by_client: Table<Client, Outbox> = Table(),
+  bells: Table<Client, Bell> = Table(),
+  clients: Table<Bell, Client> = Table(),
   standings_told: Table<Client, Notice> = Table(),
 }
 
@@ -31,13 +26,23 @@ pub fn Outboxes.new() -> Outboxes { Outboxes {} }
 
 pub fn Outboxes.visit(edit self, edit visitor: Visitor) {
   @by_client.visit(edit visitor)
+  @bells.visit(edit visitor)
+  @clients.visit(edit visitor)
   @standings_told.visit(edit visitor)
 }
 
-pub fn Outboxes.open(edit self, client: Client) { @by_client.put(client, Outbox {}) }
+pub fn Outboxes.open(edit self, client: Client, bell: Bell) {
+  @by_client.put(client, Outbox {})
+  @bells.put(client, bell)
+  @clients.put(bell, client)
+}
+
+pub fn Outboxes.client_with(self, bell: Bell) -> Client? { @clients.get(bell) }
 
 pub fn Outboxes.remove(edit self, client: Client) {
   @by_client.remove(client)
+  @clients.remove(@bells.at(client))
+  @bells.remove(client)
   @forget_standing(client)
 }
 
@@ -51,7 +56,7 @@ pub fn Outboxes.tell(edit self, edit tx: Tx, client: Client, notice: Notice) {
   is_full = outbox.text.size >= max_outbox_size
   outbox.text.add(if is_full { Notice.bye(:too_slow).line() } else { notice.line() })
   outbox.is_last = is_full or notice is :bye(_)
-  tx.wake_all(client.notify())
+  tx.wake_all(@bells.at(client))
 }
 
 // Tells a client where they stand, unless that's what they were last told.
@@ -70,7 +75,7 @@ pub fn Outboxes.collect(edit self, client: Client) -> Outbox {
 test "a client that falls far behind is told so, and then nothing more" {
   var outboxes = Outboxes.new(), tx = Tx.for_test()
   client = Client.agent(AgentId(1))
-  outboxes.open(client)
+  outboxes.open(client, Bell.new())
   for _ in 0..100_000 { outboxes.tell(edit tx, client, :error(:bad_command)) }
 
   outbox = outboxes.collect(client)

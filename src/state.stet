@@ -6,7 +6,7 @@ import ./command { AgentCommand, CustomerCommand }
 import ./desk { AgentId, Call, Desk, Priority, Profile, Ticket }
 import ./estimate { RecentChats }
 import ./notice { Farewell, Refusal }
-import ./outbox { Client, Outbox, Outboxes }
+import ./outbox { Bell, Client, Outbox, Outboxes }
 import ./policy { Needs, Policy }
 import ./report { History, TopicReport }
 import ./standing { Standings }
@@ -38,27 +38,27 @@ pub fn new(policy: Policy, topics: [Text]) -> SharedState<State> {
   shared_state.new(state, State.visit_tables)
 }
 
-pub fn State.call(edit self, edit tx: Tx, needs: Needs, priority: Priority) -> Client
+pub fn State.call(edit self, edit tx: Tx, bell: Bell, needs: Needs, priority: Priority) -> Client
     fails Refusal {
   if @desk.calls.size >= max_calls { fail Refusal.line_full }
   now = Clock.monotonic()
   ticket = @desk.edit_value(desk => desk.arrive(needs, priority, now))
   @paces.put(ticket, Bucket.full(customer_pace, now))
-  @outboxes.open(:customer(ticket))
+  @outboxes.open(:customer(ticket), bell)
   @outboxes.tell(edit tx, :customer(ticket), :ticket(ticket))
   :customer(ticket)
 }
 
 // A sign-in replaces any earlier one by the same agent, whose connection may be dead without our
 // knowing it yet. That also keeps one person from having two limits.
-pub fn State.sign_in(edit self, edit tx: Tx, profile: Profile) -> Client {
+pub fn State.sign_in(edit self, edit tx: Tx, bell: Bell, profile: Profile) -> Client {
   if @desk.agent_named(profile.name) is some(earlier) {
     @dismiss(edit tx, :agent(earlier), :replaced)
   }
 
   now = Clock.monotonic()
   id = @desk.edit_value(desk => desk.sign_in(profile, now))
-  @outboxes.open(:agent(id))
+  @outboxes.open(:agent(id), bell)
   @outboxes.tell(edit tx, :agent(id), :welcome(profile.name))
   :agent(id)
 }
@@ -112,8 +112,9 @@ fn State.dismiss(edit self, edit tx: Tx, client: Client, farewell: Farewell) {
   @outboxes.tell(edit tx, client, :bye(farewell))
 }
 
-// Forgets a client whose connection has ended. It's safe to repeat.
-pub fn State.disconnect(edit self, edit tx: Tx, client: Client) {
+// Forgets the client, if any, on a connection that has ended. It's safe to repeat.
+pub fn State.disconnect(edit self, edit tx: Tx, bell: Bell) {
+  client = @outboxes.client_with(bell) else return
   @leave_desk(edit tx, client)
   @outboxes.remove(client)
 }

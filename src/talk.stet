@@ -8,7 +8,7 @@ import ./command { Opening, SupervisorCommand }
 import ./desk { Profile }
 import ./menu { Menu }
 import ./notice { Farewell, Notice, Refusal }
-import ./outbox { Client }
+import ./outbox { Bell, Client }
 import ./state { Shared }
 
 const max_line_size = 2048
@@ -34,14 +34,22 @@ pub fn handle_connection(edit connection: Connection, menu: Menu, access: Access
 fn serve(edit connection: Connection, opening: Opening, access: Access) {
   // People may sit in silence for as long as they like. TCP keepalive drops a dead connection.
   connection.idle_timeout = forever
+
+  // This comes first, since the task can be stopped between a change and the line after it.
+  session = Session { bell: Bell.new() }
+  bell = session.bell
   client = match opening {
     :call(needs, code) => {
       priority = access.priority_of(connection.socket, code)
-      shared_state.change(Shared, (state, tx) => state.call(edit tx, needs, priority))
+      in_own_heap(
+        () => shared_state.change(Shared, (state, tx) => state.call(edit tx, bell, needs, priority))
+      )
     }
     :agent(token, limit, skills) => {
       profile = Profile { name: verify(connection.socket, token, access.agents), limit, skills }
-      shared_state.change(Shared, (state, tx) => state.sign_in(edit tx, profile))
+      in_own_heap(
+        () => shared_state.change(Shared, (state, tx) => state.sign_in(edit tx, bell, profile))
+      )
     }
     :supervisor(token) => {
       name = verify(connection.socket, token, access.supervisors)
@@ -49,18 +57,26 @@ fn serve(edit connection: Connection, opening: Opening, access: Access) {
     }
   }
 
-  converse(edit connection, Session { client })
+  converse(edit connection, session, client)
 }
 
 // However a connection ends, even in a panic, its client leaves the desk.
-unique type Session { client: Client } cleanup disconnect(client)
+unique type Session { bell: Bell } cleanup disconnect(bell)
 
-fn disconnect(client: Client) {
-  shared_state.change(Shared, (state, tx) => state.disconnect(edit tx, client))
+fn disconnect(bell: Bell) {
+  shared_state.change(Shared, (state, tx) => state.disconnect(edit tx, bell))
 }
 
-fn converse(edit connection: Connection, session: Session) {
-  client = session.client
+// Runs a change that may copy the desk, in a task with a heap of its own. A connection's heap would
+// hold on to that much memory for a while, and a burst of callers would use up the server's.
+fn in_own_heap<R: Copy + Owned>(change: concurrent fn() -> R fails Refusal) -> R {
+  tasks.isolated(change) catch tasks.StopReport(why) {
+    Log.line("a change was stopped: {why}")
+    fail listener.EndReason.aborted
+  }
+}
+
+fn converse(edit connection: Connection, session: Session, client: Client) {
   loop {
     outbox = shared_state.change(Shared, (state, _) => state.collect_output(client))
     connection.send(outbox.text)
@@ -69,11 +85,13 @@ fn converse(edit connection: Connection, session: Session) {
     connection.mark_idle()
     line = connection.read_line_or(
       max_line_size,
-      client.notify(),
+      session.bell,
       () => shared_state.read(Shared, state => state.has_output(client)),
     ) else continue
 
-    shared_state.change(Shared, (state, tx) => state.handle_line(edit tx, client, line))
+    in_own_heap(
+      () => shared_state.change(Shared, (state, tx) => state.handle_line(edit tx, client, line))
+    )
   }
 }
 
