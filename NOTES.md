@@ -14,3 +14,18 @@
 5. I get a less expert agent only once I've waited for a better one, and I'm not left waiting while an agent who is good enough is free.
 6. As an agent, I get no new chat during my breather.
 7. What I say goes only to the other person in my chat.
+
+## Other rules
+- Matches are made, and standings sent, four times a second.
+- Calls are offered to agents by priority and then by arrival, across all topics and languages. One that nobody can take holds up only those with the same needs.
+- A customer holds out for an expert even if none is signed in. An agent never gets a topic that they didn't list.
+- Of the agents who could take a call, it goes to the one with the highest level in the topic, then in the language, then the fewest chats, and then the one who has gone longest without a new chat.
+- A dropped customer's wait counts from their first arrival, including the time in the chat, both for the bar and in reports. Their next agent isn't shown what was said.
+- Closing a connection, or just its sending side, is the same as `quit`. One that dies silently is noticed after 100 to 200 seconds.
+- An agent's new sign-in replaces their old one, whose customers go back in line. It starts with no breather and no pause.
+- A call is abandoned if it ends while it's waiting. It's answered only once, so a call that's dropped and then given up counts as both.
+- An estimate goes by the topic's last 20 finished chats, or the desk's if the topic has had none. It allows for the bar, for breathers and for the agents' other lines, and is rounded up to 10 seconds. It's `none` if no agent at work suits the call, or if a chat has to end first and none ever has.
+- A message can't be empty, or hold control characters (including tabs) or marks that change the direction of text. Spaces around it are dropped.
+- A customer can send 20 messages in a burst, and then two a second. Further ones are refused.
+- The desk holds 5,000 calls, waiting or in chats. A chat limit is from 1 to 20, and a client's line is at most 2,048 bytes.
+- A client is disconnected if it's silent for a minute before its first line, falls 1 MB behind in reading, or blocks a write for a minute.
