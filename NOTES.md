@@ -28,4 +28,4 @@
 - A message can't be empty, or hold control characters (including tabs) or marks that change the direction of text. Spaces around it are dropped.
 - A customer can send 20 messages in a burst, and then two a second. Further ones are refused.
 - The desk holds 5,000 calls, waiting or in chats. A chat limit is from 1 to 20, and a client's line is at most 2,048 bytes.
-- A client is disconnected if it's silent for a minute before its first line, falls 1 MB behind in reading, or blocks a write for a minute.
+- A client is disconnected if it's silent for a minute before its first line, falls 1 MB behind in reading, or blocks a write for a minute. One that's 1 MB behind leaves the desk at the start of the next round, without waiting for its connection to close.

@@ -231,6 +231,60 @@ test "a customer can't flood an agent" {
   })
 }
 
+fn longest_say(prefix: Str) -> Text { "{prefix.pad_end(2048, 'x')}\n" }
+
+// Has ann's 19 customers send her 1.5 MB that she doesn't read, and returns all that each heard.
+fn bury_ann() -> List<Text> {
+  _ = sign_in("ann", "20 tech=5 en=5")
+  for i in 0..19 { _ = open("c{i}", "call tech en") }
+  burst = longest_say("say ").repeat(20)
+  _ = tasks.map_index(19, i => send("c{i}", burst))
+  wait(10s)
+  tasks.map_index(19, i => send("c{i}", burst))
+}
+
+test "an agent who is too slow drops at once, and their customers return to their places" {
+  with_server(() => {
+    for i, heard in bury_ann() {
+      expect heard.ends_with("requeued\nwaiting position={i + 1} level=5 estimate=none\n")
+    }
+
+    // Her connection is still open, and she had a seat to spare.
+    expect send("c0", "say Hello?\n") == "error no_such_chat\n"
+    expect open("late", "call tech en") == "ticket 20\nwaiting position=20 level=5 estimate=none\n"
+    expect sign_in("bob", "1 tech=5 en=5")
+      .contains("chat 1 topic=tech language=en priority=normal waited=21\n")
+
+    // When it does close, that doesn't disturb the new chat.
+    expect receive("ann").ends_with("x\nbye too_slow\n<closed>")
+    expect receive("c0") == "connected bob\n"
+  })
+}
+
+test "a customer who is too slow loses their chat at once, which frees the agent" {
+  with_server(() => {
+    _ = sign_in("ann", "1 tech=5 en=5")
+    _ = open("a", "call tech en")
+    _ = receive("ann")
+    expect send("ann", longest_say("say 1 ").repeat(1100))
+      .ends_with("ended 1\nstatus resting chats=0/1 waiting=0\n")
+    expect receive("a").ends_with("x\nbye too_slow\n<closed>")
+    expect receive("ann") == ""
+  })
+}
+
+test "an agent who reads nothing for a minute drops" {
+  with_server(() => {
+    _ = sign_in("ann", "5 tech=5 en=5")
+    for i in 0..5 { _ = open("c{i}", "call tech en") }
+    _ = tasks.map_index(5, i => send("c{i}", longest_say("say ").repeat(20)))
+    wait(58s)
+    expect receive("c0") == ""
+    wait(2s)
+    expect receive("c0") == "requeued\nwaiting position=1 level=3 estimate=none\n"
+  })
+}
+
 test "an agent gets a breather, whoever ended the chat" {
   (ender, line) = each(("ann", "end 1\n"), ("a", "quit\n"))
   with_server(() => {

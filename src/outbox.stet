@@ -1,6 +1,6 @@
 // What each client has yet to be sent. Only a client's own task writes to its socket, so its lines
 // stay in order and a slow reader delays nobody else.
-import shared_state { Table, Tx, Visitor }
+import shared_state { Queue, Table, Tx, Visitor }
 import tasks
 import ./desk { AgentId, Ticket }
 import ./notice { Notice }
@@ -20,6 +20,7 @@ pub type Outboxes {
   bells: Table<Client, Bell> = Table(),
   clients: Table<Bell, Client> = Table(),
   standings_told: Table<Client, Notice> = Table(),
+  overflowed: Queue<Client> = Queue(),
 }
 
 pub fn Outboxes.new() -> Outboxes { Outboxes {} }
@@ -29,6 +30,7 @@ pub fn Outboxes.visit(edit self, edit visitor: Visitor) {
   @bells.visit(edit visitor)
   @clients.visit(edit visitor)
   @standings_told.visit(edit visitor)
+  @overflowed.visit(edit visitor)
 }
 
 pub fn Outboxes.open(edit self, client: Client, bell: Bell) {
@@ -56,8 +58,12 @@ pub fn Outboxes.tell(edit self, edit tx: Tx, client: Client, notice: Notice) {
   is_full = outbox.text.size >= max_outbox_size
   outbox.text.add(if is_full { Notice.bye(:too_slow).line() } else { notice.line() })
   outbox.is_last = is_full or notice is :bye(_)
+  if is_full { @overflowed.push_back(client) }
   tx.wake_all(@bells.at(client))
 }
+
+// Returns, just once, each client who has been told `bye too_slow`.
+pub fn Outboxes.next_overflowed(edit self) -> Client? { @overflowed.pop_front() }
 
 // Tells a client where they stand, unless that's what they were last told.
 pub fn Outboxes.tell_standing(edit self, edit tx: Tx, client: Client, standing: Notice) {
@@ -81,4 +87,6 @@ test "a client that falls far behind is told so, and then nothing more" {
   outbox = outboxes.collect(client)
   expect outbox.is_last and outbox.text.ends_with("error bad_command\nbye too_slow\n")
   expect outbox.text.size < max_outbox_size + 100
+  expect outboxes.next_overflowed() == client
+  expect outboxes.next_overflowed() is none
 }

@@ -148,6 +148,10 @@ fn State.sign_out(edit self, edit tx: Tx, id: AgentId) {
 
 // Starts every chat that can start now, and then tells everyone whose standing has changed.
 pub fn State.hold_round(edit self, edit tx: Tx) {
+  // A client who is too slow hears nothing more, but their connection lasts until they've read what
+  // came before. So they can't keep their chats, or get new ones, until it closes.
+  while @outboxes.next_overflowed() is some(client) { @leave_desk(edit tx, client) }
+
   now = Clock.monotonic()
   connected = @desk.edit_value(desk => desk.connect_waiting(now))
   for call in connected { @introduce(edit tx, call) }
