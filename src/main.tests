@@ -1,22 +1,20 @@
 // These tests run the real main on a simulated network and clock.
 import tasks
-import server/scenarios { checkpoint, close, send_sigterm, wait, write_bytes_until }
+import server/scenarios { checkpoint, close, run_command, send_sigterm, wait, write_bytes_until }
 
 with scenarios
 
 const hello = "hello topics=billing,tech languages=en,es\n"
 
-fn with_server(scene: fn()) {
-  scenarios.run(
-    main,
-    settings: [
-      "--listen=127.0.0.1:8090", "--topics=billing,tech", "--languages=en,es",
-      "AGENT_TOKENS=ann:ann-0123456789abcdef,bob:bob-0123456789abcdef",
-      "SUPERVISOR_TOKENS=sue:sue-0123456789abcdef",
-      "PRIORITY_CODES=gold:gold-0123456789abcdef",
-    ],
-    scene,
-  )
+const tokens: List<Str> = [
+  "AGENT_TOKENS=ann:ann-0123456789abcdef,bob:bob-0123456789abcdef",
+  "SUPERVISOR_TOKENS=sue:sue-0123456789abcdef",
+  "PRIORITY_CODES=gold:gold-0123456789abcdef",
+]
+
+fn with_server(options: [Str] = [], scene: fn()) {
+  usual: List<Str> = ["--listen=127.0.0.1:8090", "--topics=billing,tech", "--languages=en,es"]
+  scenarios.run(main, settings: usual + tokens + options, scene)
 }
 
 // Sends bytes on the named connection, and returns what arrives in the next half second. That ends
@@ -393,5 +391,79 @@ test "a token is good for only its own role" {
     expect open("b", "supervisor gold-0123456789abcdef") == "error bad_token\n<closed>"
     expect sign_in("gold", "1 tech=5 en=5") == "error bad_token\n<closed>"
     expect sign_in("sue", "1 tech=5 en=5") == "error bad_token\n<closed>"
+  })
+}
+
+test "--step sets how long each level is held" {
+  with_server(["--step=4s"], () => {
+    _ = sign_in("ann", "1 tech=2 en=5")
+    _ = open("a", "call tech en")
+    wait(12s)
+    expect receive("a")
+      == "waiting position=1 level=5 estimate=10\n"
+        + "waiting position=1 level=4 estimate=10\n"
+        + "waiting position=1 level=3 estimate=10\n"
+        + "connected ann\n"
+    expect receive("ann").contains("chat 1 topic=tech language=en priority=normal waited=12\n")
+  })
+}
+
+test "--language-level sets the level that no wait lowers" {
+  (needed, level) = (each(1..=5), each(1..=5))
+  with_server(["--language-level={needed}", "--step=1s"], () => {
+    _ = sign_in("ann", "1 tech=5 en={level}")
+    heard = open("a", "call tech en")
+    wait(10s)
+    expect (heard + receive("a")).contains("connected") == (level >= needed)
+  })
+}
+
+test "--breather sets how long an agent rests" {
+  breather = each(2s, 40s)
+  with_server(["--breather={breather}"], () => {
+    _ = sign_in("ann", "1 tech=5 en=5")
+    _ = open("a", "call tech en")
+    _ = open("b", "call tech en")
+    _ = send("ann", "end 1\n")
+    wait(breather - 1.5s)
+    expect not receive("b").contains("connected")
+    wait(1s)
+    expect receive("b").ends_with("connected ann\n")
+  })
+}
+
+test "with no step and no breather, a novice takes one call after another" {
+  with_server(["--step=0s", "--breather=0s"], () => {
+    _ = sign_in("ann", "1 tech=1 en=5")
+    expect open("a", "call tech en") == "ticket 1\nconnected ann\n"
+    expect open("b", "call tech en") == "ticket 2\nwaiting position=1 level=1 estimate=none\n"
+    close("a")
+    expect receive("b") == "connected ann\n"
+  })
+}
+
+test "a step and a breather of years don't stop the rounds" {
+  with_server(["--step=100000h", "--breather=100000h"], () => {
+    _ = sign_in("ann", "1 tech=5 en=5")
+    _ = sign_in("bob", "1 tech=1 en=5 billing=5")
+    _ = open("a", "call tech en")
+    close("a")
+    expect open("b", "call tech en") == "ticket 2\nwaiting position=1 level=5 estimate=360000000\n"
+    expect open("c", "call billing en") == "ticket 3\nconnected bob\n"
+  })
+}
+
+test "the server doesn't start with a bad option" {
+  (options, complaint) = each(
+    ("--topics=tech --step=-1s", "--step"),
+    ("--topics=tech --breather=-1s", "--breather"),
+    ("--topics=tech --language-level=0", "--language-level"),
+    ("--topics=tech --language-level=6", "--language-level"),
+    ("--topics=en", "its own name"),
+  )
+
+  scenarios.run(main, autostart: false, settings: tokens, () => {
+    ending = run_command("--listen=127.0.0.1:8090 --languages=en {options}")
+    expect ending.exit_code == 2 and ending.stderr.contains(complaint)
   })
 }
