@@ -104,6 +104,7 @@ pub fn Desk.agent_of(self, ticket: Ticket) -> AgentId? {
 pub fn Desk.end_call(edit self, ticket: Ticket, now: MonotonicTime) -> Call? {
   // The other calls stay as they were.
   claim @calls == (old @calls).filter(call => call.ticket != ticket)
+  claim result == (old @calls).first_where(call => call.ticket == ticket)
 
   // If it was a chat, its agent gets a whole breather.
   claim every call in old @calls {
@@ -148,6 +149,9 @@ pub fn Desk.agent_named(self, name: Str) -> AgentId? {
 // Removes an agent, if they're still signed in, and returns the tickets of the chats that they had.
 pub fn Desk.sign_out(edit self, id: AgentId) -> List<Ticket> {
   claim not @agents.has(id)
+
+  // It returns the ticket of each of their customers once, and no others.
+  claim result == (old @calls).filter(call => call.is_with(id)).map(call => call.ticket)
 
   // Their customers wait again, with the same place and arrival time. No other call changes.
   claim @calls.size == old @calls.size and every i, was in old @calls {
@@ -229,6 +233,16 @@ spec fn nobody_passed_over(was: [Call], calls: [Call]) -> Bool {
   }
 }
 
+// `listed` has each call that has changed, once, and no others.
+spec fn lists_changes(listed: [Call], was: [Call], calls: [Call]) -> Bool {
+  was.size == calls.size
+    and every i, call in calls { listed.has(call) == (call != was[i]) }
+    and every call in listed { calls.has(call) }
+    and every j in 0..listed.size {
+      every i in 0..j { listed[i].ticket != listed[j].ticket }
+    }
+}
+
 // Starts a chat for the call at this position, and returns false if nobody can take it.
 fn Desk.try_to_connect(edit self, at: Size, now: MonotonicTime) -> Bool {
   require at < @calls.size and @calls[at].is_waiting()
@@ -254,6 +268,7 @@ fn Desk.try_to_connect(edit self, at: Size, now: MonotonicTime) -> Bool {
 fn Desk.connect_priority(edit self, priority: Priority, now: MonotonicTime) -> List<Call> {
   claim only_connected(old self, self, now)
   claim nobody_passed_over(old @calls, @calls)
+  claim lists_changes(result, old @calls, @calls)
   claim every i, call in @calls {
     if call.priority != priority { call == (old @calls)[i] }
   }
@@ -278,6 +293,7 @@ fn Desk.connect_priority(edit self, priority: Priority, now: MonotonicTime) -> L
     }
 
     invariant nobody_passed_over(old @calls, @calls)
+    invariant lists_changes(connected, old @calls, @calls)
     invariant every i in at..@calls.size {
       if unmet.has(@calls[i].needs) { @nobody_can_take(@calls[i], now) }
     }
@@ -309,6 +325,9 @@ pub fn Desk.connect_waiting(edit self, now: MonotonicTime) -> List<Call> {
 
   // Nobody is passed over for a later call with the same needs and priority.
   claim nobody_passed_over(old @calls, @calls)
+
+  // It returns each call that it connected once, and no others.
+  claim lists_changes(result, old @calls, @calls)
 
   urgent = @connect_priority(:high, now)
   urgent + @connect_priority(:normal, now)
