@@ -73,6 +73,25 @@ pub type Desk {
       }
     }
   }
+  // Whichever method starts a chat, its agent was free, which rules out a breather, and was good
+  // enough for that customer's wait.
+  claim every method {
+    every call in @calls {
+      (old @calls).has(call)
+        or if call.chat is some(chat) {
+          (old @agents).get(chat.agent) is some(agent)
+            and can_take(@policy, agent, call, chat.started)
+        }
+    }
+  }
+  // No method cuts a breather short, or changes the policy or what an agent signed in with.
+  claim every method {
+    @policy == old @policy and every id, agent in @agents {
+      if (old @agents).get(id) is some(earlier) {
+        agent.rests_until >= earlier.rests_until and identical(agent.profile, earlier.profile)
+      }
+    }
+  }
   // No ticket or agent's id is given out twice.
   claim every call in @calls { Int(call.ticket) <= @tickets_issued }
   claim every id, _ in @agents { Int(id) <= @sign_ins }
@@ -109,7 +128,8 @@ pub fn Desk.end_call(edit self, ticket: Ticket, now: MonotonicTime) -> Call? {
   // If it was a chat, its agent gets a whole breather.
   claim every call in old @calls {
     if call.ticket == ticket and call.chat is some(chat) {
-      @agents.get(chat.agent)?.rests_until == now + @policy.breather
+      @agents.get(chat.agent)?.rests_until
+        == max(now + @policy.breather, (old @agents)[chat.agent].rests_until)
     }
   }
 
@@ -118,7 +138,7 @@ pub fn Desk.end_call(edit self, ticket: Ticket, now: MonotonicTime) -> Call? {
   if call.chat is some(chat) {
     edit agent = @agents[chat.agent]
     agent.chat_count -= 1
-    agent.rests_until = now + @policy.breather
+    agent.rests_until = max(agent.rests_until, now + @policy.breather)
   }
 
   call
@@ -212,12 +232,14 @@ spec fn only_connected(was: Desk, desk: Desk, now: MonotonicTime) -> Bool {
       call == was.calls[i]
         or (was.calls[i] == Call { ..call, chat: none }
           and call.chat is some(chat)
+          and chat.started == now
           and was.agents.get(chat.agent) is some(agent)
           and can_take(was.policy, agent, call, now))
     }
     and every id, agent in desk.agents {
       was.agents.get(id) is some(earlier)
         and identical(agent.profile, earlier.profile)
+        and agent.rests_until == earlier.rests_until
         and (earlier.is_free(now) or not agent.is_free(now))
     }
 }

@@ -84,6 +84,18 @@ test "a breather covers all of an agent's seats, and starts again after each cha
   expect desk.connect(35s) == [(third, agent)]
 }
 
+test "neither a pause nor a chat that ends out of order cuts a breather short" {
+  var desk = new_desk()
+  agent = desk.sign_in(profile(level: 5, limit: 2), at(0s))
+  tickets = List.filled_by(3, _ => desk.arrive(billing, :normal, at(0s)))
+  _ = desk.connect(0s)
+  _ = desk.end_call(tickets[0], at(20s))
+  _ = desk.end_call(tickets[1], at(10s))
+  for is_paused in [true, false] { desk.set_paused(agent, is_paused) }
+  expect desk.connect(35s - 1us) == []
+  expect desk.connect(35s) == [(tickets[2], agent)]
+}
+
 // A slow, plain desk, which counts time in seconds. Agents and tickets are numbered from 1.
 data ModelCall { ticket: Int, needs: Needs, is_urgent: Bool, arrived: Int, agent: Int? = none }
 data ModelAgent { id: Int, profile: Profile, rests_until: Int = 0, is_paused: Bool = false }
