@@ -51,6 +51,10 @@ pub type Desk {
     agent.chat_count == @calls.count(call => call.is_with(id))
       and agent.chat_count <= agent.profile.limit
   }
+  // No agent has two sign-ins, which would give them two limits.
+  claim every id, agent in @agents {
+    every other_id, other in @agents { other_id == id or other.profile.name != agent.profile.name }
+  }
   // Every chat is with an agent who is signed in and speaks the customer's language.
   claim every call in @calls {
     if call.chat is some(chat) {
@@ -95,6 +99,17 @@ pub type Desk {
   // No ticket or agent's id is given out twice.
   claim every call in @calls { Int(call.ticket) <= @tickets_issued }
   claim every id, _ in @agents { Int(id) <= @sign_ins }
+
+spec fn Desk.is_talking_to(self, call: Call, name: Text) -> Bool {
+  call.chat is some(chat) and @agents.get(chat.agent)?.profile.name == name
+}
+
+// However often a person signs in, they have no more customers than they last said they could take.
+pub proof fn nobody_is_overloaded(desk: Desk, id: AgentId) {
+  claim if desk.agents.get(id) is some(agent) {
+    desk.calls.count(call => desk.is_talking_to(call, agent.profile.name)) <= agent.profile.limit
+  }
+}
 
 pub fn Desk.new(policy: Policy) -> Desk { Desk { policy } }
 
@@ -145,6 +160,8 @@ pub fn Desk.end_call(edit self, ticket: Ticket, now: MonotonicTime) -> Call? {
 }
 
 pub fn Desk.sign_in(edit self, profile: Profile, now: MonotonicTime) -> AgentId {
+  proved require every _, agent in @agents { agent.profile.name != profile.name }
+
   claim @calls == old @calls
   claim @agents.get(result) is some(agent) and identical(agent.profile.value, profile)
 
@@ -163,12 +180,19 @@ pub fn Desk.set_paused(edit self, id: AgentId, is_paused: Bool) {
 }
 
 pub fn Desk.agent_named(self, name: Str) -> AgentId? {
+  claim every id: AgentId {
+    (result == id) == (@agents.get(id) is some(agent) and agent.profile.name == name)
+  }
+
   try @agents.keys().first_where(id => @agents[id].profile.name == name)
 }
 
 // Removes an agent, if they're still signed in, and returns the tickets of the chats that they had.
 pub fn Desk.sign_out(edit self, id: AgentId) -> List<Ticket> {
   claim not @agents.has(id)
+  claim every other: AgentId {
+    other == id or identical(@agents.get(other), (old @agents).get(other))
+  }
 
   // It returns the ticket of each of their customers once, and no others.
   claim result == (old @calls).filter(call => call.is_with(id)).map(call => call.ticket)

@@ -33,10 +33,10 @@ test "a call in a language that nobody speaks waits without holding up the other
 
 test "the best agent has the topic, then the language, then fewer chats, then the oldest turn" {
   var desk = new_desk()
-  weak = desk.sign_in(profile(level: 4, english: 5), at(0s))
-  early = desk.sign_in(profile(level: 5, limit: 2), at(1s))
-  late = desk.sign_in(profile(level: 5, limit: 2), at(2s))
-  fluent = desk.sign_in(profile(level: 5, limit: 2, english: 4), at(3s))
+  weak = desk.sign_in(profile(level: 4, english: 5, name: "weak"), at(0s))
+  early = desk.sign_in(profile(level: 5, limit: 2, name: "early"), at(1s))
+  late = desk.sign_in(profile(level: 5, limit: 2, name: "late"), at(2s))
+  fluent = desk.sign_in(profile(level: 5, limit: 2, english: 4, name: "fluent"), at(3s))
   for turn, agent in [fluent, fluent, early, late, early, late, weak] {
     ticket = desk.arrive(billing, :normal, at(1m * (turn + 1)))
     expect desk.connect(1m * (turn + 1) + 30s) == [(ticket, agent)]
@@ -164,7 +164,7 @@ fn take_step(edit desk: Desk, edit model: Model, step: Step) {
         languages: Map.of_pairs([("en", english), ("es", spanish)]),
       }
 
-      agent = Profile { name: "ann", limit, skills }
+      agent = Profile { name: "agent{desk.sign_ins}", limit, skills }
       model.agents.push(ModelAgent { id: Int(desk.sign_in(agent, now)), profile: agent })
     }
     :hang_up(ticket) => {

@@ -101,6 +101,18 @@ test "an agent's second sign-in replaces the first" {
   })
 }
 
+test "an agent who signs in from three places at once still has one limit" {
+  with_server(() => {
+    _ = simulate(
+      only: [],
+      () => tasks.map_index(3, i => open("ann{i}", "agent ann-0123456789abcdef 1 tech=5 en=5")),
+    )
+
+    expect open("a", "call tech en") == "ticket 1\nconnected ann\n"
+    expect open("b", "call tech en") == "ticket 2\nwaiting position=1 level=5 estimate=none\n"
+  })
+}
+
 test "a customer waits for the bar to drop, and is then introduced" {
   with_server(() => {
     _ = sign_in("ann", "1 billing=4 en=3")

@@ -13,11 +13,12 @@ pub fn new_desk() -> Desk {
 pub fn at(elapsed: Duration) -> MonotonicTime { MonotonicTime.distant_past() + 1h + elapsed }
 
 // An agent with the same level in both topics.
-pub fn profile(level: Level, limit: ChatLimit = 1, english: Level = 3) -> Profile {
+pub fn profile(
+  level: Level,
+  limit: ChatLimit = 1,
+  english: Level = 3,
+  name: Str = "ann",
+) -> Profile {
   topics: Map<Text, Level> = Map.of_pairs([("billing", level), ("tech", level)])
-  Profile {
-    name: "ann",
-    limit,
-    skills: Skills { topics, languages: Map.of_pairs([("en", english)]) },
-  }
+  Profile { name, limit, skills: Skills { topics, languages: Map.of_pairs([("en", english)]) } }
 }
