@@ -2,7 +2,7 @@
 
 ## Open questions about the spec
 - **What level of a language is enough?** Agents have a level for each language, and the requirement is never relaxed, but the spec doesn't give it. Here it's 3 out of 5, which `--language-level` changes.
-- **Who sets a customer's priority?** If customers chose, all would choose the highest. Here a call has high priority only with a code that the desk handed out. High priority always goes first, so enough of it can keep other calls waiting indefinitely.
+- **Who sets a customer's priority?** If customers chose, all would choose the highest. Here a call has high priority only with a code that the desk handed out. It has first pick of every agent whom it accepts, so enough of it can keep other calls waiting indefinitely. But it holds out for an expert like any call, and meanwhile a lesser agent can take a normal call that has waited longer.
 - **Is a breather for the agent, or for just the seat that came free?** Here it's for the agent, who gets no new chat during it, while their other chats go on.
 - **Should anything outlast a restart?** Here nothing does. A call is its connection, and the supervisor's figures count from when the server started.
 
@@ -17,7 +17,7 @@
 
 ## Other rules
 - Matches are made, and standings sent, four times a second.
-- Calls are offered to agents by priority and then by arrival, across all topics and languages. One that nobody can take holds up only those with the same needs.
+- Calls are offered to agents by priority and then by arrival, across all topics and languages. One that nobody can take holds up only those with the same needs and priority.
 - A customer holds out for an expert even if none is signed in. An agent never gets a topic that they didn't list.
 - Of the agents who could take a call, it goes to the one with the highest level in the topic, then in the language, then the fewest chats, and then the one who has gone longest without a new chat.
 - A dropped customer's wait counts from their first arrival, including the time in the chat, both for the bar and in reports. Their next agent isn't shown what was said.

@@ -77,6 +77,8 @@ pub type Desk {
       }
     }
   }
+  // High priority goes first, and then the earlier call, across all topics and languages.
+  claim every method { goes_in_turn(old @calls, self) }
   // Whichever method starts a chat, its agent was free, which rules out a breather, and was good
   // enough for that customer's wait.
   claim every method {
@@ -279,6 +281,24 @@ spec fn nobody_passed_over(was: [Call], calls: [Call]) -> Bool {
   }
 }
 
+spec fn Call.is_ahead_of(self, other: Call) -> Bool {
+  if @priority == other.priority { @ticket < other.ticket } else { @priority is :high }
+}
+
+// No new chat has an agent who was good enough for a call that's ahead of it and still waiting.
+spec fn goes_in_turn(was: [Call], desk: Desk) -> Bool {
+  every served in desk.calls {
+    was.has(served)
+      or if served.chat is some(chat) {
+        desk.agents.get(chat.agent) is some(agent) and every call in desk.calls {
+          if call.is_waiting() and call.is_ahead_of(served) {
+            not desk.policy.accepts(agent.profile.skills, call.needs, chat.started - call.arrived)
+          }
+        }
+      }
+  }
+}
+
 // `listed` has each call that has changed, once, and no others.
 spec fn lists_changes(listed: [Call], was: [Call], calls: [Call]) -> Bool {
   was.size == calls.size
@@ -294,6 +314,10 @@ fn Desk.try_to_connect(edit self, at: Size, now: MonotonicTime) -> Bool {
   require at < @calls.size and @calls[at].is_waiting()
   proved require every call in @calls[..at] {
     not call.is_waiting() or call.needs != @calls[at].needs or call.priority != @calls[at].priority
+  }
+
+  proved require every call in @calls {
+    if call.is_waiting() and call.is_ahead_of(@calls[at]) { @nobody_can_take(call, now) }
   }
 
   claim only_connected(old self, self, now)
@@ -312,6 +336,10 @@ fn Desk.try_to_connect(edit self, at: Size, now: MonotonicTime) -> Bool {
 }
 
 fn Desk.connect_priority(edit self, priority: Priority, now: MonotonicTime) -> List<Call> {
+  proved require priority is :high or every call in @calls {
+    if call.priority is :high and call.is_waiting() { @nobody_can_take(call, now) }
+  }
+
   claim only_connected(old self, self, now)
   claim nobody_passed_over(old @calls, @calls)
   claim lists_changes(result, old @calls, @calls)
@@ -339,6 +367,7 @@ fn Desk.connect_priority(edit self, priority: Priority, now: MonotonicTime) -> L
     }
 
     invariant nobody_passed_over(old @calls, @calls)
+    invariant goes_in_turn(old @calls, self)
     invariant lists_changes(connected, old @calls, @calls)
     invariant every i in at..@calls.size {
       if unmet.has(@calls[i].needs) { @nobody_can_take(@calls[i], now) }

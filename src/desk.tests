@@ -23,6 +23,16 @@ test "calls go by priority and then by arrival, even in a tie, up to the agent's
   expect desk.connect(1000h) == []
 }
 
+test "a high-priority call that's holding out doesn't keep a lesser agent from an earlier one" {
+  var desk = new_desk()
+  earlier = desk.arrive(billing, :normal, at(0s))
+  urgent = desk.arrive(billing, :high, at(30s))
+  agent = desk.sign_in(profile(level: 4, limit: 2), at(30s))
+  expect desk.connect(30s) == [(earlier, agent)]
+  _ = desk.arrive(billing, :normal, at(30s))
+  expect desk.connect(60s) == [(urgent, agent)]
+}
+
 test "a call in a language that nobody speaks waits without holding up the others" {
   var desk = new_desk()
   agent = desk.sign_in(profile(level: 5, limit: 2), at(0s))
