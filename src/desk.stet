@@ -127,11 +127,13 @@ pub fn Desk.arrive(edit self, needs: Needs, priority: Priority, now: MonotonicTi
   ticket
 }
 
+pub spec fn Desk.has_chat(self, ticket: Ticket, id: AgentId) -> Bool {
+  @calls.any(call => call.ticket == ticket and call.is_with(id))
+}
+
 // The agent that this customer is chatting with, if any.
 pub fn Desk.agent_of(self, ticket: Ticket) -> AgentId? {
-  claim every id: AgentId {
-    (result == id) == @calls.any(call => call.ticket == ticket and call.is_with(id))
-  }
+  claim every id: AgentId { (result == id) == @has_chat(ticket, id) }
 
   @calls.first_where(call => call.ticket == ticket)?.chat?.agent
 }

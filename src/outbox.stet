@@ -48,11 +48,20 @@ pub fn Outboxes.remove(edit self, client: Client) {
   @forget_standing(client)
 }
 
+pub spec fn Outboxes.of(self, client: Client) -> Outbox? { @by_client.get(client) }
+
 pub fn Outboxes.has_text(self, client: Client) -> Bool { @by_client.at(client).text != "" }
 
 pub fn Outboxes.is_closing(self, client: Client) -> Bool { @by_client.at(client).is_last }
 
 pub fn Outboxes.tell(edit self, edit tx: Tx, client: Client, notice: Notice) {
+  claim every other: Client { other == client or @of(other) == (old self).of(other) }
+
+  // The line goes at the end of their outbox, unless they've been told goodbye or are too slow.
+  claim if (old self).of(client) is some(was) and not was.is_last and was.text.size < 1 << 20 {
+    @of(client) is some(outbox) and outbox.text.bytes == was.text.bytes + notice.line().bytes
+  }
+
   if @is_closing(client) { return }
   edit outbox = @by_client.at_to_edit(client)
   is_full = outbox.text.size >= max_outbox_size
@@ -75,6 +84,9 @@ pub fn Outboxes.tell_standing(edit self, edit tx: Tx, client: Client, standing: 
 pub fn Outboxes.forget_standing(edit self, client: Client) { @standings_told.remove(client) }
 
 pub fn Outboxes.collect(edit self, client: Client) -> Outbox {
+  claim result == (old self).of(client)
+  claim every other: Client { other == client or @of(other) == (old self).of(other) }
+
   replace(edit @by_client.at_to_edit(client), Outbox {})
 }
 

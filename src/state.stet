@@ -27,6 +27,10 @@ pub type State {
   outboxes: Outboxes = Outboxes.new(),
   paces: Table<Ticket, Bucket> = Table(),
 }
+  // Only a client's line leads to a message, so handle_line's claims cover every one.
+  claim every method except [handle_line, obey_customer, obey_agent] {
+    before Outboxes.tell(_, _, _, notice) { notice is not (:from_customer(_, _) | :from_agent(_)) }
+  }
 
 fn State.visit_tables(edit self, edit visitor: Visitor) {
   @outboxes.visit(edit visitor)
@@ -63,8 +67,40 @@ pub fn State.sign_in(edit self, edit tx: Tx, bell: Bell, profile: Profile) -> Cl
   :agent(id)
 }
 
+spec fn are_chatting(desk: Desk, one: Client, other: Client) -> Bool {
+  match (one, other) {
+    (:customer(ticket), :agent(id)) | (:agent(id), :customer(ticket)) => desk.has_chat(ticket, id)
+    else => false
+  }
+}
+
+// No outbox has changed, apart from this client's and those of the people they were chatting with.
+spec fn stays_in_chats(client: Client, was: State, state: State) -> Bool {
+  every other: Client {
+    other == client
+      or are_chatting(was.desk, client, other)
+      or state.outboxes.of(other) == was.outboxes.of(other)
+  }
+}
+
 // Carries out a line from a client, and answers with `ok` or an error.
 pub fn State.handle_line(edit self, edit tx: Tx, client: Client, line: [u8]) {
+  // A message goes to the other person in the chat that it was said in, under its sender's ticket.
+  claim before Outboxes.tell(_, _, hearer, notice) {
+    match notice {
+      :from_customer(ticket, message) => client == :customer(ticket)
+        and are_chatting(old @desk, client, hearer)
+        and CustomerCommand.parse(line) returned :say(message)
+      :from_agent(message) => hearer is :customer(ticket)
+        and are_chatting(old @desk, client, hearer)
+        and AgentCommand.parse(line) returned :say(ticket, message)
+      else => true
+    }
+  }
+
+  // Whatever the line is, it adds nothing to the outbox of anyone who isn't chatting with them.
+  claim stays_in_chats(client, old self, self)
+
   if @outboxes.is_closing(client) { return }
   {
     match client {
@@ -79,6 +115,18 @@ pub fn State.handle_line(edit self, edit tx: Tx, client: Client, line: [u8]) {
 }
 
 fn State.obey_customer(edit self, edit tx: Tx, ticket: Ticket, command: CustomerCommand) {
+  claim stays_in_chats(:customer(ticket), old self, self)
+
+  // A message in a chat is passed on, just once, unless it's refused for coming too fast.
+  claim every id: AgentId {
+    if command is :say(message) and (old @desk).has_chat(ticket, id) {
+      fails Refusal.too_fast
+        or (succeeds
+          and Outboxes.tell(client: :agent(id), notice: :from_customer(ticket, message)) called
+          and Outboxes.tell.calls.size == 1)
+    }
+  }
+
   match command {
     :say(message) => {
       agent = @desk.agent_of(ticket) else fail Refusal.no_such_chat
@@ -91,6 +139,15 @@ fn State.obey_customer(edit self, edit tx: Tx, ticket: Ticket, command: Customer
 }
 
 fn State.obey_agent(edit self, edit tx: Tx, id: AgentId, command: AgentCommand) {
+  claim stays_in_chats(:agent(id), old self, self)
+
+  // A message in a chat is passed on, just once.
+  claim if command is :say(ticket, message) and (old @desk).has_chat(ticket, id) {
+    succeeds
+      and Outboxes.tell(client: :customer(ticket), notice: :from_agent(message)) called
+      and Outboxes.tell.calls.size == 1
+  }
+
   match command {
     :say(ticket, message) =>
       @outboxes.tell(edit tx, @own_customer(id, ticket), :from_agent(message))
@@ -139,8 +196,12 @@ fn State.end_call(edit self, edit tx: Tx, ticket: Ticket) {
 }
 
 fn State.sign_out(edit self, edit tx: Tx, id: AgentId) {
+  claim stays_in_chats(:agent(id), old self, self)
+
   tickets = @desk.edit_value(desk => desk.sign_out(id))
   for ticket in tickets {
+    invariant stays_in_chats(:agent(id), old self, self)
+
     @outboxes.tell(edit tx, :customer(ticket), :requeued)
     @outboxes.forget_standing(:customer(ticket))
   }
