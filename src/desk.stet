@@ -90,6 +90,16 @@ pub type Desk {
         }
     }
   }
+  // No method changes a call's arrival time, needs or priority.
+  claim every method {
+    every call in @calls {
+      every was in old @calls {
+        if was.ticket == call.ticket {
+          (was.arrived, was.needs, was.priority) == (call.arrived, call.needs, call.priority)
+        }
+      }
+    }
+  }
   // No method cuts a breather short, or changes the policy or what an agent signed in with.
   claim every method {
     @policy == old @policy and every id, agent in @agents {

@@ -27,6 +27,12 @@ pub type State {
   outboxes: Outboxes = Outboxes.new(),
   paces: Table<Ticket, Bucket> = Table(),
 }
+  // Whichever method starts a chat, both people in it are told.
+  claim every method {
+    every call in @desk.calls {
+      call.is_waiting() or (old @desk.calls).has(call) or was_introduced(@desk, call)
+    }
+  }
   // Only a client's line leads to a message, so handle_line's claims cover every one.
   claim every method except [handle_line, obey_customer, obey_agent] {
     before Outboxes.tell(_, _, _, notice) { notice is not (:from_customer(_, _) | :from_agent(_)) }
@@ -163,20 +169,37 @@ fn State.own_customer(self, id: AgentId, ticket: Ticket) -> Client fails Refusal
   :customer(ticket)
 }
 
+spec fn is_at_desk(desk: Desk, client: Client) -> Bool {
+  match client {
+    :customer(ticket) => desk.calls.any(call => call.ticket == ticket)
+    :agent(id) => desk.agents.has(id)
+  }
+}
+
 // Takes a client off the desk at once, and has their connection close.
 fn State.dismiss(edit self, edit tx: Tx, client: Client, farewell: Farewell) {
+  claim not is_at_desk(@desk, client)
+
   @leave_desk(edit tx, client)
   @outboxes.tell(edit tx, client, :bye(farewell))
 }
 
 // Forgets the client, if any, on a connection that has ended. It's safe to repeat.
 pub fn State.disconnect(edit self, edit tx: Tx, bell: Bell) {
+  claim if (old @outboxes).client_with(bell) is some(gone) { not is_at_desk(@desk, gone) }
+
   client = @outboxes.client_with(bell) else return
   @leave_desk(edit tx, client)
   @outboxes.remove(client)
 }
 
 fn State.leave_desk(edit self, edit tx: Tx, client: Client) {
+  claim not is_at_desk(@desk, client)
+  claim every call in @desk.calls { call.is_waiting() or (old @desk.calls).has(call) }
+  claim every id, agent in @desk.agents {
+    (old @desk.agents).get(id)?.profile.name == agent.profile.name
+  }
+
   match client {
     :customer(ticket) => @end_call(edit tx, ticket)
     :agent(id) => @sign_out(edit tx, id)
@@ -184,6 +207,18 @@ fn State.leave_desk(edit self, edit tx: Tx, client: Client) {
 }
 
 fn State.end_call(edit self, edit tx: Tx, ticket: Ticket) {
+  // The call leaves the desk, and its agent, if any, is told so. Nobody else is told anything.
+  claim every call in @desk.calls { call.ticket != ticket }
+  claim every id: AgentId {
+    if (old @desk).has_chat(ticket, id) {
+      Outboxes.tell(client: :agent(id), notice: :ended(ticket)) called
+    }
+  }
+
+  claim before Outboxes.tell(_, _, hearer, notice) {
+    notice == :ended(ticket) and are_chatting(old @desk, :customer(ticket), hearer)
+  }
+
   now = Clock.monotonic()
   call = @desk.edit_value(desk => desk.end_call(ticket, now)) else return
   @paces.remove(ticket)
@@ -198,9 +233,25 @@ fn State.end_call(edit self, edit tx: Tx, ticket: Ticket) {
 fn State.sign_out(edit self, edit tx: Tx, id: AgentId) {
   claim stays_in_chats(:agent(id), old self, self)
 
+  // The agent leaves the desk, and each of their customers is told so. Nobody else is told
+  // anything.
+  claim not @desk.agents.has(id)
+  claim every call in old @desk.calls {
+    if call.is_with(id) {
+      Outboxes.tell(client: :customer(call.ticket), notice: :requeued) called
+    }
+  }
+
+  claim before Outboxes.tell(_, _, hearer, notice) {
+    notice is :requeued and are_chatting(old @desk, :agent(id), hearer)
+  }
+
   tickets = @desk.edit_value(desk => desk.sign_out(id))
-  for ticket in tickets {
+  for at, ticket in tickets {
     invariant stays_in_chats(:agent(id), old self, self)
+    invariant every told in tickets[..at] {
+      Outboxes.tell(client: :customer(told), notice: :requeued) called
+    }
 
     @outboxes.tell(edit tx, :customer(ticket), :requeued)
     @outboxes.forget_standing(:customer(ticket))
@@ -211,11 +262,14 @@ fn State.sign_out(edit self, edit tx: Tx, id: AgentId) {
 pub fn State.hold_round(edit self, edit tx: Tx) {
   // A client who is too slow hears nothing more, but their connection lasts until they've read what
   // came before. So they can't keep their chats, or get new ones, until it closes.
-  while @outboxes.next_overflowed() is some(client) { @leave_desk(edit tx, client) }
+  while @outboxes.next_overflowed() is some(client) {
+    invariant every call in @desk.calls { call.is_waiting() or (old @desk.calls).has(call) }
+
+    @leave_desk(edit tx, client)
+  }
 
   now = Clock.monotonic()
-  connected = @desk.edit_value(desk => desk.connect_waiting(now))
-  for call in connected { @introduce(edit tx, call) }
+  @start_chats(edit tx, now)
 
   Standings { places, loads } = Standings.new(@desk, @recent, now)
   for ticket, place in places {
@@ -225,7 +279,40 @@ pub fn State.hold_round(edit self, edit tx: Tx) {
   for id, load in loads { @outboxes.tell_standing(edit tx, :agent(id), :status(load)) }
 }
 
+spec fn was_introduced(desk: Desk, call: Call) -> Bool {
+  call.chat is some(chat)
+    and desk.agents.get(chat.agent) is some(agent)
+    and Outboxes.tell(client: :customer(call.ticket), notice: :connected(agent.profile.name)) called
+    and Outboxes.tell(
+      client: :agent(chat.agent),
+      notice: :chat(call, chat.started - call.arrived),
+    ) called
+}
+
+fn State.start_chats(edit self, edit tx: Tx, now: MonotonicTime) {
+  // Nobody is told anything but the two people in a chat that has just started.
+  claim every Outboxes.tell(_, _, hearer, notice) returned _ {
+    any call in @desk.calls {
+      not (old @desk.calls).has(call) and call.chat is some(chat) and match notice {
+        :connected(name) =>
+          hearer == :customer(call.ticket) and name == @desk.agents[chat.agent].profile.name
+        :chat(told, _) => hearer == :agent(chat.agent) and told == call
+        else => false
+      }
+    }
+  }
+
+  connected = @desk.edit_value(desk => desk.connect_waiting(now))
+  for at, call in connected {
+    invariant every done in connected[..at] { was_introduced(@desk, done) }
+
+    @introduce(edit tx, call)
+  }
+}
+
 fn State.introduce(edit self, edit tx: Tx, call: Call) {
+  claim was_introduced(@desk, call) and identical(@desk, old @desk)
+
   chat = call.chat else panic("a call that was just connected has a chat")
   @history.edit_value(history => history.add_answered(call, chat.started))
   @outboxes.tell(edit tx, :customer(call.ticket), :connected(@desk.agents[chat.agent].profile.name))
