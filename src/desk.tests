@@ -1,3 +1,4 @@
+import ./model { Model }
 import ./policy { Level }
 import ./samples { at, billing, new_desk, profile, tech }
 
@@ -106,103 +107,85 @@ test "neither a pause nor a chat that ends out of order cuts a breather short" {
   expect desk.connect(35s) == [(tickets[2], agent)]
 }
 
-// A slow, plain desk, which counts time in seconds. Agents and tickets are numbered from 1.
-data ModelCall { ticket: Int, needs: Needs, is_urgent: Bool, arrived: Int, agent: Int? = none }
-data ModelAgent { id: Int, profile: Profile, rests_until: Int = 0, is_paused: Bool = false }
-data Model { calls: List<ModelCall> = [], agents: List<ModelAgent> = [], now: Int = 0 }
+type Few = Int where 0 <= it <= 4
 
-// The agents who could take this call now, each with their level in its topic.
-fn Model.candidates(self, call: ModelCall) -> Map<Int, Int> {
-  bar = max(5 - (@now - call.arrived) / 30, 1)
-  var levels = Map<Int, Int>()
-  for agent in @agents {
-    if agent.is_paused or @now < agent.rests_until { continue }
-    if @calls.count(other => other.agent == agent.id) == agent.profile.limit { continue }
-    if (agent.profile.skills.languages.get(call.needs.language) else 0) < 3 { continue }
-    level = agent.profile.skills.topics.get(call.needs.topic) else continue
-    if level >= bar { levels[agent.id] = level }
+// An agent's levels in two topics, or in two languages. They list at least one.
+type Levels = first(Level) | second(Level) | both(Level, Level)
+
+fn Levels.named(self, first: Text, second: Text) -> Map<Text, Level> {
+  match self {
+    :first(level) => Map.of_pairs([(first, level)])
+    :second(level) => Map.of_pairs([(second, level)])
+    :both(one, other) => Map.of_pairs([(first, one), (second, other)])
   }
-
-  levels
 }
 
-// Expects that each call in turn got one of the most expert agents left, if there was any.
-fn Model.follow_round(edit self, connected: [(Ticket, AgentId)]) {
-  var rest = connected
-  for at in List.filled_by(@calls.size, i => i).sorted_by(i => not @calls[i].is_urgent) {
-    if @calls[at].agent is not none { continue }
-    levels = @candidates(@calls[at])
-    if levels.is_empty() { continue }
-    (ticket, agent) = rest.first() else panic("a call was left waiting")
-    expect Int(ticket) == @calls[at].ticket
-    expect levels.get(Int(agent)) == levels.values().max()
-    @calls[at].agent = Int(agent)
-    rest = rest[1..]
-  }
-
-  expect rest.is_empty()
-}
-
-type Few = Int where 1 <= it <= 4
-
+// A `pick` chooses any of the calls or agents at the desk, or the latest, even if it has left.
 type Step =
-  | arrive(is_tech: Bool, is_spanish: Bool, priority: Priority)
-  | sign_in(limit: Few, billing: Level, tech: Level, english: Level, spanish: Level)
-  | hang_up(ticket: Few)
-  | sign_out(agent: Few)
-  | set_paused(agent: Few, is_paused: Bool)
-  | wait(quarter_minutes: Few)
+  | arrive(is_tech: Bool, is_spanish: Bool, priority: Priority, callers: Few)
+  | sign_in(limit: ChatLimit, topics: Levels, languages: Levels)
+  | end_call(pick: u8)
+  | sign_out(pick: u8)
+  | set_paused(pick: u8, is_paused: Bool)
+  | wait(tens_of_seconds: Few)
   | round
 
+fn one_of(numbers: [Int], pick: u8) -> Int { numbers[Int(pick) % numbers.size] }
+
 fn take_step(edit desk: Desk, edit model: Model, step: Step) {
-  now = at(1s * model.now)
+  now = at(model.now)
+  tickets = model.calls.map(call => call.ticket) + [model.last_ticket]
+  ids = model.agents.map(agent => agent.id) + [model.last_id]
   match step {
-    :arrive(is_tech, is_spanish, priority) => {
+    :arrive(is_tech, is_spanish, priority, callers) => for _ in 0..callers {
       topic = if is_tech { "tech" } else { "billing" }
       needs = Needs { topic, language: if is_spanish { "es" } else { "en" } }
-      ticket = Int(desk.arrive(needs, priority, now))
-      model.calls.push(ModelCall {
-        ticket,
-        needs,
-        is_urgent: priority is :high,
-        arrived: model.now,
-      })
+      expect Int(desk.arrive(needs, priority, now)) == model.arrive(needs, priority is :high)
     }
-    :sign_in(limit, billing_level, tech_level, english, spanish) => {
+    :sign_in(limit, topics, languages) => {
       skills = Skills {
-        topics: Map.of_pairs([("billing", billing_level), ("tech", tech_level)]),
-        languages: Map.of_pairs([("en", english), ("es", spanish)]),
+        topics: topics.named("billing", "tech"),
+        languages: languages.named("en", "es"),
       }
 
-      agent = Profile { name: "agent{desk.sign_ins}", limit, skills }
-      model.agents.push(ModelAgent { id: Int(desk.sign_in(agent, now)), profile: agent })
+      agent = Profile { name: "agent{model.last_id}", limit, skills }
+      expect Int(desk.sign_in(agent, now)) == model.sign_in(agent)
     }
-    :hang_up(ticket) => {
-      _ = desk.end_call(Ticket(ticket), now)
-      call = model.calls.remove(model.calls.find_where(other => other.ticket == ticket) else return)
-      for edit agent in model.agents {
-        if call.agent == agent.id { agent.rests_until = model.now + 15 }
-      }
+    :end_call(pick) => {
+      ticket = one_of(tickets, pick)
+      expect desk.end_call(Ticket(ticket), now).map(call => Int(call.ticket))
+        == model.end_call(ticket)?.ticket
     }
-    :sign_out(id) => {
-      _ = desk.sign_out(AgentId(id))
-      model.agents.retain(agent => agent.id != id)
-      for edit call in model.calls {
-        if call.agent == id { call.agent = none }
-      }
+    :sign_out(pick) => {
+      id = one_of(ids, pick)
+      expect desk.sign_out(AgentId(id)).map(ticket => Int(ticket)) == model.sign_out(id)
     }
-    :set_paused(id, is_paused) => {
-      edit agent = model.agents.first_where(other => other.id == id) else return
-      agent.is_paused = is_paused
-      desk.set_paused(AgentId(id), is_paused)
+    :set_paused(pick, is_paused) => {
+      id = one_of(ids, pick)
+      if desk.agents.has(AgentId(id)) { desk.set_paused(AgentId(id), is_paused) }
+      model.set_paused(id, is_paused)
     }
-    :wait(quarter_minutes) => model.now += 15 * quarter_minutes
-    :round => model.follow_round(desk.connect(1s * model.now))
+    :wait(tens_of_seconds) => model.now += 10s * tens_of_seconds
+    :round => {
+      pairs = desk.connect(model.now).map(((ticket, id)) => (Int(ticket), Int(id)))
+      expect pairs
+        == model.hold_round(Map.of_pairs(pairs)).filter_map(call => (call.ticket, try call.agent))
+    }
   }
+
+  expect desk.calls.map(
+    call => (Int(call.ticket), call.arrived, call.chat.map(chat => Int(chat.agent)))
+  ) == model.calls.map(call => (call.ticket, at(call.arrived), call.agent))
 }
 
-test "the desk agrees with a plain model" (steps: List<Step>) {
-  var desk = new_desk(), model = Model {}
+test "the desk agrees with a plain model" (
+  step_length: Few,
+  language_level: Level,
+  breather: Few,
+  steps: List<Step>,
+) {
+  policy = Policy { step: 15s * step_length, language_level, breather: 15s * breather }
+  var desk = Desk.new(policy), model = Model { policy }
 
   // Going through the steps three times makes for a busier desk.
   for _ in 0..3 {
