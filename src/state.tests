@@ -1,0 +1,293 @@
+// Takes the state through long random days, and compares every line that anyone is sent, and the
+// supervisor's figures, with what README.md and NOTES.md say they should be.
+import random { Rng }
+import tasks
+import ./model { Model, ModelAgent, ModelCall }
+import ./notice { Notice }
+import ./policy { Level, Skills }
+
+const topics: List<Text> = ["billing", "tech"]
+const languages: List<Text> = ["en", "es"]
+
+// A connection, with the text that it should be sent next.
+data Peer {
+  client: Client,
+  bell: Bell,
+  due: Text = "",
+  standing: Text = "",
+  is_closing: Bool = false,
+}
+
+type Day {
+  state: State,
+  model: Model,
+  peers: List<Peer> = [],
+  answered: Map<Int, (Text, Duration)> = Map(),  // Each has the call's topic and wait.
+  abandoned: Map<Int, (Text, Duration)> = Map(),
+  has_a_chat_ended: Bool = false,
+  paid_until: Map<Int, Duration> = Map(),  // Each message uses up half a second.
+}
+
+fn customer(ticket: Int) -> Client { :customer(Ticket(ticket)) }
+
+fn agent(id: Int) -> Client { :agent(AgentId(id)) }
+
+fn seconds(duration: Duration?) -> Text { duration.map(known => "{known / 1s}") else "none" }
+
+fn Day.peer(self, client: Client) -> edit Peer {
+  @peers.first_where(peer => peer.client == client) else panic("they have no connection")
+}
+
+fn Day.owe(edit self, client: Client, line: Str) {
+  edit peer = @peer(client)
+  if not peer.is_closing { peer.due.add("{line}\n") }
+}
+
+fn Day.owe_standing(edit self, client: Client, line: Str) {
+  if replace(edit @peer(client).standing, line) != line { @owe(client, line) }
+}
+
+fn Day.leave(edit self, client: Client) {
+  match client {
+    :customer(ticket) => {
+      call = @model.end_call(Int(ticket)) else return
+      if call.agent is some(id) {
+        @has_a_chat_ended = true
+        @owe(agent(id), "ended {call.ticket}")
+      } else {
+        @abandoned[call.ticket] = (call.needs.topic, @model.now - call.arrived)
+      }
+    }
+    :agent(id) => for ticket in @model.sign_out(Int(id)) {
+      @owe(customer(ticket), "requeued")
+      @peer(customer(ticket)).standing = ""
+    }
+  }
+}
+
+fn Day.dismiss(edit self, client: Client, reason: Str) {
+  @leave(client)
+  @owe(client, "bye {reason}")
+  @peer(client).is_closing = true
+}
+
+fn Day.call(edit self, edit tx: Tx, needs: Needs, is_urgent: Bool) {
+  bell = Bell.new()
+  ticket = @model.arrive(needs, is_urgent)
+  expect @state.call(edit tx, bell, needs, if is_urgent { :high } else { :normal })
+    == customer(ticket)
+  @peers.push(Peer { client: customer(ticket), bell, due: "ticket {ticket}\n" })
+}
+
+fn Day.sign_in(edit self, edit tx: Tx, profile: Profile) {
+  for earlier in @model.agents.filter(other => other.profile.name == profile.name) {
+    @dismiss(agent(earlier.id), "replaced")
+  }
+
+  bell = Bell.new()
+  client = agent(@model.sign_in(profile))
+  expect @state.sign_in(edit tx, bell, profile) == client
+  @peers.push(Peer { client, bell, due: "welcome {profile.name}\n" })
+}
+
+// Each of these two returns the reply to a line.
+fn Day.customer_sends(edit self, ticket: Int, line: Str) -> Text {
+  match line.cut(' ') {
+    ("say", some(text)) => {
+      id = @model.calls.first_where(call => call.ticket == ticket)?.agent
+        else return "error no_such_chat"
+      paid_until = max(@paid_until.get(ticket) else 0s, @model.now) + 500ms
+      if paid_until > @model.now + 10s { return "error too_fast" }
+      @paid_until[ticket] = paid_until
+      @owe(agent(id), "message {ticket} {text}")
+    }
+    ("quit", none) => @dismiss(customer(ticket), "quit")
+    else => return "error bad_command"
+  }
+
+  "ok"
+}
+
+fn Day.agent_sends(edit self, id: Int, line: Str) -> Text {
+  chats = @model.calls.filter(call => call.agent == id)
+  own = Map.of(chats, call => ("{call.ticket}", customer(call.ticket)))
+  match line.words().list() {
+    ["say", ticket, text] =>
+      @owe(own.get(ticket) else return "error no_such_chat", "message {text}")
+    ["end", ticket] => @dismiss(own.get(ticket) else return "error no_such_chat", "chat_ended")
+    ["pause"] => @model.set_paused(id, true)
+    ["resume"] => @model.set_paused(id, false)
+    ["quit"] => @dismiss(agent(id), "quit")
+    else => return "error bad_command"
+  }
+
+  "ok"
+}
+
+fn Day.send(edit self, edit tx: Tx, client: Client, line: Str) {
+  @state.handle_line(edit tx, client, line)
+  if @peer(client).is_closing { return }
+  reply = match client {
+    :customer(ticket) => @customer_sends(Int(ticket), line)
+    :agent(id) => @agent_sends(Int(id), line)
+  }
+
+  @owe(client, reply)
+}
+
+fn Day.disconnect(edit self, edit tx: Tx, peer: Peer) {
+  expect @state.collect_output(peer.client) == Outbox { text: peer.due, is_last: peer.is_closing }
+  for _ in 0..2 { @state.disconnect(edit tx, peer.bell) }
+  @leave(peer.client)
+  @peers.retain(other => other.client != peer.client)
+}
+
+fn Day.introduce(edit self, call: ModelCall) {
+  helper = @model.agents.first_where(other => call.agent == other.id) else panic("no agent")
+  waited = @model.now - call.arrived
+  priority = if call.is_urgent { "high" } else { "normal" }
+  _ = @answered.get_or_insert(call.ticket, (call.needs.topic, waited))
+  @owe(customer(call.ticket), "connected {helper.profile.name}")
+  @owe(
+    agent(helper.id),
+    "chat {call.ticket} topic={call.needs.topic} language={call.needs.language}"
+      + " priority={priority} waited={seconds(waited)}",
+  )
+}
+
+// The estimate is the real one. This checks only whether there should be one, and its rounding.
+fn Day.place(self, call: ModelCall, estimate: Duration?) -> Text {
+  line = @model.line().filter(other => other.needs == call.needs)
+  position = (line.find(call) else panic("they aren't waiting")) + 1
+  team = @model.agents.filter(other => not other.is_paused and @model.suits(other, call.needs))
+  empty_seats = team.sum(other => other.profile.limit - @model.chat_count(other.id))
+  expect (estimate is none)
+    == (team.is_empty() or (position > empty_seats and not @has_a_chat_ended))
+
+  // With no breather, chats that took no time make an estimate of zero.
+  least = if @model.policy.breather == 0s { 0s } else { 10s }
+  if estimate is some(wait) { expect wait >= least and wait % 10s == 0s }
+  "waiting position={position} level={@model.bar(call)} estimate={seconds(estimate)}"
+}
+
+table status_word(is_paused: Bool, is_resting: Bool, is_full: Bool) -> Str {
+  true  | _     | _     => "paused"
+  false | true  | _     => "resting"
+  false | false | true  => "full"
+  false | false | false => "ready"
+}
+
+fn Day.status(self, helper: ModelAgent) -> Text {
+  (chats, limit) = (@model.chat_count(helper.id), helper.profile.limit)
+  word = status_word(helper.is_paused, @model.now < helper.rests_until, chats == limit)
+  waiting = @model.line().count(call => @model.suits(helper, call.needs))
+  "status {word} chats={chats}/{limit} waiting={waiting}"
+}
+
+fn Day.hold_round(edit self, edit tx: Tx) {
+  @state.hold_round(edit tx)
+  chosen = @state.desk.calls.filter_map(call => (Int(call.ticket), Int(try call.chat?.agent)))
+  for call in @model.hold_round(Map.of_pairs(chosen)) { @introduce(call) }
+
+  places = Standings.new(@state.desk, @state.recent, Clock.monotonic()).places
+  for call in @model.line() {
+    @owe_standing(customer(call.ticket), @place(call, places[Ticket(call.ticket)].estimate))
+  }
+
+  for helper in copy @model.agents { @owe_standing(agent(helper.id), @status(helper)) }
+}
+
+fn figures(name: Str, outcomes: Map<Int, (Text, Duration)>, topic: Str) -> Text {
+  waits = outcomes.values().filter(outcome => outcome.0 == topic).map(outcome => outcome.1)
+  average = if waits.is_empty() { "none" } else { seconds(waits.sum() / waits.size) }
+  "{name}={waits.size} {name}_after={average}"
+}
+
+fn Day.report_line(self, topic: Str) -> Text {
+  calls = @model.calls.filter(call => call.needs.topic == topic)
+  waits = calls.filter(call => call.agent is none).map(call => @model.now - call.arrived)
+  "topic {topic} waiting={waits.size} longest_wait={seconds(waits.max())}"
+    + " chatting={calls.size - waits.size}"
+    + " {figures("answered", @answered, topic)} {figures("abandoned", @abandoned, topic)}\n"
+}
+
+// A connection that's closing is left unread until it ends, so that it can still send lines.
+fn Day.compare(edit self) {
+  for edit peer in @peers {
+    if peer.is_closing { continue }
+    expect @state.has_output(peer.client) == (peer.due != "")
+    expect @state.collect_output(peer.client) == Outbox { text: replace(edit peer.due, "") }
+  }
+
+  expect @state.report().map((topic, report) => Notice.topic(topic, report).line())
+    == topics.map(topic => @report_line(topic))
+}
+
+fn draw<T: Copy>(edit rng: Rng, items: [T]) -> T { items[rng.below(items.size)] }
+
+fn draw_levels(edit rng: Rng, names: [Text]) -> Map<Text, Level> {
+  Map.of(rng.sample(names, rng.between(1, names.size)), name => (name, rng.between(1, 5)))
+}
+
+// Anyone may send any kind of line, and an agent's are often about someone else's ticket.
+fn Day.draw_line(self, edit rng: Rng) -> Text {
+  tickets = @model.calls.filter(call => call.agent is not none).map(call => call.ticket)
+  ticket = draw(edit rng, tickets + [rng.between(1, @model.last_ticket + 1)])
+  text = "secret{rng.below(1000)}"
+  draw(edit rng, ["say {text}", "say {ticket} {text}", "end {ticket}", "pause", "resume", "quit"])
+}
+
+fn Day.take_step(edit self, edit rng: Rng) {
+  var tx = Tx.for_test()
+  match rng.below(20) {
+    0..=2 => {
+      needs = Needs { topic: draw(edit rng, topics), language: draw(edit rng, languages) }
+      @call(edit tx, needs, is_urgent: rng.chance(0.3))
+    }
+    3 => {
+      skills = Skills {
+        topics: draw_levels(edit rng, topics),
+        languages: draw_levels(edit rng, languages),
+      }
+
+      @sign_in(edit tx, Profile { name: "agent{rng.below(5)}", limit: rng.between(1, 3), skills })
+    }
+    4..=11 => {
+      is_agent = rng.chance(0.5)
+      peer = rng.choice(@peers.filter(other => (other.client is :agent(_)) == is_agent)) else return
+      line = @draw_line(edit rng)
+      for _ in 0..draw(edit rng, [1, 1, 1, 22]) { @send(edit tx, peer.client, line) }
+    }
+    12 => @disconnect(edit tx, rng.choice(@peers) else return)
+    13..=15 => {
+      pause = draw(edit rng, [250ms, 1s, 5s, 10s, 30s])
+      _ = tasks.sleep(pause)
+      @model.now += pause
+    }
+    else => @hold_round(edit tx)
+  }
+}
+
+test "everyone is sent just the lines that a plain model says" (seed: u64) {
+  var rng = random.new(seed), tx = Tx.for_test()
+  policy = Policy {
+    step: 5s * rng.below(4),
+    language_level: rng.between(1, 5),
+    breather: 5s * rng.below(4),
+  }
+
+  state = State { desk: Frozen.of(Desk.new(policy)), history: Frozen.of(History.new(topics)) }
+  var day = Day { state, model: Model { policy } }
+  for _ in 0..200 {
+    day.take_step(edit rng)
+    day.compare()
+  }
+
+  for peer in copy day.peers {
+    day.disconnect(edit tx, day.peer(peer.client))
+    expect day.state.outboxes.client_with(peer.bell) is none
+  }
+
+  day.compare()
+  expect day.state.paces.is_empty()
+}
