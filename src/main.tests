@@ -6,6 +6,10 @@ with scenarios
 
 const hello = "hello topics=billing,tech languages=en,es\n"
 
+const usual_options: List<Str> = [
+  "--listen=127.0.0.1:8090", "--topics=billing,tech", "--languages=en,es",
+]
+
 const tokens: List<Str> = [
   "AGENT_TOKENS=ann:ann-0123456789abcdef,bob:bob-0123456789abcdef",
   "SUPERVISOR_TOKENS=sue:sue-0123456789abcdef",
@@ -13,8 +17,7 @@ const tokens: List<Str> = [
 ]
 
 fn with_server(options: [Str] = [], scene: fn()) {
-  usual: List<Str> = ["--listen=127.0.0.1:8090", "--topics=billing,tech", "--languages=en,es"]
-  scenarios.run(main, settings: usual + tokens + options, scene)
+  scenarios.run(main, settings: usual_options + tokens + options, scene)
 }
 
 // Sends bytes on the named connection, and returns what arrives in the next half second. That ends
@@ -138,6 +141,13 @@ test "only a real code puts a customer first" {
   })
 }
 
+test "a desk that has handed out no codes accepts none" {
+  scenarios.run(main, settings: usual_options + tokens[..2], () => {
+    expect open("a", "call tech en gold-0123456789abcdef") == "error bad_token\n<closed>"
+    expect open("b", "call tech en").starts_with("ticket 1\n")
+  })
+}
+
 test "however an agent drops, their customer is next" {
   last_words = each("", "quit\n", "x".repeat(3000))
   with_server(() => {
@@ -198,6 +208,37 @@ test "a message reaches only the other person in the chat" {
     expect send("ann", "say 2 Is it plugged in?\n") == "ok\n"
     expect receive("b") == "message Is it plugged in?\n"
     for other in ["a", "c", "bob"] { expect receive(other) == "" }
+  })
+}
+
+test "messages that everyone sends at once don't cross" {
+  with_server(() => {
+    start_three_chats()
+    lines = [("a", "say A"), ("b", "say B"), ("c", "say C"), ("ann", "say 2 D"), ("bob", "say 3 E")]
+    heard = simulate(only: [], () => tasks.map(lines, ((name, line)) => send(name, "{line}\n")))
+    expect heard.map(text => text.lines().sorted().join(", "))
+      == ["ok", "message D, ok", "message E, ok", "message 1 A, message 2 B, ok", "message 3 C, ok"]
+  })
+}
+
+test "no message or token reaches the log, a supervisor or the customer's next agent" {
+  with_server(() => {
+    since = checkpoint()
+    _ = sign_in("ann", "1 tech=5 en=5")
+    _ = open("a", "call tech en gold-0123456789abcdef")
+    _ = send("a", "say My PIN is 4711\nsay 4711\t\n4711\n")
+    expect send("ann", "say 1 Is that 4711?\nsay 2 4711\nquit\n").contains("My PIN is 4711")
+    heard = [
+      sign_in("bob", "1 tech=5 en=5"),
+      open("sue", "supervisor sue-0123456789abcdef\nreport"),
+      open("eve", "supervisor ann-0123456789abcdef"),
+    ]
+
+    expect heard[0].contains("chat 1 ")
+    for secret in ["4711", "0123456789abcdef"] {
+      expect heard.all(text => not text.contains(secret))
+      expect since.places_reached(secret) == [] and not since.output().contains(secret)
+    }
   })
 }
 
