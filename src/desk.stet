@@ -241,7 +241,7 @@ fn can_take(policy: Policy, agent: Agent, call: Call, now: MonotonicTime) -> Boo
   agent.is_free(now) and policy.accepts(agent.profile.skills, call.needs, now - call.arrived)
 }
 
-spec fn Desk.nobody_can_take(self, call: Call, now: MonotonicTime) -> Bool {
+pub spec fn Desk.nobody_can_take(self, call: Call, now: MonotonicTime) -> Bool {
   every _, agent in @agents { not can_take(@policy, agent, call, now) }
 }
 

@@ -179,6 +179,7 @@ spec fn is_at_desk(desk: Desk, client: Client) -> Bool {
 // Takes a client off the desk at once, and has their connection close.
 fn State.dismiss(edit self, edit tx: Tx, client: Client, farewell: Farewell) {
   claim not is_at_desk(@desk, client)
+  claim stays_in_chats(client, old self, self)
 
   @leave_desk(edit tx, client)
   @outboxes.tell(edit tx, client, :bye(farewell))
@@ -195,6 +196,9 @@ pub fn State.disconnect(edit self, edit tx: Tx, bell: Bell) {
 
 fn State.leave_desk(edit self, edit tx: Tx, client: Client) {
   claim not is_at_desk(@desk, client)
+  claim stays_in_chats(client, old self, self)
+
+  // It starts no chat, and signs nobody in.
   claim every call in @desk.calls { call.is_waiting() or (old @desk.calls).has(call) }
   claim every id, agent in @desk.agents {
     (old @desk.agents).get(id)?.profile.name == agent.profile.name
@@ -260,6 +264,10 @@ fn State.sign_out(edit self, edit tx: Tx, id: AgentId) {
 
 // Starts every chat that can start now, and then tells everyone whose standing has changed.
 pub fn State.hold_round(edit self, edit tx: Tx) {
+  // Each round starts chats, and goes by the clock.
+  claim State.start_chats called
+  claim before State.start_chats(_, _, time) { last Clock.monotonic returned time }
+
   // A client who is too slow hears nothing more, but their connection lasts until they've read what
   // came before. So they can't keep their chats, or get new ones, until it closes.
   while @outboxes.next_overflowed() is some(client) {
@@ -290,6 +298,14 @@ spec fn was_introduced(desk: Desk, call: Call) -> Bool {
 }
 
 fn State.start_chats(edit self, edit tx: Tx, now: MonotonicTime) {
+  // Each new chat starts now, and nobody is left waiting for an agent who could take them.
+  claim every call in @desk.calls {
+    match call.chat {
+      some(chat) => (old @desk.calls).has(call) or chat.started == now
+      none => @desk.nobody_can_take(call, now)
+    }
+  }
+
   // Nobody is told anything but the two people in a chat that has just started.
   claim every Outboxes.tell(_, _, hearer, notice) returned _ {
     any call in @desk.calls {
