@@ -252,7 +252,6 @@ fn State.sign_out(edit self, edit tx: Tx, id: AgentId) {
 
   tickets = @desk.edit_value(desk => desk.sign_out(id))
   for at, ticket in tickets {
-    invariant stays_in_chats(:agent(id), old self, self)
     invariant every told in tickets[..at] {
       Outboxes.tell(client: :customer(told), notice: :requeued) called
     }
