@@ -65,12 +65,31 @@ The errors are `bad_command`, `unknown_topic`, `unknown_language`, `unknown_skil
 
 ## What's proved and what's tested
 
-These are proved of the desk (src/desk.stet), which decides who is connected to whom:
+**Proved of the desk** (src/desk.stet), which decides who is connected to whom:
 - No chat starts while an earlier customer with the same topic, language and priority is left waiting.
+- High priority goes first, and then the earlier call: no call gets an agent who was good enough for one that's ahead of it and left waiting.
 - Every chat is with a signed-in agent who has the required level in the customer's language.
-- No sign-in has more chats than its limit. That an agent has only one sign-in is tested.
+- An agent's name has one sign-in at a time, and never more chats than that sign-in's limit.
 - When an agent is taken off the desk, their customers wait again with the same place and arrival time.
-- A chat starts only with an agent whose level is enough for that customer's wait. After a round of matching, nobody is waiting while such an agent is free.
-- Ending a chat sets a whole breather, and no chat starts while one is set. That nothing cuts it short is tested.
+- A chat starts only with an agent who isn't paused, and whose level is enough for that customer's wait. After a round of matching, nobody is waiting while such an agent is free.
+- Ending a chat gives its agent a whole breather, nothing cuts that short, and they get no new chat during it. This is about one sign-in, and an agent who signs in again starts with no breather.
+- The desk returns exactly the calls that it connected, dropped or ended.
 
-The rest is only tested: noticing a dropped connection, holding the rounds, putting high priority first, choosing among the agents who are good enough, tokens, parsing, delivering notices and messages to the right person, positions, estimates and reports. The tests compare the desk with a plain model, run the server on a simulated network, and take the built server through a full line of 5,000 calls. That the clock hasn't gone backward is checked at each arrival.
+**Proved of who is told what** (src/state.stet and src/outbox.stet):
+- Whenever a chat starts, its customer is told `connected` and its agent `chat`. Starting chats tells nobody else anything.
+- Taking an agent off the desk tells just their customers `requeued`, and ending a call tells just its agent `ended`. A client whose disconnection has been handled is off the desk.
+- A message is passed on only to the other person in the chat that it was said in. No line after a client's first, even one that's refused, adds anything to the outbox of someone who isn't chatting with them.
+- A `say` that's obeyed in a chat is passed on once, unless a customer's is refused as `too_fast`.
+
+These proofs stop at the outbox. To be told something is to have its line added to the end of yours, which happens unless you've been told `bye` or are 1 MB behind. They take as given what a line was parsed as, and whose connection it came from.
+
+**Only tested:**
+- Tying each connection to its own client, sending its outbox, noticing that it has dropped, and taking a client who is too slow off the desk.
+- That rounds are held four times a second, and that the options reach the desk.
+- Choosing among the agents who are good enough.
+- Tokens and priority codes, parsing, the wording of lines, and the pace of a customer's messages.
+- Positions, statuses, estimates and reports, and that no message or token reaches the log or a supervisor.
+
+A plain model (src/model.tests) is compared with the desk under drawn policies. In random days of 200 steps, it also gives every line that customers and agents should get, and the supervisor's figures. For an estimate it checks only the rounding and whether there should be one, so the number itself rests on src/estimate.tests and a few examples. Other tests run the server on a simulated network, and take the built server through a full line of 5,000 calls. `try_later` and `server_full` aren't tested.
+
+**Checked at run time:** that the clock hasn't gone backward, at each arrival, and that everyone who is told something has an outbox. If such a check fails, that change is dropped and the server carries on.
