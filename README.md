@@ -78,7 +78,7 @@ The errors are `bad_command`, `unknown_topic`, `unknown_language`, `unknown_skil
 **Proved of who is told what** (src/state.stet and src/outbox.stet):
 - Whenever a chat starts, its customer is told `connected` and its agent `chat`. Starting chats tells nobody else anything.
 - Taking an agent off the desk tells just their customers `requeued`, and ending a call tells just its agent `ended`. A client whose disconnection has been handled is off the desk.
-- A message is passed on only to the other person in the chat that it was said in. No line after a client's first, even one that's refused, adds anything to the outbox of someone who isn't chatting with them.
+- A message is passed on only to the other person in the chat that it was said in. No command from a customer or an agent, even one that's refused, adds anything to the outbox of someone who isn't chatting with them.
 - A `say` that's obeyed in a chat is passed on once, unless a customer's is refused as `too_fast`.
 
 These proofs stop at the outbox. To be told something is to have its line added to the end of yours, which happens unless you've been told `bye` or are 1 MB behind. They take as given what a line was parsed as, and whose connection it came from.
