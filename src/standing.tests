@@ -33,3 +33,31 @@ test "an estimate allows for the other lines that an agent serves" {
   _ = desk.end_call(other, at(0s))
   expect Standings.new(desk, recent, at(0s)).places[ticket].estimate == 1m
 }
+
+// Ann's one seat is taken, and a chat with its breather takes a minute.
+fn busy_desk() -> (Desk, RecentChats) {
+  var desk = new_desk(), recent = RecentChats.new()
+  recent.add("billing", 45s)
+  _ = desk.sign_in(profile(level: 5), at(0s))
+  _ = desk.arrive(billing, :normal, at(0s))
+  _ = desk.connect_waiting(at(0s))
+  (desk, recent)
+}
+
+test "a customer who is next isn't told to wait for the fifty behind them in another line" {
+  var (desk, recent) = busy_desk()
+  first = desk.arrive(billing, :normal, at(0s))
+  for _ in 0..50 { _ = desk.arrive(tech, :normal, at(0s)) }
+  expect Standings.new(desk, recent, at(0s)).places[first].estimate == 1m
+
+  urgent = desk.arrive(billing, :high, at(0s))
+  expect Standings.new(desk, recent, at(0s)).places[urgent].estimate == 1m
+}
+
+test "a customer isn't promised the seat that fifty in another line are ahead of them for" {
+  var (desk, recent) = busy_desk()
+  for _ in 0..50 { _ = desk.arrive(tech, :normal, at(0s)) }
+  last = desk.arrive(billing, :normal, at(0s))
+  _ = desk.end_call(Ticket(1), at(0s))
+  expect Standings.new(desk, recent, at(0s)).places[last].estimate == 50m
+}
