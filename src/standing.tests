@@ -1,3 +1,5 @@
+import random
+import ./policy { Policy }
 import ./samples { at, billing, new_desk, profile, tech }
 
 test "a position counts only the waiting calls with the same needs, and high priority is first" {
@@ -60,4 +62,144 @@ test "a customer isn't promised the seat that fifty in another line are ahead of
   last = desk.arrive(billing, :normal, at(0s))
   _ = desk.end_call(Ticket(1), at(0s))
   expect Standings.new(desk, recent, at(0s)).places[last].estimate == 50m
+}
+
+test "those ahead in another line are shared among all of that line's agents" {
+  var (desk, recent) = busy_desk()
+  for number in 0..49 {
+    var agent = profile(level: 5, name: "agent{number}")
+    agent.skills.topics.swap_remove("billing")
+    _ = desk.sign_in(agent, at(0s))
+  }
+
+  for _ in 0..49 + 50 { _ = desk.arrive(tech, :normal, at(0s)) }
+  _ = desk.connect_waiting(at(0s))
+
+  // Ann's chat is the oldest of fifty, so she's about to rest. Then she takes one of those ahead.
+  last = desk.arrive(billing, :normal, at(0s))
+  expect Standings.new(desk, recent, at(0s)).places[last].estimate == 80s
+}
+
+type Few = Int where 0 <= it <= 3
+
+// An agent's levels in billing and in tech, of which they may have only one.
+type Topics = billing(Level) | tech(Level) | both(Level, Level)
+
+type Event =
+  | arrive(is_tech: Bool, priority: Priority, callers: Few)
+  | sign_in(topics: Topics, extra_seats: Few)
+  | end_first_call
+  | pause_first_agent
+  | wait(tens_of_seconds: Few)
+  | round
+
+table levels_in(topics: Topics) -> List<(Text, Level)> {
+  :billing(level)   => [("billing", level)]
+  :tech(level)      => [("tech", level)]
+  :both(one, other) => [("billing", one), ("tech", other)]
+}
+
+fn desk_after(events: [Event]) -> (Desk, MonotonicTime) {
+  var desk = new_desk(), now = at(0s)
+  for number, event in events {
+    match event {
+      :arrive(is_tech, priority, callers) => for _ in 0..callers {
+        _ = desk.arrive(if is_tech { tech } else { billing }, priority, now)
+      }
+      :sign_in(topics, extra_seats) => {
+        var agent = profile(level: 5, limit: 1 + extra_seats, name: "agent{number}")
+        agent.skills.topics = Map.of_pairs(levels_in(topics))
+        _ = desk.sign_in(agent, now)
+      }
+      :end_first_call => if desk.calls.first() is some(call) { _ = desk.end_call(call.ticket, now) }
+      :pause_first_agent => if desk.agents.keys().first() is some(id) { desk.set_paused(id, true) }
+      :wait(tens_of_seconds) => now += 10s * tens_of_seconds
+      :round => _ = desk.connect_waiting(now)
+    }
+  }
+
+  (desk, now)
+}
+
+fn estimates_after(events: [Event]) -> Map<Ticket, Duration?> {
+  (desk, now) = desk_after(events)
+  var recent = RecentChats.new()
+  recent.add("billing", 10m)
+  Map.of_pairs(Standings.new(desk, recent, now).places.map((ticket, it) => (ticket, it.estimate)))
+}
+
+test "those who are behind a customer don't change their estimate" (
+  events: List<Event>,
+  is_tech: Bool,
+  priority: Priority,
+) {
+  (desk, _) = desk_after(events)
+  before = estimates_after(events)
+  after = estimates_after(events + [:arrive(is_tech, priority, 3)])
+  for call in desk.calls {
+    if call.is_waiting() and (call.priority is :high or priority is :normal) {
+      expect after[call.ticket] == before[call.ticket]
+    }
+  }
+}
+
+test "lines that have the same experts get the estimates that one line would" (
+  events: List<Event>,
+) {
+  two_lines: List<Event> = events.map(event => match event {
+    :sign_in(_, extra_seats) => :sign_in(:both(5, 5), extra_seats)
+    else => event
+  })
+
+  one_line: List<Event> = two_lines.map(event => match event {
+    :arrive(_, priority, callers) => :arrive(false, priority, callers)
+    else => event
+  })
+
+  expect estimates_after(two_lines) == estimates_after(one_line)
+}
+
+// Runs the desk until it has answered all that it can, and returns when each chat started.
+fn real_waits(take desk: Desk, lengths: Map<Text, Duration>) -> Map<Ticket, Duration> {
+  var waits = Map<Ticket, Duration>(), elapsed = 0s
+  loop {
+    now = at(elapsed)
+    for call in copy desk.calls {
+      if call.chat is some(chat) and now - chat.started == lengths[call.needs.topic] {
+        _ = desk.end_call(call.ticket, now)
+      }
+    }
+
+    for call in desk.connect_waiting(now) { waits[call.ticket] = elapsed }
+    if desk.agents.all((_, agent) => agent.chat_count == 0 and agent.is_free(now)) { return waits }
+    elapsed += 10s
+  }
+}
+
+// An estimate is exact only if nobody holds out, no two agents are equally good, and a breather
+// holds up just one seat.
+test "if each chat takes its topic's usual time, everyone waits as long as they were told" (
+  seed: u64,
+) {
+  var rng = random.new(seed), recent = RecentChats.new()
+  lengths = Map.of([billing, tech], needs => (needs.topic, 10s * rng.between(1, 9)))
+  for topic, length in lengths { recent.add(topic, length) }
+
+  (breather, most_seats) = each((20s, 1), (0s, 3))
+  var desk = Desk.new(Policy { step: 0s, language_level: 3, breather })
+  for level in 1..=rng.between(1, 5) {
+    var agent = profile(level, limit: rng.between(1, most_seats), name: "agent{level}")
+    choices: List<Topics> = [:billing(level), :tech(6 - level), :both(level, 6 - level)]
+    agent.skills.topics = Map.of_pairs(levels_in(choices[rng.below(3)]))
+    _ = desk.sign_in(agent, at(0s))
+  }
+
+  for _ in 0..30 {
+    needs = if rng.chance(0.3) { billing } else { tech }
+    _ = desk.arrive(needs, if rng.chance(0.2) { :high } else { :normal }, at(0s))
+  }
+
+  told = Standings.new(desk, recent, at(0s)).places
+    .filter_map((ticket, place) => (ticket, try place.estimate))
+  expect Map.of_pairs(told) == real_waits(desk, lengths)
 }
