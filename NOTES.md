@@ -24,7 +24,7 @@
 - Closing a connection, or just its sending side, is the same as `quit`. One that dies silently is noticed after 100 to 200 seconds.
 - An agent's new sign-in replaces their old one, whose customers go back in line. It starts with no breather and no pause.
 - A call is abandoned if it ends while it's waiting. It's answered only once, so a call that's dropped and then given up counts as both.
-- An estimate goes by the topic's last 20 finished chats, or the desk's if the topic has had none. It allows for the bar, for breathers and for the agents' other lines, and is rounded up to 10 seconds. It's `none` if no agent at work suits the call, or if a chat has to end first and none ever has.
+- An estimate goes by the topic's last 20 finished chats, or the desk's if the topic has had none. It allows for the bar, for breathers and for the calls that are ahead in any line, but never for those behind. It's rounded up to 10 seconds. It's `none` if no agent at work suits the call, or if a chat has to end first and none ever has.
 - A message can't be empty, or hold control characters (including tabs) or marks that change the direction of text. Spaces around it are dropped.
 - A customer can send 20 messages in a burst, and then two a second. Further ones are refused.
 - The desk holds 5,000 calls, waiting or in chats. A chat limit is from 1 to 20, and a client's line is at most 2,048 bytes.

@@ -1,6 +1,6 @@
 // Estimates a wait from the length of recent chats, and from the agents who are at work.
 import ./desk { Agent }
-import ./policy { Level, Policy, expert, novice }
+import ./policy { Level, Policy }
 
 const sample_size = 20
 
@@ -30,69 +30,74 @@ pub fn RecentChats.typical_length(self, topic: Str) -> Duration? {
   if @by_topic.get(topic) is some(sample) { sample.mean() } else { @overall.mean() }
 }
 
-// An agent who suits a line of customers. They may suit other lines too, and `share` is the
-// fraction of their chats that this one can expect.
-pub data Helper { agent: read Agent, level: Level, share: F64 }
+// An agent who suits a line of customers. `agent` is their index among the forecast's agents.
+pub data Helper { agent: Size, level: Level }
 
-// A seat is room for one chat.
-data Seats {
-  ready: Int = 0,                // These are empty, and could take a chat now.
-  resting: List<Duration> = [],  // How long each other empty one has yet to rest, in order.
-  share: F64 = 0.0,              // How many this line has to itself in the long run, empty or not.
+// A chat that's going on, and how long one on its topic usually takes.
+pub data BusySeat { agent: Size, chat_length: Duration }
+
+// Plays out the rest of the wait, by booking a seat for each call in turn. A seat is room for one
+// chat. All lines book from the same seats, since an agent may suit several.
+pub type Forecast {
+  policy: Policy,
+  free_in: List<List<Duration>>,  // For each agent, when their seats come free, soonest first.
 }
 
-fn Seats.add(edit self, helper: Helper, now: MonotonicTime) {
-  agent = helper.agent
-  if agent.is_paused { return }
-  empty = agent.profile.limit - agent.chat_count
-  if now >= agent.rests_until {
-    @ready += empty
-  } else {
-    @resting.grow_by(empty, agent.rests_until - now)
+// `busy` has the oldest chat first.
+pub fn Forecast.new(
+  policy: Policy,
+  agents: [Agent],
+  busy: [BusySeat],
+  now: MonotonicTime,
+) -> Forecast {
+  var free_in = agents.map(agent => {
+    empty_seats = if agent.is_paused { 0 } else { agent.profile.limit - agent.chat_count }
+    List.filled(empty_seats, max(agent.rests_until - now, 0s))
+  })
+
+  // Nobody knows when one chat will end, so busy seats are taken to come free at an even pace.
+  at_work = busy.filter(seat => not agents[seat.agent].is_paused)
+  for older, seat in at_work {
+    wait = (seat.chat_length + policy.breather) * (older + 1) / at_work.size
+    free_in[seat.agent].push(max(wait, policy.breather))
   }
 
-  @share += F64(agent.profile.limit) * helper.share
+  for edit seats in free_in { seats.sort() }
+
+  Forecast { policy, free_in }
 }
 
-// How long it takes for `count` seats to come free, if a chat and its breather take `turnaround`.
-fn Seats.wait(self, count: Int, turnaround: Duration?) -> Duration? {
-  if count <= @ready { return 0s }
-  if @resting.get(count - @ready - 1) is some(rest) { return rest }
-  if @share == 0.0 { return none }
-  turns = F64(count - @ready - @resting.size) / @share
-  busy = Duration.from_float_seconds((try turnaround).float_seconds() * turns)
-  max(try busy, @resting.last() else 0s)
-}
-
-// The seats of the agents at some level or above, and how long a customer holds out for better.
-data Tier { hold_time: Duration, seats: Seats }
-
-// What the customers in one line can expect.
-pub type Outlook { tiers: List<Tier>, turnaround: Duration? }
-
-pub fn Outlook.new(
-  policy: Policy,
-  helpers: [Helper],
+// Gives a call the first seat that it would accept, and returns the rest of its wait. That's none
+// if no agent at work suits it, or if it needs a chat to end and none ever has.
+pub fn Forecast.book(
+  edit self,
+  team: [Helper],
+  waited: Duration,
   chat_length: Duration?,
-  now: MonotonicTime,
-) -> Outlook {
-  var seats = Seats {}, tiers = List<Tier>()
-  for level in reverse novice..=expert {
-    for helper in helpers {
-      if helper.level == level { seats.add(helper, now) }
+) -> Duration? {
+  (helper, wait) = try @first_seat(team, waited)
+  edit seats = @free_in[helper.agent]
+  _ = seats.remove(0)
+  if chat_length is some(length) {
+    seats.push(wait + length + @policy.breather)
+    seats.sort()
+  }
+
+  wait
+}
+
+// Who could take a call soonest, and when. In a tie it's the more expert.
+fn Forecast.first_seat(self, team: [Helper], waited: Duration) -> (Helper, Duration)? {
+  var best: (Helper, Duration)? = none
+  for helper in team {
+    free_in = @free_in[helper.agent].first() else continue
+    wait = max(free_in, @policy.hold_time(helper.level) - waited)
+    if best is some((other, soonest)) and (soonest, -other.level) <= (wait, -helper.level) {
+      continue
     }
 
-    seats.resting.sort()
-    tiers.push(Tier { hold_time: policy.hold_time(level), seats })
+    best = (helper, wait)
   }
 
-  Outlook { tiers, turnaround: chat_length.map(length => length + policy.breather) }
-}
-
-// The rest of a customer's wait, where the first in line has position 1. It's none if no agent
-// suits them, or if they need a chat to end and none ever has.
-pub fn Outlook.estimate(self, position: Int, waited: Duration) -> Duration? {
-  @tiers
-    .filter_map(tier => max(try tier.seats.wait(position, @turnaround), tier.hold_time - waited))
-    .min()
+  best
 }

@@ -10,9 +10,27 @@ fn busy_agent(limit: ChatLimit = 1) -> Agent {
   }
 }
 
+// One line of customers, which has these agents to itself.
+data Outlook { forecast: Forecast, helpers: List<Helper>, chat_length: Duration? }
+
 fn outlook(team: [(Agent, Level)], chat_length: Duration?) -> Outlook {
-  helpers = team.map(member => Helper { agent: member.0, level: member.1, share: 1.0 })
-  Outlook.new(new_desk().policy, helpers, chat_length, at(0s))
+  var helpers = List<Helper>(), busy = List<BusySeat>()
+  for index, (agent, level) in team {
+    helpers.push(Helper { agent: index, level })
+    busy.grow_by(agent.chat_count, BusySeat {
+      agent: index,
+      chat_length: chat_length else continue,
+    })
+  }
+
+  forecast = Forecast.new(new_desk().policy, team.map(member => member.0), busy, at(0s))
+  Outlook { forecast, helpers, chat_length }
+}
+
+fn Outlook.estimate(self, position: Int, waited: Duration) -> Duration? {
+  var forecast = copy @forecast
+  for _ in 1..position { _ = forecast.book(@helpers, waited, @chat_length) }
+  forecast.book(@helpers, waited, @chat_length)
 }
 
 test "a topic goes by its own last twenty chats, or else by everyone's" {

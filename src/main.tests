@@ -399,10 +399,10 @@ test "estimates come from chats that were finished, and not from those that were
     wait(40s)
     close("a")
 
-    // The first has only the breather to wait for. Each of the others has a chat and a breather.
+    // The first has only the breather to wait for. Each of the others adds a chat and a breather.
     expect open("b", "call tech en") == "ticket 2\nwaiting position=1 level=5 estimate=20\n"
-    expect open("c", "call tech en") == "ticket 3\nwaiting position=2 level=5 estimate=60\n"
-    expect open("d", "call tech en") == "ticket 4\nwaiting position=3 level=5 estimate=120\n"
+    expect open("c", "call tech en") == "ticket 3\nwaiting position=2 level=5 estimate=70\n"
+    expect open("d", "call tech en") == "ticket 4\nwaiting position=3 level=5 estimate=130\n"
   })
 }
 

@@ -1,7 +1,7 @@
 // Where everyone stands: each waiting customer's place in line, and each agent's load.
-import ./desk { Agent, AgentId, Call, Desk, Priority, Ticket }
-import ./estimate { Helper, Outlook, RecentChats }
-import ./policy { Level, Needs }
+import ./desk { Agent, AgentId, Desk, Priority, Ticket }
+import ./estimate { BusySeat, Forecast, Helper, RecentChats }
+import ./policy { Level, Needs, Policy }
 
 // Estimates are rounded up to this, so that one that's counting down isn't news in every round.
 const estimate_step = 10s
@@ -16,27 +16,28 @@ pub data Load { availability: Availability, chats: Int, limit: Int, waiting: Int
 
 pub data Standings { places: Map<Ticket, Place>, loads: Map<AgentId, Load> }
 
-// The waiting calls that have the same needs, in the order that they're offered to agents, and the
-// agents who suit them, each with their level in the topic.
-data Line { needs: Needs, calls: List<Call>, team: List<(AgentId, Level)> }
+// How many calls with the same needs are waiting, and the agents who suit them.
+data Line { team: List<Helper>, size: Int = 0 }
 
-fn lines_of(desk: Desk) -> List<Line> {
-  var by_needs = Map<Needs, List<Call>>()
-  for priority in Priority.all {
-    for call in desk.calls {
-      if call.priority == priority and call.is_waiting() {
-        by_needs.get_or_insert(call.needs, []).push(call)
-      }
-    }
+fn team_for(policy: Policy, agents: [Agent], needs: Needs) -> List<Helper> {
+  var team = List<Helper>()
+  for index, agent in agents {
+    level = policy.topic_level(agent.profile.skills, needs) else continue
+    team.push(Helper { agent: index, level })
   }
 
-  by_needs.map((needs, calls) => Line { needs, calls, team: team_for(desk, needs) })
+  team
 }
 
-fn team_for(desk: Desk, needs: Needs) -> List<(AgentId, Level)> {
-  desk.agents.filter_map(
-    (id, agent) => (id, try desk.policy.topic_level(agent.profile.skills, needs))
-  )
+// Until some chat has ended there's nothing to go by, and this is empty.
+fn busy_seats(desk: Desk, recent: RecentChats) -> List<BusySeat> {
+  var index_of = Map<AgentId, Size>()
+  for index, id in desk.agents.keys() { index_of[id] = index }
+
+  desk.calls
+    .filter_map(call => (try call.chat, try recent.typical_length(call.needs.topic)))
+    .sorted_by(((chat, _)) => chat.started)
+    .map(((chat, chat_length)) => BusySeat { agent: index_of[chat.agent], chat_length })
 }
 
 fn availability(agent: Agent, now: MonotonicTime) -> Availability {
@@ -47,43 +48,49 @@ fn availability(agent: Agent, now: MonotonicTime) -> Availability {
   if agent.chat_count < agent.profile.limit { :ready } else { :full }
 }
 
-fn loads_of(desk: Desk, lines: [Line], now: MonotonicTime) -> Map<AgentId, Load> {
-  var loads = Map<AgentId, Load>()
-  for id, agent in desk.agents {
-    loads[id] = Load {
-      availability: availability(agent, now),
-      chats: agent.chat_count,
-      limit: agent.profile.limit,
-      waiting: 0,
-    }
+fn loads_of(desk: Desk, lines: Map<Needs, Line>, now: MonotonicTime) -> Map<AgentId, Load> {
+  var loads = desk.agents.map(
+    (id, agent) => (
+      id,
+      Load {
+        availability: availability(agent, now),
+        chats: agent.chat_count,
+        limit: agent.profile.limit,
+        waiting: 0,
+      },
+    )
+  )
+
+  for _, line in lines {
+    for helper in line.team { loads[helper.agent].1.waiting += line.size }
   }
 
-  for line in lines {
-    for (id, _) in line.team { loads[id].waiting += line.calls.size }
-  }
-
-  loads
+  Map.of_pairs(loads)
 }
 
 pub fn Standings.new(desk: Desk, recent: RecentChats, now: MonotonicTime) -> Standings {
-  lines = lines_of(desk)
-  loads = loads_of(desk, lines, now)
-  var places = Map<Ticket, Place>()
-  for line in lines {
-    // An agent's time is split among their lines by how many are waiting in each.
-    helpers = line.team.map(((id, level)) => Helper {
-      agent: desk.agents[id],
-      level,
-      share: F64(line.calls.size) / F64(loads[id].waiting),
-    })
+  agents = desk.agents.values()
+  var forecast = Forecast.new(desk.policy, agents, busy_seats(desk, recent), now)
+  var lines = Map<Needs, Line>(), places = Map<Ticket, Place>()
 
-    outlook = Outlook.new(desk.policy, helpers, recent.typical_length(line.needs.topic), now)
-    for ahead, call in line.calls {
+  // This is the order in which calls are offered to agents.
+  for priority in Priority.all {
+    for call in desk.calls {
+      if call.priority != priority or not call.is_waiting() { continue }
+      edit line = lines.get_or_insert_by(call.needs, () => Line {
+        team: team_for(desk.policy, agents, call.needs),
+      })
+
+      line.size += 1
       waited = now - call.arrived
-      estimate = outlook.estimate(ahead + 1, waited)?.round_up(estimate_step)
-      places[call.ticket] = Place { position: ahead + 1, bar: desk.policy.bar(waited), estimate }
+      wait = forecast.book(line.team, waited, recent.typical_length(call.needs.topic))
+      places[call.ticket] = Place {
+        position: line.size,
+        bar: desk.policy.bar(waited),
+        estimate: wait?.round_up(estimate_step),
+      }
     }
   }
 
-  Standings { places, loads }
+  Standings { places, loads: loads_of(desk, lines, now) }
 }

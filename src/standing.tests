@@ -1,5 +1,5 @@
 import random
-import ./policy { Policy }
+import ./policy { Level, Policy }
 import ./samples { at, billing, new_desk, profile, tech }
 
 test "a position counts only the waiting calls with the same needs, and high priority is first" {
@@ -61,7 +61,9 @@ test "a customer isn't promised the seat that fifty in another line are ahead of
   for _ in 0..50 { _ = desk.arrive(tech, :normal, at(0s)) }
   last = desk.arrive(billing, :normal, at(0s))
   _ = desk.end_call(Ticket(1), at(0s))
-  expect Standings.new(desk, recent, at(0s)).places[last].estimate == 50m
+
+  // Ann's breather is rounded up, and fifty chats follow it.
+  expect Standings.new(desk, recent, at(0s)).places[last].estimate == 20s + 50m
 }
 
 test "those ahead in another line are shared among all of that line's agents" {

@@ -161,8 +161,15 @@ fn Day.place(self, call: ModelCall, estimate: Duration?) -> Text {
   position = (line.find(call) else panic("they aren't waiting")) + 1
   team = @model.agents.filter(other => not other.is_paused and @model.suits(other, call.needs))
   empty_seats = team.sum(other => other.profile.limit - @model.chat_count(other.id))
-  expect (estimate is none)
-    == (team.is_empty() or (position > empty_seats and not @has_a_chat_ended))
+  rivals = @model.line().filter(other => team.any(helper => @model.suits(helper, other.needs)))
+  rivals_ahead = rivals.find(call) else rivals.size
+
+  // In between, it depends on whether the calls ahead in other lines go to these agents or others.
+  if team.is_empty() or (position > empty_seats and not @has_a_chat_ended) {
+    expect estimate is none
+  } else if rivals_ahead < empty_seats or @has_a_chat_ended {
+    expect estimate is not none
+  }
 
   // With no breather, chats that took no time make an estimate of zero.
   least = if @model.policy.breather == 0s { 0s } else { 10s }
