@@ -1,47 +1,11 @@
 // Fills the built server's line under a memory limit, checks that dropped calls stay at its front,
 // and then has every call answered, with the longest message in each. It opens some 5,300 sockets.
-import exec
 import net
-import settings
-import server/listener { Connection }
+import ./harness { Peer, Setup, max_line_size, token, with_server }
 
 const max_calls = 5000
-const max_line_size = 2048
 const chat_limit = 20
 const agent_count = max_calls / chat_limit
-
-type Peer { socket: net.Conn, connection: Connection }
-
-fn Peer.new(port: net.Port, first_line: Str) -> Peer {
-  socket = net.connect("127.0.0.1", port)
-  connection = listener.wrap_outgoing(socket.id(), 60s)
-  var peer = Peer { socket, connection }
-  peer.send(first_line)
-  peer
-}
-
-fn Peer.send(edit self, line: Str) {
-  @connection.send("{line}\n")
-  @connection.flush()
-}
-
-// Skips to the next line that has this prefix, and returns the rest of it.
-fn Peer.read_after(edit self, prefix: Str) -> Text {
-  loop {
-    line = @connection.read_line(2 * max_line_size).utf8_lossy()
-    if line.strip_prefix(prefix) is some(rest) { return rest }
-  }
-}
-
-fn Peer.expect_line(edit self, prefix: Str, start_of_rest: Str) {
-  rest = @read_after(prefix)
-  if not rest.starts_with(start_of_rest) {
-    Log.line("expected {start_of_rest} after {prefix} but got {rest}")
-    panic("the server sent a wrong line")
-  }
-}
-
-fn token(agent: Int) -> Text { "agent-0123456789-{agent}" }
 
 fn sign_in(port: net.Port, agent: Int) -> Peer {
   Peer.new(port, "agent {token(agent)} {chat_limit} tech=5 en=5")
@@ -90,23 +54,5 @@ fn work_a_full_line(port: net.Port) {
 }
 
 fn main() {
-  program = Env.get("PROGRAM") else panic("PROGRAM isn't set")
-  port = settings.port("PORT") else panic("PORT isn't set")
-  command =
-    exec.any_program(program, ["--listen=127.0.0.1:{port}", "--topics=tech", "--languages=en"])
-  agent_tokens = List.filled_by(agent_count, agent => "agent{agent}:{token(agent)}").join(",")
-  start = exec.Start {
-    output: :pipe,
-    error: :inherit,
-    env: [exec.Variable { name: "AGENT_TOKENS", value: agent_tokens }],
-    settings: [
-      exec.EnvVar { name: "SUPERVISOR_TOKENS", value: "sue:supervisor-0123456789" },
-      exec.EnvVar { name: "STET_MEMORY", value: "256M" },
-    ],
-  }
-
-  :started(server) = exec.start(command, start) else panic("the server didn't start")
-  if Exec.stream(server, :output)?.next() is none { panic("the server didn't start") }
-  work_a_full_line(port)
-  if exec.stop(server, :term, 10s) is not :exited(0) { panic("the server didn't stop cleanly") }
+  with_server(Setup { agent_count, memory: "256M" }, work_a_full_line)
 }

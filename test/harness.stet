@@ -1,0 +1,66 @@
+// What the scripts share: starting the built server, and talking to it.
+import error
+import exec
+import net
+import settings
+import server/listener { Connection }
+
+pub const max_line_size = 2048
+
+pub type Peer { socket: net.Conn, connection: Connection }
+
+pub fn Peer.new(port: net.Port, first_line: Str) -> Peer {
+  socket = net.connect("127.0.0.1", port)
+  connection = listener.wrap_outgoing(socket.id(), 60s)
+  var peer = Peer { socket, connection }
+  peer.send(first_line)
+  peer
+}
+
+pub fn Peer.send(edit self, line: Str) {
+  @connection.send("{line}\n")
+  @connection.flush()
+}
+
+// Skips to the next line that has this prefix, and returns the rest of it.
+pub fn Peer.read_after(edit self, prefix: Str) -> Text {
+  loop {
+    line = @connection.read_line(2 * max_line_size).utf8_lossy()
+    if line.strip_prefix(prefix) is some(rest) { return rest }
+  }
+}
+
+pub fn Peer.expect_line(edit self, prefix: Str, start_of_rest: Str) {
+  rest = @read_after(prefix)
+  if not rest.starts_with(start_of_rest) {
+    Log.line("expected {start_of_rest} after {prefix} but got {rest}")
+    panic("the server sent a wrong line")
+  }
+}
+
+pub fn token(agent: Int) -> Text { "agent-0123456789-{agent}" }
+
+pub data Setup { agent_count: Int, memory: Setting }
+
+// Starts the server, passes its port to `work`, and then checks that it stops cleanly.
+pub fn with_server(setup: Setup, work: fn(net.Port) fails listener.EndReason | error.Error) {
+  program = Env.get("PROGRAM") else panic("PROGRAM isn't set")
+  port = settings.port("PORT") else panic("PORT isn't set")
+  command =
+    exec.any_program(program, ["--listen=127.0.0.1:{port}", "--topics=tech", "--languages=en"])
+  agent_tokens = List.filled_by(setup.agent_count, agent => "agent{agent}:{token(agent)}").join(",")
+  start = exec.Start {
+    output: :pipe,
+    error: :inherit,
+    env: [exec.Variable { name: "AGENT_TOKENS", value: agent_tokens }],
+    settings: [
+      exec.EnvVar { name: "SUPERVISOR_TOKENS", value: "sue:supervisor-0123456789" },
+      exec.EnvVar { name: "STET_MEMORY", value: setup.memory },
+    ],
+  }
+
+  :started(server) = exec.start(command, start) else panic("the server didn't start")
+  if Exec.stream(server, :output)?.next() is none { panic("the server didn't start") }
+  work(port)
+  if exec.stop(server, :term, 10s) is not :exited(0) { panic("the server didn't stop cleanly") }
+}
