@@ -40,7 +40,7 @@ pub fn Peer.expect_line(edit self, prefix: Str, start_of_rest: Str) {
 
 pub fn token(agent: Int) -> Text { "agent-0123456789-{agent}" }
 
-pub data Setup { agent_count: Int, memory: Setting }
+pub data Setup { agent_count: Int, memory: Setting, limits: List<exec.ResourceLimit> = [] }
 
 // Starts the server, passes its port to `work`, and then checks that it stops cleanly.
 pub fn with_server(setup: Setup, work: fn(net.Port) fails listener.EndReason | error.Error) {
@@ -52,6 +52,7 @@ pub fn with_server(setup: Setup, work: fn(net.Port) fails listener.EndReason | e
   start = exec.Start {
     output: :pipe,
     error: :inherit,
+    limits: setup.limits,
     env: [exec.Variable { name: "AGENT_TOKENS", value: agent_tokens }],
     settings: [
       exec.EnvVar { name: "SUPERVISOR_TOKENS", value: "sue:supervisor-0123456789" },

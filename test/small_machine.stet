@@ -1,26 +1,43 @@
 // Crowds the built server where it has too little room for a full line.
+import exec { ResourceLimit }
 import net
 import ./harness { Peer, Setup, token, with_server }
 
-// Calls until a caller is turned away, and returns those who got in.
+// Calls until a caller is told that the line is full, and returns those who got in.
 fn fill_line(port: net.Port) -> List<Peer> {
   var customers = List<Peer>()
   loop {
     var customer = Peer.new(port, "call tech en")
-    var reply = customer.read_after("")
-    if reply.starts_with("hello ") { reply = customer.read_after("") }
-    if not reply.starts_with("ticket ") { return customers }
+    customer.expect_line("", "hello ")
+    if customer.read_after("") == "error line_full" { return customers }
     customers.push(customer)
   }
 }
 
-fn an_agent_gets_in(port: net.Port) {
-  var customers = fill_line(port)
-  var agent = Peer.new(port, "agent {token(0)} 1 tech=5 en=5")
-  agent.expect_line("", "hello ")
-  customers[0].expect_line("connected ", "agent0")
+// However many have called, the whole staff can sign in, and each agent gets a customer.
+fn the_staff_get_in(port: net.Port, agent_count: Int) {
+  var customers = fill_line(port), agents = List<Peer>()
+  for number in 0..agent_count {
+    agents.push(Peer.new(port, "agent {token(number)} 1 tech=5 en=5"))
+    agents[number].expect_line("welcome ", "agent{number}")
+  }
+
+  for number in 0..agent_count { customers[number].expect_line("connected ", "agent") }
+
+  var supervisor = Peer.new(port, "supervisor supervisor-0123456789\nreport")
+  supervisor.expect_line("topic tech ", "waiting={customers.size - agent_count} ")
 }
 
 fn main() {
-  with_server(Setup { agent_count: 1, memory: "64M" }, an_agent_gets_in)
+  few_files = ResourceLimit { resource: :files, soft: 1024, hard: 1024 }
+  for agent_count in [1, 10, 100] {
+    setups = [
+      Setup { agent_count, memory: "64M" },
+      Setup { agent_count, memory: "2G", limits: [few_files] },
+    ]
+
+    for setup in setups {
+      with_server(setup, port => the_staff_get_in(port, agent_count))
+    }
+  }
 }
