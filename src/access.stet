@@ -20,6 +20,8 @@ pub fn Access.from_env() -> Access {
   }
 }
 
+pub fn Access.staff_size(self) -> Int { @agents.names().size + @supervisors.names().size }
+
 pub fn Access.priority_of(self, socket: net.Conn, code: Text?) -> Priority fails Refusal {
   _ = verify(socket, code else return :normal, @priority_codes)
   :high

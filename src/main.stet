@@ -4,6 +4,7 @@ import net
 import tasks
 import server/listener
 import ./access { Access }
+import ./capacity { call_limit, full_line }
 import ./menu { Menu }
 import ./policy { Delay, Level, Policy }
 import ./rounds
@@ -37,7 +38,12 @@ fn main() {
     breather: options.breather,
   }
 
-  with Shared = state.new(policy, menu.topics) {
+  max_calls = call_limit(talk.options.effective_max_connections(), access.staff_size())
+  if max_calls < full_line {
+    Log.line("the limits on memory and open files leave room for only {max_calls} calls")
+  }
+
+  with Shared = state.new(policy, menu.topics, max_calls) {
     has_listened = listener.serve(
       options.listen.host,
       options.listen.port,

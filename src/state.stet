@@ -11,8 +11,6 @@ import ./policy { Needs, Policy }
 import ./report { History, TopicReport }
 import ./standing { Standings }
 
-const max_calls = 5000
-
 // Without this, anyone could call and flood an agent until the agent's outbox overflowed.
 const customer_pace = BucketLimit { n: 2, per: 1s, burst: 20 }
 
@@ -21,6 +19,7 @@ pub shared port Shared = SharedState<State>
 // Everyone at the desk has an outbox. The large parts are frozen, so that only the changes that
 // edit one have to copy it.
 pub type State {
+  max_calls: Int,
   desk: Frozen<Desk>,
   history: Frozen<History>,
   recent: Frozen<RecentChats> = Frozen.of(RecentChats.new()),
@@ -43,14 +42,19 @@ fn State.visit_tables(edit self, edit visitor: Visitor) {
   @paces.visit(edit visitor)
 }
 
-pub fn new(policy: Policy, topics: [Text]) -> SharedState<State> {
-  state = State { desk: Frozen.of(Desk.new(policy)), history: Frozen.of(History.new(topics)) }
+pub fn new(policy: Policy, topics: [Text], max_calls: Int) -> SharedState<State> {
+  state = State {
+    max_calls,
+    desk: Frozen.of(Desk.new(policy)),
+    history: Frozen.of(History.new(topics)),
+  }
+
   shared_state.new(state, State.visit_tables)
 }
 
 pub fn State.call(edit self, edit tx: Tx, bell: Bell, needs: Needs, priority: Priority) -> Client
     fails Refusal {
-  if @desk.calls.size >= max_calls { fail Refusal.line_full }
+  if @desk.calls.size >= @max_calls { fail Refusal.line_full }
   now = Clock.monotonic()
   ticket = @desk.edit_value(desk => desk.arrive(needs, priority, now))
   @paces.put(ticket, Bucket.full(customer_pace, now))

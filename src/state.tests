@@ -283,7 +283,12 @@ test "everyone is sent just the lines that a plain model says" (seed: u64) {
     breather: 5s * rng.below(4),
   }
 
-  state = State { desk: Frozen.of(Desk.new(policy)), history: Frozen.of(History.new(topics)) }
+  state = State {
+    max_calls: 5000,
+    desk: Frozen.of(Desk.new(policy)),
+    history: Frozen.of(History.new(topics)),
+  }
+
   var day = Day { state, model: Model { policy } }
   for _ in 0..200 {
     day.take_step(edit rng)

@@ -1,0 +1,18 @@
+// How many calls the desk can hold on this machine.
+
+pub const full_line = 5000
+
+// If customers could take every connection, no agent could sign in to serve them. An eighth is kept
+// spare for those who are being greeted or turned away, and because the listener refuses an office
+// behind one address once only that's left.
+pub fn call_limit(connections: Size, staff: Size) -> Int {
+  // The whole staff fits beside a full line, if they need no more than a third of the connections.
+  claim if staff <= connections / 3 { result + staff <= connections - connections / 8 }
+
+  // Customers always get a fair part, and a machine with room for everyone gets the full line.
+  claim min(connections / 3, 5000) <= result <= 5000
+  claim if 7 * connections >= 8 * (5000 + staff) { result == 5000 }
+
+  usable = connections - connections / 8
+  min(usable - min(staff, usable / 2), full_line)
+}
