@@ -40,6 +40,17 @@ pub fn Peer.expect_line(edit self, prefix: Str, start_of_rest: Str) {
 
 pub fn token(agent: Int) -> Text { "agent-0123456789-{agent}" }
 
+// Calls until a caller is told that the line is full, and returns those who got in.
+pub fn fill_line(port: net.Port) -> List<Peer> {
+  var customers = List<Peer>()
+  loop {
+    var customer = Peer.new(port, "call tech en")
+    customer.expect_line("", "hello ")
+    if customer.read_after("") == "error line_full" { return customers }
+    customers.push(customer)
+  }
+}
+
 pub data Setup { agent_count: Int, memory: Setting, limits: List<exec.ResourceLimit> = [] }
 
 // Starts the server, passes its port to `work`, and then checks that it stops cleanly.

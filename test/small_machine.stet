@@ -1,18 +1,7 @@
 // Crowds the built server where it has too little room for a full line.
 import exec { ResourceLimit }
 import net
-import ./harness { Peer, Setup, token, with_server }
-
-// Calls until a caller is told that the line is full, and returns those who got in.
-fn fill_line(port: net.Port) -> List<Peer> {
-  var customers = List<Peer>()
-  loop {
-    var customer = Peer.new(port, "call tech en")
-    customer.expect_line("", "hello ")
-    if customer.read_after("") == "error line_full" { return customers }
-    customers.push(customer)
-  }
-}
+import ./harness { Peer, Setup, fill_line, token, with_server }
 
 // However many have called, the whole staff can sign in, and each agent gets a customer.
 fn the_staff_get_in(port: net.Port, agent_count: Int) {
