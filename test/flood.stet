@@ -1,22 +1,30 @@
 // Has a full line of customers send far more than the built server can keep up with.
 import net
-import tasks
 import ./harness { Peer, Setup, fill_line, token, with_server }
 
-fn outlast_a_flood(port: net.Port) {
+// Everyone who was let in keeps their connection and gets every reply, and leaves when they quit.
+fn outlast_a_flood(port: net.Port, flood: Str) {
   var agent = Peer.new(port, "agent {token(0)} 1 tech=5 en=5\npause")
-  agent.expect_line("status ", "paused")
+  agent.expect_line("status paused", "")
   var customers = fill_line(port)
-  flood = ("\n".repeat(20) + "say {"x".repeat(1000)}\n").repeat(200)
-  for edit customer in customers { customer.send(flood) }
+  for edit customer in customers { customer.send("{flood}quit") }
 
-  for _ in 0..30 {
-    _ = tasks.sleep(100ms)
+  for edit customer in customers {
     agent.send("pause")
     agent.expect_line("ok", "")
+    for _ in 0..flood.count("\n") { customer.expect_line("error ", "") }
+    customer.expect_line("bye ", "quit")
   }
+
+  var supervisor = Peer.new(port, "supervisor supervisor-0123456789\nreport")
+  supervisor.expect_line("topic tech ", "waiting=0 ")
 }
 
 fn main() {
-  with_server(Setup { agent_count: 1, memory: "64M" }, outlast_a_flood)
+  // Long lines fill a connection's input buffer, and empty ones its output buffer.
+  for (empty_lines, line_size) in [(0, 2000), (0, 100), (20, 1000)] {
+    unit = "\n".repeat(empty_lines) + "say {"x".repeat(line_size)}\n"
+    flood = unit.repeat(200_000 / unit.size)
+    with_server(Setup { agent_count: 1, memory: "64M" }, port => outlast_a_flood(port, flood))
+  }
 }
