@@ -17,6 +17,9 @@ Use random tokens of your own. The server doesn't encrypt, so put a TLS proxy in
 | `--step` | `30s` | Levels run from 1 to 5. The level needed in a topic starts at 5, and drops by one each step. |
 | `--language-level` | `3` | The level needed in the customer's language, which never drops. |
 | `--breather` | `15s` | How long an agent gets no new chat, after each one ends. |
+| `--connection-kb` | `128` | The memory to allow for each connection, which is enough for a client that floods the server. With less, more connections fit, but such clients can use up the memory and get others disconnected. |
+
+A full line of 5,000 calls needs a memory limit of about 2 GB, though it usually uses under 100 MB, and a hard limit of about 8,500 open files. With less, the line is shorter, and the server says so when it starts. If you trust your clients, `--connection-kb 20` fits a full line in 256 MB.
 
 ## The protocol
 
@@ -90,6 +93,6 @@ These proofs stop at the outbox. To be told something is to have its line added 
 - Tokens and priority codes, parsing, the wording of lines, and the pace of a customer's messages.
 - Positions, statuses, estimates and reports, and that no message or token reaches the log or a supervisor.
 
-A plain model (src/model.tests) is compared with the desk under drawn policies. In random days of 200 steps, it also gives every line that customers and agents should get, and the supervisor's figures. For an estimate it checks only the rounding and, in most cases, whether there should be one. src/standing.tests compares estimates with the waits that really follow, on drawn desks where nobody holds out and each chat takes its usual time. Other tests run the server on a simulated network, and take the built server through a full line of 5,000 calls, and through a crowd on a small machine. `try_later` and `server_full` aren't tested.
+A plain model (src/model.tests) is compared with the desk under drawn policies. In random days of 200 steps, it also gives every line that customers and agents should get, and the supervisor's figures. For an estimate it checks only the rounding and, in most cases, whether there should be one. src/standing.tests compares estimates with the waits that really follow, on drawn desks where nobody holds out and each chat takes its usual time. Other tests run the server on a simulated network, and take the built server through a full line of 5,000 calls, and through a crowd and a flood on a small machine. `try_later` and `server_full` aren't tested.
 
 **Checked at run time:** that the clock hasn't gone backward, at each arrival, and that everyone who is told something has an outbox. If such a check fails, that change is dropped and the server carries on.

@@ -9,18 +9,19 @@ import ./menu { Menu }
 import ./policy { Delay, Level, Policy }
 import ./rounds
 import ./state { Shared }
-import ./talk
+import ./talk { ConnectionKb }
 
 const program = "support-line"
 
 // Connects customers to agents by skill, and carries their chats.
 data Options is cli.Cli {
-  listen: net.Address,        // where clients connect
-  topics: Text,               // what customers can call about, as in billing,tech
-  languages: Text,            // what they can speak, as in en,es
-  step: Delay = 30s,          // how long a customer waits before the bar drops a level
-  language_level: Level = 3,  // the level that an agent needs in a customer's language
-  breather: Delay = 15s,      // how long an agent gets no new chat, after each one ends
+  listen: net.Address,                // where clients connect
+  topics: Text,                       // what customers can call about, as in billing,tech
+  languages: Text,                    // what they can speak, as in en,es
+  step: Delay = 30s,                  // how long a customer waits before the bar drops a level
+  language_level: Level = 3,          // the level that an agent needs in a customer's language
+  breather: Delay = 15s,              // how long an agent gets no new chat, after each one ends
+  connection_kb: ConnectionKb = 128,  // the memory to allow for each connection
 }
 
 // The exit code is 2 for a bad option, and 1 for any other failure.
@@ -38,7 +39,8 @@ fn main() {
     breather: options.breather,
   }
 
-  max_calls = call_limit(talk.options.effective_max_connections(), access.staff_size())
+  listener_options = talk.options(options.connection_kb)
+  max_calls = call_limit(listener_options.effective_max_connections(), access.staff_size())
   if max_calls < full_line {
     Log.line("the limits on memory and open files leave room for only {max_calls} calls")
   }
@@ -47,7 +49,7 @@ fn main() {
     has_listened = listener.serve(
       options.listen.host,
       options.listen.port,
-      talk.options,
+      listener_options,
       port => Console.line("listening on {options.listen.line_with_port(port)}"),
       connection => talk.handle_connection(edit connection, menu, access),
       talk.send_goodbye,

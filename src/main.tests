@@ -512,6 +512,7 @@ test "the server doesn't start with a bad option" {
     ("--topics=tech --breather=-1s", "--breather"),
     ("--topics=tech --language-level=0", "--language-level"),
     ("--topics=tech --language-level=6", "--language-level"),
+    ("--topics=tech --connection-kb=0", "--connection-kb"),
     ("--topics=en", "its own name"),
   )
 

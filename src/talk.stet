@@ -13,11 +13,20 @@ import ./state { Shared }
 
 const max_line_size = 2048
 
-// A connection's memory includes the draft of the desk that one of its changes makes.
-pub const options: listener.Options = listener.Options {
-  shutdown_timeout: 4s,
-  files_per_connection: 0,
-  limits: tasks.Limits { cpu: :per_slice(10s), memory: 32 << 20 },
+// No connection can use more than this, which includes the draft of the desk that a change makes.
+const max_connection_kb = 32 << 10
+
+pub type ConnectionKb = Int where 1 <= it <= max_connection_kb
+
+// The listener admits as many connections as it has `connection_kb` for. A quiet one holds about
+// 16 KB, but one whose client sends faster than it's answered holds over 100 KB.
+pub fn options(connection_kb: ConnectionKb) -> listener.Options {
+  listener.Options {
+    shutdown_timeout: 4s,
+    files_per_connection: 0,
+    memory_per_connection: connection_kb << 10,
+    limits: tasks.Limits { cpu: :per_slice(10s), memory: max_connection_kb << 10 },
+  }
 }
 
 pub fn handle_connection(edit connection: Connection, menu: Menu, access: Access) {

@@ -54,5 +54,9 @@ fn work_a_full_line(port: net.Port) {
 }
 
 fn main() {
-  with_server(Setup { agent_count, memory: "256M" }, work_a_full_line)
+  with_server(
+    Setup { agent_count, memory: "256M", options: ["--connection-kb=20"] },
+    work_a_full_line,
+  )
+  with_server(Setup { agent_count, memory: "2G" }, work_a_full_line)
 }

@@ -51,14 +51,19 @@ pub fn fill_line(port: net.Port) -> List<Peer> {
   }
 }
 
-pub data Setup { agent_count: Int, memory: Setting, limits: List<exec.ResourceLimit> = [] }
+pub data Setup {
+  agent_count: Int,
+  memory: Setting,
+  limits: List<exec.ResourceLimit> = [],
+  options: List<Text> = [],
+}
 
 // Starts the server, passes its port to `work`, and then checks that it stops cleanly.
 pub fn with_server(setup: Setup, work: fn(net.Port) fails listener.EndReason | error.Error) {
   program = Env.get("PROGRAM") else panic("PROGRAM isn't set")
   port = settings.port("PORT") else panic("PORT isn't set")
-  command =
-    exec.any_program(program, ["--listen=127.0.0.1:{port}", "--topics=tech", "--languages=en"])
+  usual: List<Text> = ["--listen=127.0.0.1:{port}", "--topics=tech", "--languages=en"]
+  command = exec.any_program(program, usual + setup.options)
   agent_tokens = List.filled_by(setup.agent_count, agent => "agent{agent}:{token(agent)}").join(",")
   start = exec.Start {
     output: :pipe,
