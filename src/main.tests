@@ -350,6 +350,21 @@ test "an agent gets a breather, whoever ended the chat" {
   })
 }
 
+test "an agent who reconnects still gets the rest of their breather" {
+  with_server(() => {
+    _ = sign_in("ann", "1 tech=5 en=5")
+    _ = open("a", "call tech en")
+    _ = open("b", "call tech en")
+    _ = send("ann", "end 1\n")
+    close("ann")
+    expect sign_in("ann", "1 tech=5 en=5") == "welcome ann\nstatus resting chats=0/1 waiting=1\n"
+    wait(13s)
+    expect not receive("b").contains("connected")
+    wait(1s)
+    expect receive("b").ends_with("connected ann\n")
+  })
+}
+
 test "a paused agent keeps their chats, and gets no more until they resume" {
   with_server(() => {
     _ = sign_in("ann", "2 tech=5 en=5")
