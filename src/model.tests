@@ -10,13 +10,7 @@ pub data ModelCall {
   agent: Int? = none,
 }
 
-pub data ModelAgent {
-  id: Int,
-  profile: Profile,
-  last_turn: Duration,
-  rests_until: Duration = 0s,
-  is_paused: Bool = false,
-}
+pub data ModelAgent { id: Int, profile: Profile, last_turn: Duration, is_paused: Bool = false }
 
 // Times count from the start of the test. Tickets and sign-ins are numbered from 1.
 pub data Model {
@@ -24,6 +18,7 @@ pub data Model {
   now: Duration = 0s,
   calls: List<ModelCall> = [],
   agents: List<ModelAgent> = [],
+  last_chat_ended: Map<Text, Duration> = Map(),  // This goes by the agent's name.
   last_ticket: Int = 0,
   last_id: Int = 0,
 }
@@ -42,8 +37,8 @@ pub fn Model.sign_in(edit self, profile: Profile) -> Int {
 
 pub fn Model.end_call(edit self, ticket: Int) -> ModelCall? {
   call = @calls.remove(try @calls.find_where(other => other.ticket == ticket))
-  for edit agent in @agents {
-    if call.agent == agent.id { agent.rests_until = @now + @policy.breather }
+  for agent in @agents {
+    if call.agent == agent.id { @last_chat_ended[agent.profile.name] = @now }
   }
 
   call
@@ -69,6 +64,10 @@ pub fn Model.set_paused(edit self, id: Int, is_paused: Bool) {
   }
 }
 
+pub fn Model.is_resting(self, agent: ModelAgent) -> Bool {
+  @last_chat_ended.get(agent.profile.name) is some(ended) and @now - ended < @policy.breather
+}
+
 pub fn Model.chat_count(self, id: Int) -> Int { @calls.count(call => call.agent == id) }
 
 // The waiting calls, in the order that they're offered to agents.
@@ -92,7 +91,7 @@ fn Model.best_agents(self, call: ModelCall) -> List<Int> {
   var merits = Map<Int, (Int, Int, Int, Duration)>()
   for agent in @agents {
     chats = @chat_count(agent.id)
-    if agent.is_paused or @now < agent.rests_until or chats == agent.profile.limit { continue }
+    if agent.is_paused or @is_resting(agent) or chats == agent.profile.limit { continue }
     if not @suits(agent, call.needs) { continue }
     level = agent.profile.skills.topics[call.needs.topic]
     fluency = agent.profile.skills.languages[call.needs.language]

@@ -186,7 +186,7 @@ table status_word(is_paused: Bool, is_resting: Bool, is_full: Bool) -> Str {
 
 fn Day.status(self, helper: ModelAgent) -> Text {
   (chats, limit) = (@model.chat_count(helper.id), helper.profile.limit)
-  word = status_word(helper.is_paused, @model.now < helper.rests_until, chats == limit)
+  word = status_word(helper.is_paused, @model.is_resting(helper), chats == limit)
   waiting = @model.line().count(call => @model.suits(helper, call.needs))
   "status {word} chats={chats}/{limit} waiting={waiting}"
 }
