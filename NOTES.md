@@ -22,7 +22,7 @@
 - Of the agents who could take a call, it goes to the one with the highest level in the topic, then in the language, then the fewest chats, and then the one who has gone longest without a new chat.
 - A dropped customer's wait counts from their first arrival, including the time in the chat, both for the bar and in reports. Their next agent isn't shown what was said.
 - Closing a connection, or just its sending side, is the same as `quit`. One that dies silently is noticed after 100 to 200 seconds.
-- An agent's new sign-in replaces their old one, whose customers go back in line. It starts with no breather and no pause.
+- An agent's new sign-in replaces their old one, whose customers go back in line. It keeps the rest of their breather, but not a pause.
 - A call is abandoned if it ends while it's waiting. It's answered only once, so a call that's dropped and then given up counts as both.
 - An estimate goes by the topic's last 20 finished chats, or the desk's if the topic has had none. It allows for the bar, for breathers and for the calls that are ahead in any line, but never for those behind. It's rounded up to 10 seconds. It's `none` if no agent at work suits the call, or if a chat has to end first and none ever has.
 - A message can't be empty, or hold control characters (including tabs) or marks that change the direction of text. Spaces around it are dropped.

@@ -75,7 +75,7 @@ The errors are `bad_command`, `unknown_topic`, `unknown_language`, `unknown_skil
 - An agent's name has one sign-in at a time, and never more chats than that sign-in's limit.
 - When an agent is taken off the desk, their customers wait again with the same place and arrival time.
 - A chat starts only with an agent who isn't paused, and whose level is enough for that customer's wait. After a round of matching, nobody is waiting while such an agent is free.
-- Ending a chat gives its agent a whole breather, nothing cuts that short, and they get no new chat during it. This is about one sign-in, and an agent who signs in again starts with no breather.
+- Ending a chat gives its agent a whole breather, nothing cuts that short, and they get no new chat during it, even if they sign in again.
 - The desk returns exactly the calls that it connected, dropped or ended.
 
 **Proved of who is told what** (src/state.stet and src/outbox.stet):

@@ -43,6 +43,7 @@ pub type Desk {
   pub readonly policy: Policy,
   pub readonly calls: List<Call> = [],
   pub readonly agents: Map<AgentId, Agent> = Map(),
+  breather_ends: Map<Text, MonotonicTime> = Map(),  // By name, so it outlasts a sign-in.
   tickets_issued: Int = 0,
   sign_ins: Int = 0,
 }
@@ -108,6 +109,13 @@ pub type Desk {
       }
     }
   }
+  // A person's breather holds for every sign-in of theirs, and no method forgets or shortens it.
+  claim every _, agent in @agents {
+    if @breather_ends.get(agent.profile.name) is some(end) { agent.rests_until >= end }
+  }
+  claim every method {
+    every name, was in old @breather_ends { @breather_ends.get(name) is some(end) and end >= was }
+  }
   // No ticket or agent's id is given out twice.
   claim every call in @calls { Int(call.ticket) <= @tickets_issued }
   claim every id, _ in @agents { Int(id) <= @sign_ins }
@@ -158,7 +166,9 @@ pub fn Desk.end_call(edit self, ticket: Ticket, now: MonotonicTime) -> Call? {
   claim every call in old @calls {
     if call.ticket == ticket and call.chat is some(chat) {
       @agents.get(chat.agent)?.rests_until
-        == max(now + @policy.breather, (old @agents)[chat.agent].rests_until)
+          == max(now + @policy.breather, (old @agents)[chat.agent].rests_until)
+        and @breather_ends.get((old @agents)[chat.agent].profile.name) is some(end)
+        and end >= now + @policy.breather
     }
   }
 
@@ -168,6 +178,7 @@ pub fn Desk.end_call(edit self, ticket: Ticket, now: MonotonicTime) -> Call? {
     edit agent = @agents[chat.agent]
     agent.chat_count -= 1
     agent.rests_until = max(agent.rests_until, now + @policy.breather)
+    @breather_ends[agent.profile.name] = agent.rests_until
   }
 
   call
@@ -181,7 +192,8 @@ pub fn Desk.sign_in(edit self, profile: Profile, now: MonotonicTime) -> AgentId 
 
   @sign_ins += 1
   id = AgentId(@sign_ins)
-  @agents[id] = Agent { profile: Frozen.of(profile), last_turn: now, rests_until: now }
+  rests_until = max(@breather_ends.get(profile.name) else now, now)
+  @agents[id] = Agent { profile: Frozen.of(profile), last_turn: now, rests_until }
   id
 }
 
