@@ -76,19 +76,24 @@ The errors are `bad_command`, `unknown_topic`, `unknown_language`, `unknown_skil
 - When an agent is taken off the desk, their customers wait again with the same place and arrival time.
 - A chat starts only with an agent who isn't paused, and whose level is enough for that customer's wait. After a round of matching, nobody is waiting while such an agent is free.
 - Ending a chat gives its agent a whole breather, nothing cuts that short, and they get no new chat during it, even if they sign in again.
+- Pausing or resuming an agent does so for just that agent, and nothing else changes a sign-in's pause.
 - The desk returns exactly the calls that it connected, dropped or ended.
 
 **Proved of who is told what** (src/state.stet and src/outbox.stet):
 - Whenever a chat starts, its customer is told `connected` and its agent `chat`. Starting chats tells nobody else anything.
-- Taking an agent off the desk tells just their customers `requeued`, and ending a call tells just its agent `ended`. A client whose disconnection has been handled is off the desk.
+- Taking an agent off the desk tells just their customers `requeued`, and ending a call tells just its agent `ended`. No chat stops without one or the other.
+- A client who is dismissed, or whose disconnection has been handled, is off the desk. Every other customer is still there, with the same arrival time.
+- A wait and a breather both start at the clock's time.
 - A message is passed on only to the other person in the chat that it was said in. No command from a customer or an agent, even one that's refused, adds anything to the outbox of someone who isn't chatting with them.
-- A `say` that's obeyed in a chat is passed on once, unless a customer's is refused as `too_fast`.
+- A `say` in a chat is passed on once, unless its sender has been told `bye`, or a customer's is refused as `too_fast`.
 
 These proofs stop at the outbox. To be told something is to have its line added to the end of yours, which happens unless you've been told `bye` or are 1 MB behind. They take as given what a line was parsed as, and whose connection it came from.
 
+**Proved of the limit on calls** (src/capacity.stet): it leaves a connection for each agent and supervisor, if they need no more than a third of them. Counting the connections and keeping to the limit are only tested.
+
 **Only tested:**
 - Tying each connection to its own client, sending its outbox, noticing that it has dropped, and taking a client who is too slow off the desk.
-- That rounds are held four times a second, and that the options reach the desk.
+- That rounds are held four times a second, and that the options, a client's first line, `pause`, `resume`, `end` and `quit` reach the desk.
 - Choosing among the agents who are good enough.
 - Tokens and priority codes, parsing, the wording of lines, and the pace of a customer's messages.
 - Positions, statuses, estimates and reports, and that no message or token reaches the log or a supervisor.

@@ -116,6 +116,12 @@ pub type Desk {
   claim every method {
     every name, was in old @breather_ends { @breather_ends.get(name) is some(end) and end >= was }
   }
+  // Only set_paused starts or ends a pause.
+  claim every method except [set_paused] {
+    every id, agent in @agents {
+      if (old @agents).get(id) is some(earlier) { agent.is_paused == earlier.is_paused }
+    }
+  }
   // No ticket or agent's id is given out twice.
   claim every call in @calls { Int(call.ticket) <= @tickets_issued }
   claim every id, _ in @agents { Int(id) <= @sign_ins }
@@ -201,6 +207,9 @@ pub fn Desk.sign_in(edit self, profile: Profile, now: MonotonicTime) -> AgentId 
 pub fn Desk.set_paused(edit self, id: AgentId, is_paused: Bool) {
   require @agents.has(id)
   claim @calls == old @calls
+  claim every other, was in old @agents {
+    @agents.get(other)?.is_paused == if other == id { is_paused } else { was.is_paused }
+  }
 
   @agents[id].is_paused = is_paused
 }
@@ -290,6 +299,7 @@ spec fn only_connected(was: Desk, desk: Desk, now: MonotonicTime) -> Bool {
       was.agents.get(id) is some(earlier)
         and identical(agent.profile, earlier.profile)
         and agent.rests_until == earlier.rests_until
+        and agent.is_paused == earlier.is_paused
         and (earlier.is_free(now) or not agent.is_free(now))
     }
 }

@@ -32,6 +32,15 @@ pub type State {
       call.is_waiting() or (old @desk.calls).has(call) or was_introduced(@desk, call)
     }
   }
+  // Whichever method stops a chat, the person who is left in it is told.
+  claim every method { no_chat_stopped_silently(old @desk, @desk) }
+  // A wait and a breather both start at the clock's time.
+  claim every method {
+    before Desk.arrive(_, _, _, time) { last Clock.monotonic returned time }
+  }
+  claim every method {
+    before Desk.end_call(_, _, time) { last Clock.monotonic returned time }
+  }
   // Only a client's line leads to a message, so handle_line's claims cover every one.
   claim every method except [handle_line, obey_customer, obey_agent] {
     before Outboxes.tell(_, _, _, notice) { notice is not (:from_customer(_, _) | :from_agent(_)) }
@@ -111,6 +120,22 @@ pub fn State.handle_line(edit self, edit tx: Tx, client: Client, line: [u8]) {
   // Whatever the line is, it adds nothing to the outbox of anyone who isn't chatting with them.
   claim stays_in_chats(client, old self, self)
 
+  // Unless they've been told goodbye, every line is parsed, and every command is obeyed.
+  claim if (old @outboxes).of(client) is some(outbox) and not outbox.is_last {
+    match client {
+      :customer(_) => CustomerCommand.parse(line) called
+      :agent(_) => AgentCommand.parse(line) called
+    }
+  }
+
+  claim after CustomerCommand.parse(_) returned parsed {
+    client is :customer(sender) and State.obey_customer(ticket: sender, command: parsed) called
+  }
+
+  claim after AgentCommand.parse(_) returned parsed {
+    client is :agent(sender) and State.obey_agent(id: sender, command: parsed) called
+  }
+
   if @outboxes.is_closing(client) { return }
   {
     match client {
@@ -180,9 +205,27 @@ spec fn is_at_desk(desk: Desk, client: Client) -> Bool {
   }
 }
 
+spec fn no_chat_stopped_silently(was: Desk, desk: Desk) -> Bool {
+  every call in was.calls {
+    if call.chat is some(chat) {
+      desk.calls.has(call)
+        or Outboxes.tell(client: :customer(call.ticket), notice: :requeued) called
+        or Outboxes.tell(client: :agent(chat.agent), notice: :ended(call.ticket)) called
+    }
+  }
+}
+
+// Every customer but this client is still at the desk, with their original arrival time.
+spec fn keeps_other_calls(client: Client, was: Desk, desk: Desk) -> Bool {
+  every earlier in was.calls {
+    client == :customer(earlier.ticket)
+      or desk.calls.any(call => call.ticket == earlier.ticket and call.arrived == earlier.arrived)
+  }
+}
+
 // Takes a client off the desk at once, and has their connection close.
 fn State.dismiss(edit self, edit tx: Tx, client: Client, farewell: Farewell) {
-  claim not is_at_desk(@desk, client)
+  claim not is_at_desk(@desk, client) and keeps_other_calls(client, old @desk, @desk)
   claim stays_in_chats(client, old self, self)
 
   @leave_desk(edit tx, client)
@@ -191,7 +234,9 @@ fn State.dismiss(edit self, edit tx: Tx, client: Client, farewell: Farewell) {
 
 // Forgets the client, if any, on a connection that has ended. It's safe to repeat.
 pub fn State.disconnect(edit self, edit tx: Tx, bell: Bell) {
-  claim if (old @outboxes).client_with(bell) is some(gone) { not is_at_desk(@desk, gone) }
+  claim if (old @outboxes).client_with(bell) is some(gone) {
+    not is_at_desk(@desk, gone) and keeps_other_calls(gone, old @desk, @desk)
+  }
 
   client = @outboxes.client_with(bell) else return
   @leave_desk(edit tx, client)
@@ -199,7 +244,7 @@ pub fn State.disconnect(edit self, edit tx: Tx, bell: Bell) {
 }
 
 fn State.leave_desk(edit self, edit tx: Tx, client: Client) {
-  claim not is_at_desk(@desk, client)
+  claim not is_at_desk(@desk, client) and keeps_other_calls(client, old @desk, @desk)
   claim stays_in_chats(client, old self, self)
 
   // It starts no chat, and signs nobody in.
@@ -275,6 +320,7 @@ pub fn State.hold_round(edit self, edit tx: Tx) {
   // came before. So they can't keep their chats, or get new ones, until it closes.
   while @outboxes.next_overflowed() is some(client) {
     invariant every call in @desk.calls { call.is_waiting() or (old @desk.calls).has(call) }
+    invariant no_chat_stopped_silently(old @desk, @desk)
 
     @leave_desk(edit tx, client)
   }
