@@ -98,6 +98,6 @@ These proofs stop at the outbox. To be told something is to have its line added 
 - Tokens and priority codes, parsing, the wording of lines, and the pace of a customer's messages.
 - Positions, statuses, estimates and reports, and that no message or token reaches the log or a supervisor.
 
-A plain model (src/model.tests) is compared with the desk under drawn policies. In random days of 200 steps, it also gives every line that customers and agents should get, and the supervisor's figures. For an estimate it checks only the rounding and, in most cases, whether there should be one. src/standing.tests compares estimates with the waits that really follow, on drawn desks where nobody holds out and each chat takes its usual time. Other tests run the server on a simulated network, and take the built server through a full line of 5,000 calls, and through a crowd and a flood on a small machine. `try_later` and `server_full` aren't tested.
+A plain model (src/model.tests) is compared with the desk under drawn policies. In random days of 200 steps, it also gives every line that customers and agents should get, and the supervisor's figures. For an estimate it checks only the rounding and, in most cases, whether there should be one. src/standing.tests compares estimates with the waits that really follow, on drawn desks where nobody holds out and each chat takes its usual time. Other tests run the server on a simulated network, and take the built server through a full line of 5,000 calls, and through a crowd and a flood on a small machine. `try_later` isn't tested, since only a client at a public address can get it.
 
 **Checked at run time:** that the clock hasn't gone backward, at each arrival, and that everyone who is told something has an outbox. If such a check fails, that change is dropped and the server carries on.

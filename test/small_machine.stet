@@ -17,7 +17,23 @@ fn the_staff_get_in(port: net.Port, agent_count: Int) {
   supervisor.expect_line("topic tech ", "waiting={customers.size - agent_count} ")
 }
 
+// Once every connection is taken, a newcomer is told so, and those who got in carry on.
+fn one_too_many_is_told(port: net.Port) {
+  var supervisors = List<Peer>()
+  loop {
+    var supervisor = Peer.new(port, "supervisor supervisor-0123456789")
+    if supervisor.read_after("") == "bye server_full" { break }
+    supervisor.expect_line("welcome ", "sue")
+    supervisors.push(supervisor)
+  }
+
+  supervisors[0].send("report")
+  supervisors[0].expect_line("topic tech ", "waiting=0 ")
+}
+
 fn main() {
+  with_server(Setup { agent_count: 1, memory: "64M" }, one_too_many_is_told)
+
   few_files = ResourceLimit { resource: :files, soft: 1024, hard: 1024 }
   for agent_count in [1, 10, 100] {
     setups = [
