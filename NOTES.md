@@ -1,9 +1,10 @@
 # Notes
 
 ## Open questions about the spec
+- **How much of the line may one caller hold?** Here all of it, for as long as they like, and everyone else then gets `line_full`, even with a priority code. A limit for each address would stop that, but would also turn away an office, or everyone who comes through a proxy.
 - **What level of a language is enough?** Agents have a level for each language, and the requirement is never relaxed, but the spec doesn't give it. Here it's 3 out of 5, which `--language-level` changes.
 - **Who sets a customer's priority?** If customers chose, all would choose the highest. Here a call has high priority only with a code that the desk handed out. It has first pick of every agent whom it accepts, so enough of it can keep other calls waiting indefinitely. But it holds out for an expert like any call, and meanwhile a lesser agent can take a normal call that has waited longer.
-- **Is a breather for the agent, or for just the seat that came free?** Here it's for the agent, who gets no new chat during it, while their other chats go on.
+- **Is a breather for the agent, or for just the seat that came free?** Here it's for the agent, who gets no new chat during it, while their other chats go on. So a customer who hangs up as soon as they're connected idles all of that agent's empty seats, and shortens the estimates too.
 - **Should anything outlast a restart?** Here nothing does. A call is its connection, and the supervisor's figures count from when the server started.
 
 ## Rules that must always hold

@@ -10,7 +10,7 @@ A TCP server that connects customers to support agents by skill, and carries the
     export PRIORITY_CODES=gold:gold-0123456789abcdef    # optional
     tmp/main --listen 127.0.0.1:7000 --topics billing,tech --languages en,es
 
-Use random tokens of your own. The server doesn't encrypt, so put a TLS proxy in front of it on a network that you don't trust. It saves nothing.
+Use random tokens and priority codes of your own, of 16 bytes or more, since guesses that come through a proxy or from a private network aren't slowed down. The server doesn't encrypt, so put a TLS proxy in front of it on a network that you don't trust. It saves nothing.
 
 | Option | Default | Meaning |
 |-|-|-|
