@@ -1,12 +1,5 @@
 # Notes
 
-## Open questions about the spec
-- **How much of the line may one caller hold?** Here all of it, for as long as they like, and everyone else then gets `line_full`, even with a priority code. A limit for each address would stop that, but would also turn away an office, or everyone who comes through a proxy.
-- **What level of a language is enough?** Agents have a level for each language, and the requirement is never relaxed, but the spec doesn't give it. Here it's 3 out of 5, which `--language-level` changes.
-- **Who sets a customer's priority?** If customers chose, all would choose the highest. Here a call has high priority only with a code that the desk handed out. It has first pick of every agent whom it accepts, so enough of it can keep other calls waiting indefinitely. But it holds out for an expert like any call, and meanwhile a lesser agent can take a normal call that has waited longer.
-- **Is a breather for the agent, or for just the seat that came free?** Here it's for the agent, who gets no new chat during it, while their other chats go on. So a customer who hangs up as soon as they're connected idles all of that agent's empty seats, and shortens the estimates too.
-- **Should anything outlast a restart?** Here nothing does. A call is its connection, and the supervisor's figures count from when the server started.
-
 ## Rules that must always hold
 1. I'm never passed over for a later customer with the same topic, language and priority.
 2. I'm never connected to an agent who doesn't speak my language, however long I wait.
@@ -18,12 +11,15 @@
 
 ## Other rules
 - Matches are made, and standings sent, four times a second.
+- An agent speaks a language if their level in it is at least `--language-level`, which is 3 by default.
+- A call has high priority only with a code that the desk handed out. It has first pick of every agent whom it accepts, so enough of it can keep other calls waiting indefinitely. But it holds out for an expert like any call, and meanwhile a lesser agent can take a normal call that has waited longer.
 - Calls are offered to agents by priority and then by arrival, across all topics and languages. One that nobody can take holds up only those with the same needs and priority.
 - A customer holds out for an expert even if none is signed in. An agent never gets a topic that they didn't list.
 - Of the agents who could take a call, it goes to the one with the highest level in the topic, then in the language, then the fewest chats, and then the one who has gone longest without a new chat.
 - A dropped customer's wait counts from their first arrival, including the time in the chat, both for the bar and in reports. Their next agent isn't shown what was said.
 - Closing a connection, or just its sending side, is the same as `quit`. One that dies silently is noticed after 100 to 200 seconds.
-- An agent's new sign-in replaces their old one, whose customers go back in line. It keeps the rest of their breather, but not a pause.
+- A breather covers the whole agent, and not just the seat that came free. Their other chats go on.
+- An agent's new sign-in replaces their old one, whose customers go back in line. It keeps the rest of their breather, and ends a pause.
 - A call is abandoned if it ends while it's waiting. It's answered only once, so a call that's dropped and then given up counts as both.
 - An estimate goes by the topic's last 20 finished chats, or the desk's if the topic has had none. It allows for the bar, for breathers and for the calls that are ahead in any line, but never for those behind. It's rounded up to 10 seconds. It's `none` if no agent at work suits the call, or if a chat has to end first and none ever has.
 - A message can't be empty, or hold control characters (including tabs) or marks that change the direction of text. Spaces around it are dropped.
@@ -31,3 +27,5 @@
 - The desk holds 5,000 calls, waiting or in chats. If the machine has too few connections for that, it holds fewer, and logs how many. It keeps an eighth of the connections spare, and one for each agent and supervisor, up to half of the rest.
 - A chat limit is from 1 to 20, and a client's line is at most 2,048 bytes.
 - A client is disconnected if it's silent for a minute before its first line, falls 1 MB behind in reading, or blocks a write for a minute. One that's 1 MB behind leaves the desk at the start of the next round, without waiting for its connection to close.
+- Nothing outlasts a restart. A call is its connection, and the supervisor's figures count from when the server started.
+- A short token or code works like any other. It only gets a warning when the server starts.

@@ -52,7 +52,7 @@ Both sides send UTF-8 lines, so `nc 127.0.0.1 7000` will do as a client. Here `>
 | Agent | `agent TOKEN CHAT_LIMIT NAME=LEVEL…`, with at least one topic and one language | `say TICKET TEXT`, `end TICKET`, `pause` (take no new chats), `resume`, `quit` |
 | Supervisor | `supervisor TOKEN` | `report`, `quit` |
 
-A first line that's refused gets `error REASON`, and the connection closes. Each later line gets `ok` or `error REASON`, except that `quit` gets `bye quit`. Times are in seconds, or `none`.
+A first line that's refused gets `error REASON`, and the connection closes. Each later line gets `ok` or `error REASON`, except that `quit` gets `bye quit`. After a `say`, `ok` means that the message was accepted, and not that it was read: it's lost if its reader drops first. Times are in seconds, or `none`.
 
 | To | Line | Meaning |
 |-|-|-|
