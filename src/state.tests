@@ -5,9 +5,14 @@ import tasks
 import ./model { Model, ModelAgent, ModelCall }
 import ./notice { Notice }
 import ./policy { Level, Skills }
+import ./samples { billing, new_desk }
 
 const topics: List<Text> = ["billing", "tech"]
 const languages: List<Text> = ["en", "es"]
+
+fn new_state(max_calls: Int, policy: Policy = new_desk().policy) -> State {
+  State { max_calls, desk: Frozen.of(Desk.new(policy)), history: Frozen.of(History.new(topics)) }
+}
 
 // A connection, with the text that it should be sent next.
 data Peer {
@@ -283,13 +288,7 @@ test "everyone is sent just the lines that a plain model says" (seed: u64) {
     breather: 5s * rng.below(4),
   }
 
-  state = State {
-    max_calls: 5000,
-    desk: Frozen.of(Desk.new(policy)),
-    history: Frozen.of(History.new(topics)),
-  }
-
-  var day = Day { state, model: Model { policy } }
+  var day = Day { state: new_state(5000, policy), model: Model { policy } }
   for _ in 0..200 {
     day.take_step(edit rng)
     day.compare()
@@ -302,4 +301,22 @@ test "everyone is sent just the lines that a plain model says" (seed: u64) {
 
   day.compare()
   expect day.state.paces.is_empty()
+}
+
+fn State.dial(edit self, priority: Priority) -> Client fails Refusal {
+  var tx = Tx.for_test()
+  @call(edit tx, Bell.new(), billing, priority)
+}
+
+test "a line that's full of normal calls still has places for priority" {
+  (places, normal_places) = each((5000, 4900), (875, 858), (50, 49), (49, 49))
+  var state = new_state(places), tx = Tx.for_test()
+  for ticket in 1..=normal_places { expect state.dial(:normal) == customer(ticket) }
+  expect state.dial(:normal) fails :line_full
+  for ticket in normal_places + 1..=places { expect state.dial(:high) == customer(ticket) }
+  expect state.dial(:high) fails :line_full
+
+  state.handle_line(edit tx, customer(1), "quit")
+  if normal_places < places { expect state.dial(:normal) fails :line_full }
+  expect state.dial(:high) == customer(places + 1)
 }
