@@ -19,13 +19,16 @@ pub shared port Shared = SharedState<State>
 // Everyone at the desk has an outbox. The large parts are frozen, so that only the changes that
 // edit one have to copy it.
 pub type State {
-  max_calls: Int,
+  max_calls: Size,
   desk: Frozen<Desk>,
   history: Frozen<History>,
   recent: Frozen<RecentChats> = Frozen.of(RecentChats.new()),
   outboxes: Outboxes = Outboxes.new(),
   paces: Table<Ticket, Bucket> = Table(),
 }
+  // However many normal calls come, they never hold the last fiftieth of the places.
+  claim @desk.calls.size <= @max_calls
+  claim @desk.calls.count(call => call.priority is :normal) + @max_calls / 50 <= @max_calls
   // Whichever method starts a chat, both people in it are told.
   claim every method {
     every call in @desk.calls {
@@ -51,7 +54,7 @@ fn State.visit_tables(edit self, edit visitor: Visitor) {
   @paces.visit(edit visitor)
 }
 
-pub fn new(policy: Policy, topics: [Text], max_calls: Int) -> SharedState<State> {
+pub fn new(policy: Policy, topics: [Text], max_calls: Size) -> SharedState<State> {
   state = State {
     max_calls,
     desk: Frozen.of(Desk.new(policy)),
@@ -63,6 +66,15 @@ pub fn new(policy: Policy, topics: [Text], max_calls: Int) -> SharedState<State>
 
 pub fn State.call(edit self, edit tx: Tx, bell: Bell, needs: Needs, priority: Priority) -> Client
     fails Refusal {
+  // A call is refused only if no place is free, or it's normal and just the kept ones are.
+  spec free = old @max_calls - old @desk.calls.size
+  spec is_full = free == 0 or (priority is :normal and free <= old @max_calls / 50)
+  claim if is_full { fails Refusal.line_full } else { succeeds }
+
+  // Nobody is turned out to make room, and a refused call leaves no trace.
+  claim @desk.calls.starts_with(old @desk.calls)
+  claim if fails { identical(self, old self) }
+
   if @desk.calls.size >= @max_calls { fail Refusal.line_full }
   now = Clock.monotonic()
   ticket = @desk.edit_value(desk => desk.arrive(needs, priority, now))

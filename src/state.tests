@@ -10,7 +10,7 @@ import ./samples { billing, new_desk }
 const topics: List<Text> = ["billing", "tech"]
 const languages: List<Text> = ["en", "es"]
 
-fn new_state(max_calls: Int, policy: Policy = new_desk().policy) -> State {
+fn new_state(max_calls: Size, policy: Policy = new_desk().policy) -> State {
   State { max_calls, desk: Frozen.of(Desk.new(policy)), history: Frozen.of(History.new(topics)) }
 }
 
