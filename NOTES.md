@@ -8,6 +8,7 @@
 5. I get a less expert agent only once I've waited for a better one, and I'm not left waiting while an agent who is good enough is free.
 6. As an agent, I get no new chat during my breather.
 7. What I say goes only to the other person in my chat.
+8. However many normal calls come, they never take the places kept for priority, and no limit on calls ever turns out a customer who already has a ticket.
 
 ## Other rules
 - Matches are made, and standings sent, four times a second.
@@ -25,6 +26,7 @@
 - A message can't be empty, or hold control characters (including tabs) or marks that change the direction of text. Spaces around it are dropped.
 - A customer can send 20 messages in a burst, and then two a second. Further ones are refused.
 - The desk holds 5,000 calls, waiting or in chats. If the machine has too few connections for that, it holds fewer, and logs how many. It keeps an eighth of the connections spare, and one for each agent and supervisor, up to half of the rest.
+- The last fiftieth of the desk's places, rounded down, is kept for high priority. A normal call gets `line_full` once only those are left. Calls of both priorities count, waiting or chatting.
 - A chat limit is from 1 to 20, and a client's line is at most 2,048 bytes.
 - A client is disconnected if it's silent for a minute before its first line, falls 1 MB behind in reading, or blocks a write for a minute. One that's 1 MB behind leaves the desk at the start of the next round, without waiting for its connection to close.
 - Nothing outlasts a restart. A call is its connection, and the supervisor's figures count from when the server started.

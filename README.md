@@ -19,7 +19,7 @@ Use random tokens and priority codes of your own, of 16 bytes or more, since gue
 | `--breather` | `15s` | How long an agent gets no new chat, after each one ends. |
 | `--connection-kb` | `128` | The memory to allow for each connection, which is enough for a client that floods the server. With less, more connections fit, but such clients can use up the memory and get others disconnected. |
 
-A full line of 5,000 calls needs a memory limit of about 2 GB, though it usually uses under 100 MB, and a hard limit of about 8,500 open files. With less, the line is shorter, and the server says so when it starts. If you trust your clients, `--connection-kb 20` fits a full line in 256 MB.
+A full line of 5,000 calls needs a memory limit of about 2 GB, though it usually uses under 100 MB, and a hard limit of about 8,500 open files. With less, the line is shorter, and the server says so when it starts. If you trust your clients, `--connection-kb 20` fits a full line in 256 MB. The last fiftieth of the places, which is 100 of 5,000, is kept for calls with a priority code.
 
 ## The protocol
 

@@ -1,4 +1,5 @@
-// How many calls the desk can hold on this machine.
+// How many calls the desk can hold on this machine, and how many of those may be normal ones.
+import ./desk { Priority }
 
 pub const full_line = 5000
 
@@ -15,4 +16,11 @@ pub fn call_limit(connections: Size, staff: Size) -> Int {
 
   usable = connections - connections / 8
   min(usable - min(staff, usable / 2), full_line)
+}
+
+// A call is refused once the desk has this many, of both priorities. The last fiftieth of its
+// places is kept for high priority.
+pub table places_open_to(priority: Priority, max_calls: Size) -> Int {
+  :high   | _ => max_calls
+  :normal | _ => max_calls - max_calls / 50
 }

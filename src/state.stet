@@ -2,6 +2,7 @@
 // draft, so if it fails or panics, the state stays as it was and the other connections carry on.
 import rate_limit { Bucket, BucketLimit }
 import shared_state { SharedState, Table, Tx, Visitor }
+import ./capacity { places_open_to }
 import ./command { AgentCommand, CustomerCommand }
 import ./desk { AgentId, Call, Desk, Priority, Profile, Ticket }
 import ./estimate { RecentChats }
@@ -75,7 +76,7 @@ pub fn State.call(edit self, edit tx: Tx, bell: Bell, needs: Needs, priority: Pr
   claim @desk.calls.starts_with(old @desk.calls)
   claim if fails { identical(self, old self) }
 
-  if @desk.calls.size >= @max_calls { fail Refusal.line_full }
+  if @desk.calls.size >= places_open_to(priority, @max_calls) { fail Refusal.line_full }
   now = Clock.monotonic()
   ticket = @desk.edit_value(desk => desk.arrive(needs, priority, now))
   @paces.put(ticket, Bucket.full(customer_pace, now))

@@ -4,29 +4,50 @@ import net
 import ./harness { Peer, Setup, max_line_size, token, with_server }
 
 const max_calls = 5000
+const normal_calls = 4900
 const chat_limit = 20
 const agent_count = max_calls / chat_limit
+
+const normal_call = "call tech en"
+const priority_call = "call tech en gold-0123456789abcdef"
 
 fn sign_in(port: net.Port, agent: Int) -> Peer {
   Peer.new(port, "agent {token(agent)} {chat_limit} tech=5 en=5")
 }
 
-fn work_a_full_line(port: net.Port) {
-  var customers = List<Peer>()
-  for ticket in 1..=max_calls {
-    var customer = Peer.new(port, "call tech en")
-    customer.expect_line("ticket ", "{ticket}")
-    customers.push(customer)
-  }
+fn admit(port: net.Port, first_line: Str, ticket: Int) -> Peer {
+  var customer = Peer.new(port, first_line)
+  customer.expect_line("ticket ", "{ticket}")
+  customer
+}
 
-  customers[max_calls - 1].expect_line("waiting ", "position={max_calls} ")
-  var one_too_many = Peer.new(port, "call tech en")
+fn expect_line_full(port: net.Port, first_line: Str) {
+  var one_too_many = Peer.new(port, first_line)
   one_too_many.expect_line("error ", "line_full")
+}
 
-  // Each of these agents gets the first calls, and then drops them.
+// Returns the customers in order of their tickets. The first has quit, and the last has that place.
+fn take_every_place(port: net.Port) -> List<Peer> {
+  var customers = List.filled_by(normal_calls, at => admit(port, normal_call, at + 1))
+  customers[normal_calls - 1].expect_line("waiting ", "position={normal_calls} ")
+  expect_line_full(port, normal_call)
+  for ticket in normal_calls + 1..=max_calls { customers.push(admit(port, priority_call, ticket)) }
+  expect_line_full(port, priority_call)
+
+  customers[0].send("quit")
+  customers[0].expect_line("bye ", "quit")
+  expect_line_full(port, normal_call)
+  customers.push(admit(port, priority_call, max_calls + 1))
+  customers
+}
+
+fn work_a_full_line(port: net.Port) {
+  var customers = take_every_place(port)
+
+  // Each of these agents gets the first priority calls, and then drops them.
   for _ in 0..2 {
     var agent = sign_in(port, 0)
-    for ticket in 1..=chat_limit { agent.expect_line("chat ", "{ticket} ") }
+    for turn in 1..=chat_limit { agent.expect_line("chat ", "{normal_calls + turn} ") }
     agent.expect_line("status ", "full chats=20/20 waiting={max_calls - chat_limit}")
   }
 

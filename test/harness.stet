@@ -72,6 +72,7 @@ pub fn with_server(setup: Setup, work: fn(net.Port) fails listener.EndReason | e
     env: [exec.Variable { name: "AGENT_TOKENS", value: agent_tokens }],
     settings: [
       exec.EnvVar { name: "SUPERVISOR_TOKENS", value: "sue:supervisor-0123456789" },
+      exec.EnvVar { name: "PRIORITY_CODES", value: "gold:gold-0123456789abcdef" },
       exec.EnvVar { name: "STET_MEMORY", value: setup.memory },
     ],
   }
