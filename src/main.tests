@@ -1,5 +1,7 @@
 // These tests run the real main on a simulated network and clock.
+import net
 import tasks
+import server/listener
 import server/scenarios { checkpoint, close, run_command, send_sigterm, wait, write_bytes_until }
 
 with scenarios
@@ -7,7 +9,7 @@ with scenarios
 const hello = "hello topics=billing,tech languages=en,es\n"
 
 const usual_options: List<Str> = [
-  "--listen=127.0.0.1:8090", "--topics=billing,tech", "--languages=en,es",
+  "--listen=0.0.0.0:8090", "--topics=billing,tech", "--languages=en,es",
 ]
 
 const tokens: List<Str> = [
@@ -518,6 +520,35 @@ test "a step and a breather of years don't stop the rounds" {
     close("a")
     expect open("b", "call tech en") == "ticket 2\nwaiting position=1 level=5 estimate=360000000\n"
     expect open("c", "call billing en") == "ticket 3\nconnected bob\n"
+  })
+}
+
+// Calls from a machine that has its own address, returns the line after the greeting, and hangs up.
+fn call_from(machine: Str) -> Text {
+  scenarios.host(machine).run_function(() => {
+    socket = net.connect("10.0.0.1", 8090)
+    var connection = listener.wrap_outgoing(socket.id(), 1s)
+    connection.send("call billing en\n")
+    _ = connection.read_line(100)
+    connection.read_line(100).utf8_lossy()
+  })
+}
+
+test "--calls-per-address limits an address's normal calls, whether they're waiting or chatting" {
+  with_server(["--calls-per-address=2"], () => {
+    expect open("a", "call billing en").starts_with("ticket 1\n")
+    expect open("b", "call billing en").starts_with("ticket 2\n")
+    expect open("c", "call billing en") == "error too_many_calls\n<closed>"
+    expect sign_in("ann", "1 billing=5 en=5").contains("chat 1 ")
+    expect open("d", "call billing en") == "error too_many_calls\n<closed>"
+    expect open("e", "call billing en gold-0123456789abcdef").starts_with("ticket 3\n")
+    _ = send("b", "quit\n")
+    expect open("f", "call billing en").starts_with("ticket 4\n")
+    expect open("sue", "supervisor sue-0123456789abcdef\nreport").contains(
+      "billing waiting=2 longest_wait=1 chatting=1 answered=1 answered_after=1 abandoned=1 "
+    )
+
+    expect call_from("home") == "ticket 5"
   })
 }
 
