@@ -3,6 +3,8 @@ import ./desk { Priority }
 
 pub const full_line = 5000
 
+pub type CallsPerAddress = Int where it >= 1
+
 // If customers could take every connection, no agent could sign in to serve them. An eighth is kept
 // spare for those who are being greeted or turned away, and because the listener refuses an office
 // behind one address once only that's left.

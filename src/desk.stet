@@ -8,6 +8,12 @@ pub type AgentId = distinct Int  // Each sign-in gets a new one, even under the 
 pub type ChatLimit = Int where 1 <= it <= max_chat_limit
 pub type Priority = high | normal  // These are in the order that they're served.
 
+// Stands for where a call came from, which is one IPv4 address or one IPv6 /48.
+pub type Address = distinct u64
+
+// The listener gives this to all the callers whom it can't tell apart.
+const unknown_address = Address(0)
+
 pub data Chat { agent: AgentId, started: MonotonicTime }
 
 pub data Call {
@@ -15,6 +21,7 @@ pub data Call {
   needs: Needs,
   priority: Priority,
   arrived: MonotonicTime,
+  address: Address,
   chat: Chat? = none,
   was_dropped: Bool = false,
 }
@@ -91,12 +98,13 @@ pub type Desk {
         }
     }
   }
-  // No method changes a call's arrival time, needs or priority.
+  // No method changes a call's arrival time, needs, priority or address.
   claim every method {
     every call in @calls {
       every was in old @calls {
         if was.ticket == call.ticket {
           (was.arrived, was.needs, was.priority) == (call.arrived, call.needs, call.priority)
+            and was.address == call.address
         }
       }
     }
@@ -139,15 +147,21 @@ pub proof fn nobody_is_overloaded(desk: Desk, id: AgentId) {
 
 pub fn Desk.new(policy: Policy) -> Desk { Desk { policy } }
 
-pub fn Desk.arrive(edit self, needs: Needs, priority: Priority, now: MonotonicTime) -> Ticket {
+pub fn Desk.arrive(
+  edit self,
+  needs: Needs,
+  priority: Priority,
+  now: MonotonicTime,
+  address: Address = unknown_address,
+) -> Ticket {
   require if @calls.last() is some(latest) { latest.arrived <= now }
 
   // A new call waits behind all the others.
-  claim @calls == old @calls + [Call { ticket: result, needs, priority, arrived: now }]
+  claim @calls == old @calls + [Call { ticket: result, needs, priority, arrived: now, address }]
 
   @tickets_issued += 1
   ticket = Ticket(@tickets_issued)
-  @calls.push(Call { ticket, needs, priority, arrived: now })
+  @calls.push(Call { ticket, needs, priority, arrived: now, address })
   ticket
 }
 

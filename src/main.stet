@@ -4,7 +4,7 @@ import net
 import tasks
 import server/listener
 import ./access { Access }
-import ./capacity { call_limit, full_line }
+import ./capacity { CallsPerAddress, call_limit, full_line }
 import ./menu { Menu }
 import ./policy { Delay, Level, Policy }
 import ./rounds
@@ -15,13 +15,14 @@ const program = "support-line"
 
 // Connects customers to agents by skill, and carries their chats.
 data Options is cli.Cli {
-  listen: net.Address,                // where clients connect
-  topics: Text,                       // what customers can call about, as in billing,tech
-  languages: Text,                    // what they can speak, as in en,es
-  step: Delay = 30s,                  // how long a customer waits before the bar drops a level
-  language_level: Level = 3,          // the level that an agent needs in a customer's language
-  breather: Delay = 15s,              // how long an agent gets no new chat, after each one ends
-  connection_kb: ConnectionKb = 128,  // the memory to allow for each connection
+  listen: net.Address,                  // where clients connect
+  topics: Text,                         // what customers can call about, as in billing,tech
+  languages: Text,                      // what they can speak, as in en,es
+  step: Delay = 30s,                    // how long a customer waits before the bar drops a level
+  language_level: Level = 3,            // the level that an agent needs in a customer's language
+  breather: Delay = 15s,                // how long an agent gets no new chat, after each one ends
+  connection_kb: ConnectionKb = 128,    // the memory to allow for each connection
+  calls_per_address: CallsPerAddress?,  // how many normal calls one address may have at a time
 }
 
 // The exit code is 2 for a bad option, and 1 for any other failure.
@@ -45,7 +46,7 @@ fn main() {
     Log.line("the limits on memory and open files leave room for only {max_calls} calls")
   }
 
-  with Shared = state.new(policy, menu.topics, max_calls) {
+  with Shared = state.new(policy, menu.topics, max_calls, options.calls_per_address) {
     has_listened = listener.serve(
       options.listen.host,
       options.listen.port,

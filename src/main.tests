@@ -559,6 +559,8 @@ test "the server doesn't start with a bad option" {
     ("--topics=tech --language-level=0", "--language-level"),
     ("--topics=tech --language-level=6", "--language-level"),
     ("--topics=tech --connection-kb=0", "--connection-kb"),
+    ("--topics=tech --calls-per-address=0", "--calls-per-address"),
+    ("--topics=tech --calls-per-address=1.5", "--calls-per-address"),
     ("--topics=en", "its own name"),
   )
 

@@ -23,6 +23,7 @@ pub type Refusal =
   | bad_token
   | try_later
   | line_full
+  | too_many_calls
   | bad_message
   | no_such_chat
   | too_fast

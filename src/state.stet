@@ -2,9 +2,9 @@
 // draft, so if it fails or panics, the state stays as it was and the other connections carry on.
 import rate_limit { Bucket, BucketLimit }
 import shared_state { SharedState, Table, Tx, Visitor }
-import ./capacity { places_open_to }
+import ./capacity { CallsPerAddress, places_open_to }
 import ./command { AgentCommand, CustomerCommand }
-import ./desk { AgentId, Call, Desk, Priority, Profile, Ticket }
+import ./desk { Address, AgentId, Call, Desk, Priority, Profile, Ticket }
 import ./estimate { RecentChats }
 import ./notice { Farewell, Refusal }
 import ./outbox { Bell, Client, Outbox, Outboxes }
@@ -21,6 +21,7 @@ pub shared port Shared = SharedState<State>
 // edit one have to copy it.
 pub type State {
   max_calls: Size,
+  calls_per_address: CallsPerAddress?,
   desk: Frozen<Desk>,
   history: Frozen<History>,
   recent: Frozen<RecentChats> = Frozen.of(RecentChats.new()),
@@ -30,6 +31,12 @@ pub type State {
   // However many normal calls come, they never hold the last fiftieth of the places.
   claim @desk.calls.size <= @max_calls
   claim @desk.calls.count(call => call.priority is :normal) + @max_calls / 50 <= @max_calls
+  // No address has more normal calls than it's allowed.
+  claim if @calls_per_address is some(limit) {
+    every address: Address {
+      @desk.calls.count(call => call.priority is :normal and call.address == address) <= limit
+    }
+  }
   // Whichever method starts a chat, both people in it are told.
   claim every method {
     every call in @desk.calls {
@@ -40,7 +47,7 @@ pub type State {
   claim every method { no_chat_stopped_silently(old @desk, @desk) }
   // A wait and a breather both start at the clock's time.
   claim every method {
-    before Desk.arrive(_, _, _, time) { last Clock.monotonic returned time }
+    before Desk.arrive(_, _, _, time, _) { last Clock.monotonic returned time }
   }
   claim every method {
     before Desk.end_call(_, _, time) { last Clock.monotonic returned time }
@@ -55,9 +62,15 @@ fn State.visit_tables(edit self, edit visitor: Visitor) {
   @paces.visit(edit visitor)
 }
 
-pub fn new(policy: Policy, topics: [Text], max_calls: Size) -> SharedState<State> {
+pub fn new(
+  policy: Policy,
+  topics: [Text],
+  max_calls: Size,
+  calls_per_address: CallsPerAddress?,
+) -> SharedState<State> {
   state = State {
     max_calls,
+    calls_per_address,
     desk: Frozen.of(Desk.new(policy)),
     history: Frozen.of(History.new(topics)),
   }
@@ -65,12 +78,27 @@ pub fn new(policy: Policy, topics: [Text], max_calls: Size) -> SharedState<State
   shared_state.new(state, State.visit_tables)
 }
 
-pub fn State.call(edit self, edit tx: Tx, bell: Bell, needs: Needs, priority: Priority) -> Client
-    fails Refusal {
-  // A call is refused only if no place is free, or it's normal and just the kept ones are.
+pub fn State.call(
+  edit self,
+  edit tx: Tx,
+  bell: Bell,
+  needs: Needs,
+  priority: Priority,
+  address: Address,
+) -> Client fails Refusal {
+  // A normal call is refused if its address is at the limit, or else if just the kept places are
+  // free. A priority call is refused only if none is.
+  spec held = (old @desk.calls).count(call => call.priority is :normal and call.address == address)
   spec free = old @max_calls - old @desk.calls.size
-  spec is_full = free == 0 or (priority is :normal and free <= old @max_calls / 50)
-  claim if is_full { fails Refusal.line_full } else { succeeds }
+  claim if priority is :normal and (old @calls_per_address) is some(limit) and held >= limit {
+    fails Refusal.too_many_calls
+  } else if free == 0 or (priority is :normal and free <= old @max_calls / 50) {
+    fails Refusal.line_full
+  } else {
+    succeeds
+      and @desk.calls.last() is some(call)
+      and (call.priority, call.address) == (priority, address)
+  }
 
   // Nobody is turned out to make room, and a refused call leaves no trace.
   claim @desk.calls.starts_with(old @desk.calls)
@@ -78,7 +106,7 @@ pub fn State.call(edit self, edit tx: Tx, bell: Bell, needs: Needs, priority: Pr
 
   if @desk.calls.size >= places_open_to(priority, @max_calls) { fail Refusal.line_full }
   now = Clock.monotonic()
-  ticket = @desk.edit_value(desk => desk.arrive(needs, priority, now))
+  ticket = @desk.edit_value(desk => desk.arrive(needs, priority, now, address))
   @paces.put(ticket, Bucket.full(customer_pace, now))
   @outboxes.open(:customer(ticket), bell)
   @outboxes.tell(edit tx, :customer(ticket), :ticket(ticket))

@@ -10,8 +10,17 @@ import ./samples { billing, new_desk }
 const topics: List<Text> = ["billing", "tech"]
 const languages: List<Text> = ["en", "es"]
 
-fn new_state(max_calls: Size, policy: Policy = new_desk().policy) -> State {
-  State { max_calls, desk: Frozen.of(Desk.new(policy)), history: Frozen.of(History.new(topics)) }
+fn new_state(
+  max_calls: Size,
+  calls_per_address: CallsPerAddress? = none,
+  policy: Policy = new_desk().policy,
+) -> State {
+  State {
+    max_calls,
+    calls_per_address,
+    desk: Frozen.of(Desk.new(policy)),
+    history: Frozen.of(History.new(topics)),
+  }
 }
 
 // A connection, with the text that it should be sent next.
@@ -27,6 +36,7 @@ type Day {
   state: State,
   model: Model,
   peers: List<Peer> = [],
+  addresses: Map<Int, Address> = Map(),
   answered: Map<Int, (Text, Duration)> = Map(),  // Each has the call's topic and wait.
   abandoned: Map<Int, (Text, Duration)> = Map(),
   has_a_chat_ended: Bool = false,
@@ -76,12 +86,27 @@ fn Day.dismiss(edit self, client: Client, reason: Str) {
   @peer(client).is_closing = true
 }
 
-fn Day.call(edit self, edit tx: Tx, needs: Needs, is_urgent: Bool) {
+fn Day.refusal(self, is_urgent: Bool, address: Address) -> Refusal? {
+  held = @model.calls.count(call => not call.is_urgent and @addresses[call.ticket] == address)
+  if not is_urgent and @state.calls_per_address == held { return :too_many_calls }
+
+  kept = if is_urgent { 0 } else { @state.max_calls / 50 }
+  if @model.calls.size + kept >= @state.max_calls { :line_full } else { none }
+}
+
+fn Day.call(edit self, edit tx: Tx, needs: Needs, is_urgent: Bool, address: Address) {
   bell = Bell.new()
+  priority: Priority = if is_urgent { :high } else { :normal }
+  client = @state.call(edit tx, bell, needs, priority, address) catch refusal {
+    expect @refusal(is_urgent, address) == refusal
+    return
+  }
+
+  expect @refusal(is_urgent, address) is none
   ticket = @model.arrive(needs, is_urgent)
-  expect @state.call(edit tx, bell, needs, if is_urgent { :high } else { :normal })
-    == customer(ticket)
-  @peers.push(Peer { client: customer(ticket), bell, due: "ticket {ticket}\n" })
+  expect client == customer(ticket)
+  @addresses[ticket] = address
+  @peers.push(Peer { client, bell, due: "ticket {ticket}\n" })
 }
 
 fn Day.sign_in(edit self, edit tx: Tx, profile: Profile) {
@@ -254,7 +279,7 @@ fn Day.take_step(edit self, edit rng: Rng) {
   match rng.below(20) {
     0..=2 => {
       needs = Needs { topic: draw(edit rng, topics), language: draw(edit rng, languages) }
-      @call(edit tx, needs, is_urgent: rng.chance(0.3))
+      @call(edit tx, needs, is_urgent: rng.chance(0.3), address: Address(u64(rng.below(3))))
     }
     3 => {
       skills = Skills {
@@ -288,7 +313,10 @@ test "everyone is sent just the lines that a plain model says" (seed: u64) {
     breather: 5s * rng.below(4),
   }
 
-  var day = Day { state: new_state(5000, policy), model: Model { policy } }
+  // The second desk is small enough that its limits are often reached.
+  state =
+    each(new_state(5000, none, policy), new_state(rng.between(1, 8), rng.between(1, 3), policy))
+  var day = Day { state, model: Model { policy } }
   for _ in 0..200 {
     day.take_step(edit rng)
     day.compare()
@@ -305,7 +333,7 @@ test "everyone is sent just the lines that a plain model says" (seed: u64) {
 
 fn State.dial(edit self, priority: Priority) -> Client fails Refusal {
   var tx = Tx.for_test()
-  @call(edit tx, Bell.new(), billing, priority)
+  @call(edit tx, Bell.new(), billing, priority, Address(1))
 }
 
 test "a line that's full of normal calls still has places for priority" {

@@ -5,7 +5,7 @@ import tasks
 import server/listener { Connection }
 import ./access { Access, verify }
 import ./command { Opening, SupervisorCommand }
-import ./desk { Profile }
+import ./desk { Address, Profile }
 import ./menu { Menu }
 import ./notice { Farewell, Notice, Refusal }
 import ./outbox { Bell, Client }
@@ -50,8 +50,12 @@ fn serve(edit connection: Connection, opening: Opening, access: Access) {
   client = match opening {
     :call(needs, code) => {
       priority = access.priority_of(connection.socket, code)
+      address = Address(connection.source())
       in_own_heap(
-        () => shared_state.change(Shared, (state, tx) => state.call(edit tx, bell, needs, priority))
+        () => shared_state.change(
+          Shared,
+          (state, tx) => state.call(edit tx, bell, needs, priority, address),
+        )
       )
     }
     :agent(token, limit, skills) => {
