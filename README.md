@@ -18,6 +18,9 @@ Use random tokens and priority codes of your own, of 16 bytes or more, since gue
 | `--language-level` | `3` | The level needed in the customer's language, which never drops. |
 | `--breather` | `15s` | How long an agent gets no new chat, after each one ends. |
 | `--connection-kb` | `128` | The memory to allow for each connection, which is enough for a client that floods the server. With less, more connections fit, but such clients can use up the memory and get others disconnected. |
+| `--calls-per-address` | no limit | How many normal calls one address may have, waiting or chatting, from 1 up. Priority calls, agents and supervisors are neither counted nor limited. |
+
+One address is one IPv4 address, or one IPv6 /48 network, as the server sees it. Everyone in an office shares one, and so does everyone who comes through a proxy, so behind a TLS proxy `--calls-per-address` limits all of your customers together.
 
 A full line of 5,000 calls needs a memory limit of about 2 GB, though it usually uses under 100 MB, and a hard limit of about 8,500 open files. With less, the line is shorter, and the server says so when it starts. If you trust your clients, `--connection-kb 20` fits a full line in 256 MB. The last fiftieth of the places, which is 100 of 5,000, is kept for calls with a priority code.
 
@@ -64,7 +67,7 @@ A first line that's refused gets `error REASON`, and the connection closes. Each
 | Supervisor | `topic NAME waiting=N longest_wait=S chatting=N answered=N answered_after=S abandoned=N abandoned_after=S` | A report has one for each topic. The two `_after` figures are average waits. |
 | Anyone | `bye REASON` | The connection is closing: `quit`, `chat_ended`, `replaced`, `too_slow`, `idle`, `line_too_long`, `server_full` or `shutdown`. |
 
-The errors are `bad_command`, `unknown_topic`, `unknown_language`, `unknown_skill`, `bad_skills`, `bad_limit`, `bad_token`, `try_later`, `line_full`, `bad_message`, `no_such_chat` and `too_fast`. NOTES.md has the limits and the finer rules.
+The errors are `bad_command`, `unknown_topic`, `unknown_language`, `unknown_skill`, `bad_skills`, `bad_limit`, `bad_token`, `try_later`, `line_full`, `too_many_calls`, `bad_message`, `no_such_chat` and `too_fast`. NOTES.md has the limits and the finer rules.
 
 ## What's proved and what's tested
 

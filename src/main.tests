@@ -1,4 +1,5 @@
 // These tests run the real main on a simulated network and clock.
+import fake_net
 import net
 import tasks
 import server/listener
@@ -9,7 +10,7 @@ with scenarios
 const hello = "hello topics=billing,tech languages=en,es\n"
 
 const usual_options: List<Str> = [
-  "--listen=0.0.0.0:8090", "--topics=billing,tech", "--languages=en,es",
+  "--listen=127.0.0.1:8090", "--topics=billing,tech", "--languages=en,es",
 ]
 
 const tokens: List<Str> = [
@@ -35,6 +36,19 @@ fn receive(connection: Str) -> Text { send(connection, "") }
 fn open(connection: Str, line: Str) -> Text {
   reply = send(connection, "{line}\n")
   reply.strip_prefix(hello) else panic("there was no greeting")
+}
+
+// A connection, which stays open as long as this lives, and the line that followed its greeting.
+type Remote { socket: net.Conn, reply: Text }
+
+// The connections that `open` makes all count as 10.0.0.2, so this one dials for itself.
+fn open_from(address: Str, line: Str) -> Remote {
+  fake_net.at(address)
+  socket = net.connect("127.0.0.1", 8090)
+  var connection = listener.wrap_outgoing(socket.id(), 1s)
+  connection.send("{line}\n")
+  _ = connection.read_line(100)
+  Remote { socket, reply: connection.read_line(100).utf8_lossy() }
 }
 
 // Signs an agent in, on a connection that has their name.
@@ -523,17 +537,6 @@ test "a step and a breather of years don't stop the rounds" {
   })
 }
 
-// Calls from a machine that has its own address, returns the line after the greeting, and hangs up.
-fn call_from(machine: Str) -> Text {
-  scenarios.host(machine).run_function(() => {
-    socket = net.connect("10.0.0.1", 8090)
-    var connection = listener.wrap_outgoing(socket.id(), 1s)
-    connection.send("call billing en\n")
-    _ = connection.read_line(100)
-    connection.read_line(100).utf8_lossy()
-  })
-}
-
 test "--calls-per-address limits an address's normal calls, whether they're waiting or chatting" {
   with_server(["--calls-per-address=2"], () => {
     expect open("a", "call billing en").starts_with("ticket 1\n")
@@ -548,7 +551,30 @@ test "--calls-per-address limits an address's normal calls, whether they're wait
       "billing waiting=2 longest_wait=1 chatting=1 answered=1 answered_after=1 abandoned=1 "
     )
 
-    expect call_from("home") == "ticket 5"
+    expect open_from("192.168.1.7", "call billing en").reply == "ticket 5"
+  })
+}
+
+test "one address is one IPv4 address, or one IPv6 /48" {
+  (first, second, reply) = each(
+    ("10.0.0.1", "10.0.0.1", "error too_many_calls"),
+    ("10.0.0.1", "10.0.0.2", "ticket 2"),
+    ("10.0.0.1", "::ffff:10.0.0.1", "error too_many_calls"),
+    ("2001:db8:1::1", "2001:db8:1:ffff::2", "error too_many_calls"),
+    ("2001:db8:1::1", "2001:db8:2::1", "ticket 2"),
+  )
+
+  with_server(["--calls-per-address=1"], () => {
+    callers = [first, second].map(address => open_from(address, "call billing en"))
+    expect callers.map(caller => caller.reply) == ["ticket 1", reply]
+  })
+}
+
+test "customers who call at once don't push their address over its limit" {
+  with_server(["--calls-per-address=2"], () => {
+    replies = simulate(only: [], () => tasks.map_index(3, i => open("c{i}", "call tech es")))
+    expect replies.map(reply => "{reply.lines()[0]}").sorted()
+      == ["error too_many_calls", "ticket 1", "ticket 2"]
   })
 }
 

@@ -104,6 +104,7 @@ pub fn State.call(
   claim @desk.calls.starts_with(old @desk.calls)
   claim if fails { identical(self, old self) }
 
+  if priority is :normal and @is_at_limit(address) { fail Refusal.too_many_calls }
   if @desk.calls.size >= places_open_to(priority, @max_calls) { fail Refusal.line_full }
   now = Clock.monotonic()
   ticket = @desk.edit_value(desk => desk.arrive(needs, priority, now, address))
@@ -111,6 +112,11 @@ pub fn State.call(
   @outboxes.open(:customer(ticket), bell)
   @outboxes.tell(edit tx, :customer(ticket), :ticket(ticket))
   :customer(ticket)
+}
+
+fn State.is_at_limit(self, address: Address) -> Bool {
+  limit = @calls_per_address else return false
+  @desk.calls.count(call => call.priority is :normal and call.address == address) >= limit
 }
 
 // A sign-in replaces any earlier one by the same agent, whose connection may be dead without our
