@@ -366,6 +366,43 @@ test "an agent gets a breather, whoever ended the chat" {
   })
 }
 
+test "an agent rests after a chat that they spoke in or ended, and not after a hang-up" {
+  with_server(() => {
+    _ = sign_in("ann", "1 billing=5 en=5")
+    for customer in ["a", "b", "c", "d"] { _ = open(customer, "call billing en") }
+    _ = send("a", "say hello\n")
+    _ = receive("ann")
+    close("a")
+    expect receive("ann").starts_with("ended 1\nchat 2 ")
+
+    _ = send("ann", "say 2 hi\n")
+    for (ender, line, next) in [("b", "quit\n", 3), ("ann", "end 3\n", 4)] {
+      reply = send(ender, line)
+      wait(13.5s)
+      heard = reply + receive("ann")
+      expect heard.ends_with("status resting chats=0/1 waiting={5 - next}\n")
+      wait(500ms)
+      expect receive("ann").starts_with("chat {next} ")
+    }
+
+    report = open("sue", "supervisor sue-0123456789abcdef\nreport")
+    expect ["answered=4 ", "abandoned=0 "].all(figure => report.lines()[1].contains(figure))
+  })
+}
+
+test "a hang-up neither lengthens nor shortens a breather that's running" {
+  with_server(() => {
+    _ = sign_in("ann", "2 billing=5 en=5")
+    for customer in ["a", "b", "c"] { _ = open(customer, "call billing en") }
+    _ = send("ann", "end 1\n")
+    wait(4.5s)
+    close("b")
+    wait(9.4s)
+    expect receive("ann") == "ended 2\nstatus resting chats=0/2 waiting=1\n"
+    expect receive("ann").starts_with("chat 3 ")
+  })
+}
+
 test "an agent who reconnects still gets the rest of their breather" {
   with_server(() => {
     _ = sign_in("ann", "1 tech=5 en=5")
@@ -434,6 +471,22 @@ test "estimates come from chats that were finished, and not from those that were
     expect open("b", "call tech en") == "ticket 2\nwaiting position=1 level=5 estimate=20\n"
     expect open("c", "call tech en") == "ticket 3\nwaiting position=2 level=5 estimate=70\n"
     expect open("d", "call tech en") == "ticket 4\nwaiting position=3 level=5 estimate=130\n"
+  })
+}
+
+test "customers who hang up before the agent speaks don't shorten the estimates" {
+  with_server(["--step=0s", "--breather=0s"], () => {
+    _ = sign_in("ann", "1 billing=5 en=5")
+    _ = open("a", "call billing en")
+    wait(24.5s)
+    _ = send("ann", "end 1\n")
+    for _ in 0..20 {
+      expect open("hasty", "call billing en").ends_with("connected ann\n")
+      close("hasty")
+    }
+
+    expect open("b", "call billing en") == "ticket 22\nconnected ann\n"
+    expect open("c", "call billing en") == "ticket 23\nwaiting position=1 level=1 estimate=30\n"
   })
 }
 
