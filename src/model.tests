@@ -8,6 +8,7 @@ pub data ModelCall {
   is_urgent: Bool,
   arrived: Duration,
   agent: Int? = none,
+  connected: Duration = 0s,
 }
 
 pub data ModelAgent { id: Int, profile: Profile, last_turn: Duration, is_paused: Bool = false }
@@ -19,6 +20,8 @@ pub data Model {
   calls: List<ModelCall> = [],
   agents: List<ModelAgent> = [],
   last_chat_ended: Map<Text, Duration> = Map(),  // This goes by the agent's name.
+  spoken_in: Set<(Int, Int)> = Set(),  // Each is a ticket, and a sign-in that said something to it.
+  chat_lengths: List<(Text, Duration)> = [],  // The chats that estimates go by, with their topics.
   last_ticket: Int = 0,
   last_id: Int = 0,
 }
@@ -35,10 +38,13 @@ pub fn Model.sign_in(edit self, profile: Profile) -> Int {
   @last_id
 }
 
-pub fn Model.end_call(edit self, ticket: Int) -> ModelCall? {
+pub fn Model.end_call(edit self, ticket: Int, is_by_agent: Bool = false) -> ModelCall? {
   call = @calls.remove(try @calls.find_where(other => other.ticket == ticket))
   for agent in @agents {
-    if call.agent == agent.id { @last_chat_ended[agent.profile.name] = @now }
+    if call.agent == agent.id and (is_by_agent or @spoken_in.has((ticket, agent.id))) {
+      @last_chat_ended[agent.profile.name] = @now
+      @chat_lengths.push((call.needs.topic, @now - call.connected))
+    }
   }
 
   call
@@ -66,6 +72,12 @@ pub fn Model.set_paused(edit self, id: Int, is_paused: Bool) {
 
 pub fn Model.is_resting(self, agent: ModelAgent) -> Bool {
   @last_chat_ended.get(agent.profile.name) is some(ended) and @now - ended < @policy.breather
+}
+
+pub fn Model.typical_length(self, topic: Str) -> Duration? {
+  own = @chat_lengths.filter(chat => chat.0 == topic)
+  latest = if own.is_empty() { @chat_lengths.last_items(20) } else { own.last_items(20) }
+  if latest.is_empty() { none } else { latest.map(chat => chat.1).sum() / latest.size }
 }
 
 pub fn Model.chat_count(self, id: Int) -> Int { @calls.count(call => call.agent == id) }
@@ -114,7 +126,7 @@ pub fn Model.hold_round(edit self, chosen: Map<Int, Int>) -> List<ModelCall> {
       else continue
     connected.push(ModelCall { ..call, agent: id })
     for edit other in @calls {
-      if other.ticket == call.ticket { other.agent = id }
+      if other.ticket == call.ticket { other = ModelCall { ..call, agent: id, connected: @now } }
     }
 
     for edit agent in @agents {

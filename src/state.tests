@@ -39,7 +39,6 @@ type Day {
   addresses: Map<Int, Address> = Map(),
   answered: Map<Int, (Text, Duration)> = Map(),  // Each has the call's topic and wait.
   abandoned: Map<Int, (Text, Duration)> = Map(),
-  has_a_chat_ended: Bool = false,
   paid_until: Map<Int, Duration> = Map(),  // Each message uses up half a second.
 }
 
@@ -62,12 +61,11 @@ fn Day.owe_standing(edit self, client: Client, line: Str) {
   if replace(edit @peer(client).standing, line) != line { @owe(client, line) }
 }
 
-fn Day.leave(edit self, client: Client) {
+fn Day.leave(edit self, client: Client, is_ended_by_agent: Bool = false) {
   match client {
     :customer(ticket) => {
-      call = @model.end_call(Int(ticket)) else return
+      call = @model.end_call(Int(ticket), is_ended_by_agent) else return
       if call.agent is some(id) {
-        @has_a_chat_ended = true
         @owe(agent(id), "ended {call.ticket}")
       } else {
         @abandoned[call.ticket] = (call.needs.topic, @model.now - call.arrived)
@@ -81,7 +79,7 @@ fn Day.leave(edit self, client: Client) {
 }
 
 fn Day.dismiss(edit self, client: Client, reason: Str) {
-  @leave(client)
+  @leave(client, is_ended_by_agent: reason == "chat_ended")
   @owe(client, "bye {reason}")
   @peer(client).is_closing = true
 }
@@ -140,11 +138,16 @@ fn Day.customer_sends(edit self, ticket: Int, line: Str) -> Text {
 
 fn Day.agent_sends(edit self, id: Int, line: Str) -> Text {
   chats = @model.calls.filter(call => call.agent == id)
-  own = Map.of(chats, call => ("{call.ticket}", customer(call.ticket)))
+  own = Map.of(chats, call => ("{call.ticket}", call.ticket))
   match line.words().list() {
-    ["say", ticket, text] =>
-      @owe(own.get(ticket) else return "error no_such_chat", "message {text}")
-    ["end", ticket] => @dismiss(own.get(ticket) else return "error no_such_chat", "chat_ended")
+    ["say", number, text] => {
+      ticket = own.get(number) else return "error no_such_chat"
+      @owe(customer(ticket), "message {text}")
+      @model.spoken_in.add((ticket, id))
+    }
+    ["say", number] if number.to_int() is not none => return "error bad_message"
+    ["end", number] =>
+      @dismiss(customer(own.get(number) else return "error no_such_chat"), "chat_ended")
     ["pause"] => @model.set_paused(id, true)
     ["resume"] => @model.set_paused(id, false)
     ["quit"] => @dismiss(agent(id), "quit")
@@ -193,11 +196,12 @@ fn Day.place(self, call: ModelCall, estimate: Duration?) -> Text {
   empty_seats = team.sum(other => other.profile.limit - @model.chat_count(other.id))
   rivals = @model.line().filter(other => team.any(helper => @model.suits(helper, other.needs)))
   rivals_ahead = rivals.find(call) else rivals.size
+  has_a_chat_counted = not @model.chat_lengths.is_empty()
 
   // In between, it depends on whether the calls ahead in other lines go to these agents or others.
-  if team.is_empty() or (position > empty_seats and not @has_a_chat_ended) {
+  if team.is_empty() or (position > empty_seats and not has_a_chat_counted) {
     expect estimate is none
-  } else if rivals_ahead < empty_seats or @has_a_chat_ended {
+  } else if rivals_ahead < empty_seats or has_a_chat_counted {
     expect estimate is not none
   }
 
@@ -258,6 +262,9 @@ fn Day.compare(edit self) {
 
   expect @state.report().map((topic, report) => Notice.topic(topic, report).line())
     == topics.map(topic => @report_line(topic))
+  for topic in topics {
+    expect @state.recent.typical_length(topic) == @model.typical_length(topic)
+  }
 }
 
 fn draw<T: Copy>(edit rng: Rng, items: [T]) -> T { items[rng.below(items.size)] }
@@ -271,7 +278,15 @@ fn Day.draw_line(self, edit rng: Rng) -> Text {
   tickets = @model.calls.filter(call => call.agent is not none).map(call => call.ticket)
   ticket = draw(edit rng, tickets + [rng.between(1, @model.last_ticket + 1)])
   text = "secret{rng.below(1000)}"
-  draw(edit rng, ["say {text}", "say {ticket} {text}", "end {ticket}", "pause", "resume", "quit"])
+  draw(edit rng, [
+    "say {text}",
+    "say {ticket} {text}",
+    "say {ticket}",
+    "end {ticket}",
+    "pause",
+    "resume",
+    "quit",
+  ])
 }
 
 fn Day.take_step(edit self, edit rng: Rng) {
