@@ -1,12 +1,15 @@
 # Notes
 
+## Open questions about the spec
+- **Does an agent who drops get a breather for the chats that they had spoken in?** Here they don't, since those chats were cut off and haven't ended. So an agent who reconnects can take their customers straight back. With a breather, those customers would wait it out or start over with someone else.
+
 ## Rules that must always hold
 1. I'm never passed over for a later customer with the same topic, language and priority.
 2. I'm never connected to an agent who doesn't speak my language, however long I wait.
 3. As an agent, I never have more chats than I said I could juggle.
 4. If my agent drops, I'm back in line with my original arrival time.
 5. I get a less expert agent only once I've waited for a better one, and I'm not left waiting while an agent who is good enough is free.
-6. As an agent, I get no new chat during my breather.
+6. As an agent, I get my whole breather after every chat that I spoke in or ended, and no new chat during it.
 7. What I say goes only to the other person in my chat.
 8. However many normal calls come, they never take the places kept for priority, and no limit on calls ever turns out a customer who already has a ticket.
 
@@ -20,9 +23,10 @@
 - A dropped customer's wait counts from their first arrival, including the time in the chat, both for the bar and in reports. Their next agent isn't shown what was said.
 - Closing a connection, or just its sending side, is the same as `quit`. One that dies silently is noticed after 100 to 200 seconds.
 - A breather covers the whole agent, and not just the seat that came free. Their other chats go on.
+- If a customer leaves, in any way, before their present agent has had a message passed on since that `connected`, no breather starts and the chat is left out of the estimates. A breather that's already running goes on. The agent still gets `ended`, and the call still counts as answered. An agent's own `end` always gives a breather and always counts.
 - An agent's new sign-in replaces their old one, whose customers go back in line. It keeps the rest of their breather, and ends a pause.
 - A call is abandoned if it ends while it's waiting. It's answered only once, so a call that's dropped and then given up counts as both.
-- An estimate goes by the topic's last 20 finished chats, or the desk's if the topic has had none. It allows for the bar, for breathers and for the calls that are ahead in any line, but never for those behind. It's rounded up to 10 seconds. It's `none` if no agent at work suits the call, or if a chat has to end first and none ever has.
+- An estimate goes by the topic's last 20 finished chats that an agent spoke in or ended, or the desk's if the topic has had none. It allows for the bar, for breathers and for the calls that are ahead in any line, but never for those behind. It's rounded up to 10 seconds. It's `none` if no agent at work suits the call, or if a chat has to end first and none ever has.
 - A message can't be empty, or hold control characters (including tabs) or marks that change the direction of text. Spaces around it are dropped.
 - A customer can send 20 messages in a burst, and then two a second. Further ones are refused.
 - The desk holds 5,000 calls, waiting or in chats. If the machine has too few connections for that, it holds fewer, and logs how many. It keeps an eighth of the connections spare, and one for each agent and supervisor, up to half of the rest.

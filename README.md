@@ -16,7 +16,7 @@ Use random tokens and priority codes of your own, of 16 bytes or more, since gue
 |-|-|-|
 | `--step` | `30s` | Levels run from 1 to 5. The level needed in a topic starts at 5, and drops by one each step. |
 | `--language-level` | `3` | The level needed in the customer's language, which never drops. |
-| `--breather` | `15s` | How long an agent gets no new chat, after each one ends. |
+| `--breather` | `15s` | How long an agent gets no new chat, after each one that they spoke in or ended. |
 | `--connection-kb` | `128` | The memory to allow for each connection, which is enough for a client that floods the server. With less, more connections fit, but such clients can use up the memory and get others disconnected. |
 | `--calls-per-address` | no limit | How many normal calls one address may have, waiting or chatting, from 1 up. Priority calls, agents and supervisors are neither counted nor limited. |
 

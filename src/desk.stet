@@ -14,7 +14,9 @@ pub type Address = distinct u64
 // The listener gives this to all the callers whom it can't tell apart.
 const unknown_address = Address(0)
 
-pub data Chat { agent: AgentId, started: MonotonicTime }
+// A chat is attended once its agent speaks in it or ends it. Only then does it earn a breather, or
+// count toward the estimates.
+pub data Chat { agent: AgentId, started: MonotonicTime, is_attended: Bool = false }
 
 pub data Call {
   ticket: Ticket,
@@ -29,6 +31,17 @@ pub data Call {
 pub fn Call.is_waiting(self) -> Bool { @chat is none }
 
 pub fn Call.is_with(self, id: AgentId) -> Bool { @chat is some(chat) and chat.agent == id }
+
+pub fn Call.is_attended(self) -> Bool { @chat is some(chat) and chat.is_attended }
+
+// This call's chat is among those of `calls`, though it may not be attended in both.
+pub spec fn Call.has_same_chat_in(self, calls: [Call]) -> Bool {
+  any other in calls {
+    other.ticket == @ticket
+      and other.chat?.agent == @chat?.agent
+      and other.chat?.started == @chat?.started
+  }
+}
 
 // What an agent signs in with.
 pub data Profile { name: Text, limit: ChatLimit, skills: Skills }
@@ -78,7 +91,7 @@ pub type Desk {
   // Whichever method starts a chat, it leaves no earlier customer like that one waiting.
   claim every method {
     every later in @calls {
-      later.is_waiting() or (old @calls).has(later) or every call in @calls {
+      later.is_waiting() or later.has_same_chat_in(old @calls) or every call in @calls {
         if call.is_waiting() and call.needs == later.needs and call.priority == later.priority {
           call.arrived >= later.arrived and call.ticket > later.ticket
         }
@@ -91,7 +104,7 @@ pub type Desk {
   // enough for that customer's wait.
   claim every method {
     every call in @calls {
-      (old @calls).has(call)
+      call.has_same_chat_in(old @calls)
         or if call.chat is some(chat) {
           (old @agents).get(chat.agent) is some(agent)
             and can_take(@policy, agent, call, chat.started)
@@ -128,6 +141,16 @@ pub type Desk {
   claim every method except [set_paused] {
     every id, agent in @agents {
       if (old @agents).get(id) is some(earlier) { agent.is_paused == earlier.is_paused }
+    }
+  }
+  // Every chat starts unattended, even a dropped customer's next one. Only `attend` changes that.
+  claim every method except [attend] {
+    every call in @calls {
+      if call.has_same_chat_in(old @calls) {
+        call.is_waiting() or (old @calls).has(call)
+      } else {
+        not call.is_attended()
+      }
     }
   }
   // No ticket or agent's id is given out twice.
@@ -176,15 +199,36 @@ pub fn Desk.agent_of(self, ticket: Ticket) -> AgentId? {
   @calls.first_where(call => call.ticket == ticket)?.chat?.agent
 }
 
+pub fn Desk.is_attended(self, ticket: Ticket) -> Bool {
+  @calls.any(call => call.ticket == ticket and call.is_attended())
+}
+
+pub fn Desk.attend(edit self, ticket: Ticket) {
+  // This customer's chat is now attended, and nothing else changes.
+  claim identical(self, Desk { ..old self, calls: @calls })
+  claim @calls.size == old @calls.size and every i, was in old @calls {
+    @calls[i]
+      == if was.ticket == ticket and was.chat is some(chat) {
+        Call { ..was, chat: Chat { ..chat, is_attended: true } }
+      } else {
+        was
+      }
+  }
+
+  at = @calls.find_where(call => call.ticket == ticket) else panic("there's no such call")
+  edit chat = @calls[at].chat else panic("only a chat can be attended")
+  chat.is_attended = true
+}
+
 // Removes a call and returns it, or returns none if it has already ended.
 pub fn Desk.end_call(edit self, ticket: Ticket, now: MonotonicTime) -> Call? {
   // The other calls stay as they were.
   claim @calls == (old @calls).filter(call => call.ticket != ticket)
   claim result == (old @calls).first_where(call => call.ticket == ticket)
 
-  // If it was a chat, its agent gets a whole breather.
+  // If it was an attended chat, its agent gets a whole breather.
   claim every call in old @calls {
-    if call.ticket == ticket and call.chat is some(chat) {
+    if call.ticket == ticket and call.chat is some(chat) and chat.is_attended {
       @agents.get(chat.agent)?.rests_until
           == max(now + @policy.breather, (old @agents)[chat.agent].rests_until)
         and @breather_ends.get((old @agents)[chat.agent].profile.name) is some(end)
@@ -192,13 +236,21 @@ pub fn Desk.end_call(edit self, ticket: Ticket, now: MonotonicTime) -> Call? {
     }
   }
 
+  // Otherwise nobody's breather starts or changes.
+  claim if not (old self).is_attended(ticket) {
+    @breather_ends == old @breather_ends
+      and every id, was in old @agents { @agents.get(id)?.rests_until == was.rests_until }
+  }
+
   at = try @calls.find_where(call => call.ticket == ticket)
   call = @calls.remove(at)
   if call.chat is some(chat) {
     edit agent = @agents[chat.agent]
     agent.chat_count -= 1
-    agent.rests_until = max(agent.rests_until, now + @policy.breather)
-    @breather_ends[agent.profile.name] = agent.rests_until
+    if chat.is_attended {
+      agent.rests_until = max(agent.rests_until, now + @policy.breather)
+      @breather_ends[agent.profile.name] = agent.rests_until
+    }
   }
 
   call
@@ -306,6 +358,7 @@ spec fn only_connected(was: Desk, desk: Desk, now: MonotonicTime) -> Bool {
         or (was.calls[i] == Call { ..call, chat: none }
           and call.chat is some(chat)
           and chat.started == now
+          and not chat.is_attended
           and was.agents.get(chat.agent) is some(agent)
           and can_take(was.policy, agent, call, now))
     }
@@ -336,7 +389,7 @@ spec fn Call.is_ahead_of(self, other: Call) -> Bool {
 // No new chat has an agent who was good enough for a call that's ahead of it and still waiting.
 spec fn goes_in_turn(was: [Call], desk: Desk) -> Bool {
   every served in desk.calls {
-    was.has(served)
+    served.has_same_chat_in(was)
       or if served.chat is some(chat) {
         desk.agents.get(chat.agent) is some(agent) and every call in desk.calls {
           if call.is_waiting() and call.is_ahead_of(served) {

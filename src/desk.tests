@@ -85,7 +85,7 @@ test "a breather covers all of an agent's seats, and starts again after each cha
   agent = desk.sign_in(profile(level: 5, limit: 3), at(0s))
   first = desk.arrive(billing, :normal, at(0s))
   second = desk.arrive(billing, :normal, at(0s))
-  _ = desk.connect(0s)
+  for (ticket, _) in desk.connect(0s) { desk.attend(ticket) }
   _ = desk.end_call(first, at(10s))
   third = desk.arrive(billing, :normal, at(10s))
   expect desk.connect(10s) == []
@@ -99,7 +99,7 @@ test "neither a pause nor a chat that ends out of order cuts a breather short" {
   var desk = new_desk()
   agent = desk.sign_in(profile(level: 5, limit: 2), at(0s))
   tickets = List.filled_by(3, _ => desk.arrive(billing, :normal, at(0s)))
-  _ = desk.connect(0s)
+  for (ticket, _) in desk.connect(0s) { desk.attend(ticket) }
   _ = desk.end_call(tickets[0], at(20s))
   _ = desk.end_call(tickets[1], at(10s))
   for is_paused in [true, false] { desk.set_paused(agent, is_paused) }
@@ -124,7 +124,8 @@ fn Levels.named(self, first: Text, second: Text) -> Map<Text, Level> {
 type Step =
   | arrive(is_tech: Bool, is_spanish: Bool, priority: Priority, callers: Few)
   | sign_in(limit: ChatLimit, topics: Levels, languages: Levels)
-  | end_call(pick: u8)
+  | speak(pick: u8)
+  | end_call(pick: u8, is_by_agent: Bool)
   | sign_out(pick: u8)
   | set_paused(pick: u8, is_paused: Bool)
   | wait(tens_of_seconds: Few)
@@ -151,10 +152,18 @@ fn take_step(edit desk: Desk, edit model: Model, step: Step) {
       agent = Profile { name: "agent{model.last_id}", limit, skills }
       expect Int(desk.sign_in(agent, now)) == model.sign_in(agent)
     }
-    :end_call(pick) => {
+    :speak(pick) => {
       ticket = one_of(tickets, pick)
+      if desk.agent_of(Ticket(ticket)) is some(id) {
+        desk.attend(Ticket(ticket))
+        model.spoken_in.add((ticket, Int(id)))
+      }
+    }
+    :end_call(pick, is_by_agent) => {
+      ticket = one_of(tickets, pick)
+      if is_by_agent and desk.agent_of(Ticket(ticket)) is not none { desk.attend(Ticket(ticket)) }
       expect desk.end_call(Ticket(ticket), now).map(call => Int(call.ticket))
-        == model.end_call(ticket)?.ticket
+        == model.end_call(ticket, is_by_agent)?.ticket
     }
     :sign_out(pick) => {
       id = one_of(ids, pick)

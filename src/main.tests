@@ -358,6 +358,7 @@ test "an agent gets a breather, whoever ended the chat" {
     _ = sign_in("ann", "1 tech=5 en=5")
     _ = open("a", "call tech en")
     _ = open("b", "call tech en")
+    _ = send("ann", "say 1 Hi\n")
     _ = send(ender, line)
     wait(13.5s)
     expect not receive("b").contains("connected")
@@ -377,11 +378,10 @@ test "an agent rests after a chat that they spoke in or ended, and not after a h
 
     _ = send("ann", "say 2 hi\n")
     for (ender, line, next) in [("b", "quit\n", 3), ("ann", "end 3\n", 4)] {
-      reply = send(ender, line)
-      wait(13.5s)
+      // A send returns early if its connection closes, so the wait runs beside it.
+      (reply, _) = tasks.all(() => send(ender, line), () => tasks.sleep(14.4s))
       heard = reply + receive("ann")
       expect heard.ends_with("status resting chats=0/1 waiting={5 - next}\n")
-      wait(500ms)
       expect receive("ann").starts_with("chat {next} ")
     }
 
@@ -464,7 +464,8 @@ test "estimates come from chats that were finished, and not from those that were
     wait(30s)
     close("bob")
     _ = sign_in("ann", "1 tech=5 en=5")
-    wait(40s)
+    _ = send("ann", "say 1 Hi\n")
+    wait(39.5s)
     close("a")
 
     // The first has only the breather to wait for. Each of the others adds a chat and a breather.
@@ -574,6 +575,7 @@ test "with no step and no breather, a novice takes one call after another" {
     _ = sign_in("ann", "1 tech=1 en=5")
     expect open("a", "call tech en") == "ticket 1\nconnected ann\n"
     expect open("b", "call tech en") == "ticket 2\nwaiting position=1 level=1 estimate=none\n"
+    _ = send("ann", "say 1 Hi\n")
     close("a")
     expect receive("b") == "connected ann\n"
   })
@@ -584,6 +586,7 @@ test "a step and a breather of years don't stop the rounds" {
     _ = sign_in("ann", "1 tech=5 en=5")
     _ = sign_in("bob", "1 tech=1 en=5 billing=5")
     _ = open("a", "call tech en")
+    _ = send("ann", "say 1 Hi\n")
     close("a")
     expect open("b", "call tech en") == "ticket 2\nwaiting position=1 level=5 estimate=360000000\n"
     expect open("c", "call billing en") == "ticket 3\nconnected bob\n"

@@ -60,6 +60,7 @@ test "a customer isn't promised the seat that fifty in another line are ahead of
   var (desk, recent) = busy_desk()
   for _ in 0..50 { _ = desk.arrive(tech, :normal, at(0s)) }
   last = desk.arrive(billing, :normal, at(0s))
+  desk.attend(Ticket(1))
   _ = desk.end_call(Ticket(1), at(0s))
 
   // Ann's breather is rounded up, and fifty chats follow it.
@@ -90,7 +91,7 @@ type Topics = billing(Level) | tech(Level) | both(Level, Level)
 type Event =
   | arrive(is_tech: Bool, priority: Priority, callers: Few)
   | sign_in(topics: Topics, extra_seats: Few)
-  | end_first_call
+  | end_first_call(is_attended: Bool)
   | pause_first_agent
   | wait(tens_of_seconds: Few)
   | round
@@ -113,7 +114,10 @@ fn desk_after(events: [Event]) -> (Desk, MonotonicTime) {
         agent.skills.topics = Map.of_pairs(levels_in(topics))
         _ = desk.sign_in(agent, now)
       }
-      :end_first_call => if desk.calls.first() is some(call) { _ = desk.end_call(call.ticket, now) }
+      :end_first_call(is_attended) => if copy desk.calls.first() is some(call) {
+        if is_attended and not call.is_waiting() { desk.attend(call.ticket) }
+        _ = desk.end_call(call.ticket, now)
+      }
       :pause_first_agent => if desk.agents.keys().first() is some(id) { desk.set_paused(id, true) }
       :wait(tens_of_seconds) => now += 10s * tens_of_seconds
       :round => _ = desk.connect_waiting(now)
@@ -168,6 +172,7 @@ fn real_waits(take desk: Desk, lengths: Map<Text, Duration>) -> Map<Ticket, Dura
     now = at(elapsed)
     for call in copy desk.calls {
       if call.chat is some(chat) and now - chat.started == lengths[call.needs.topic] {
+        desk.attend(call.ticket)
         _ = desk.end_call(call.ticket, now)
       }
     }

@@ -40,7 +40,7 @@ pub type State {
   // Whichever method starts a chat, both people in it are told.
   claim every method {
     every call in @desk.calls {
-      call.is_waiting() or (old @desk.calls).has(call) or was_introduced(@desk, call)
+      call.is_waiting() or call.has_same_chat_in(old @desk.calls) or was_introduced(@desk, call)
     }
   }
   // Whichever method stops a chat, the person who is left in it is told.
@@ -52,6 +52,8 @@ pub type State {
   claim every method {
     before Desk.end_call(_, _, time) { last Clock.monotonic returned time }
   }
+  // Only an agent's command makes a chat attended.
+  claim every method except [handle_line, obey_agent, attend] { Desk.attend never called }
   // Only a client's line leads to a message, so handle_line's claims cover every one.
   claim every method except [handle_line, obey_customer, obey_agent] {
     before Outboxes.tell(_, _, _, notice) { notice is not (:from_customer(_, _) | :from_agent(_)) }
@@ -230,19 +232,44 @@ fn State.obey_agent(edit self, edit tx: Tx, id: AgentId, command: AgentCommand) 
       and Outboxes.tell.calls.size == 1
   }
 
+  // Speaking in a chat earns a breather when it ends, and ending it starts one.
+  claim if command is :say(ticket, _) and (old @desk).has_chat(ticket, id) {
+    @desk.is_attended(ticket)
+  }
+
+  claim if command is :end(ticket) and (old @desk).has_chat(ticket, id) {
+    last Clock.monotonic returned now
+      and @desk.agents.get(id) is some(agent)
+      and agent.rests_until >= now + @desk.policy.breather
+  }
+
+  // No other command makes a chat attended.
+  claim before Desk.attend(_, attended) {
+    command is (:say(ticket, _) | :end(ticket))
+      and ticket == attended
+      and (old @desk).has_chat(ticket, id)
+  }
+
   match command {
-    :say(ticket, message) =>
-      @outboxes.tell(edit tx, @own_customer(id, ticket), :from_agent(message))
-    :end(ticket) => @dismiss(edit tx, @own_customer(id, ticket), :chat_ended)
+    :say(ticket, message) => {
+      @attend(id, ticket)
+      @outboxes.tell(edit tx, :customer(ticket), :from_agent(message))
+    }
+    :end(ticket) => {
+      @attend(id, ticket)
+      @dismiss(edit tx, :customer(ticket), :chat_ended)
+    }
     :pause => @desk.edit_value(desk => desk.set_paused(id, true))
     :resume => @desk.edit_value(desk => desk.set_paused(id, false))
     :quit => @dismiss(edit tx, :agent(id), :quit)
   }
 }
 
-fn State.own_customer(self, id: AgentId, ticket: Ticket) -> Client fails Refusal {
+fn State.attend(edit self, id: AgentId, ticket: Ticket) fails Refusal {
   if @desk.agent_of(ticket) != id { fail Refusal.no_such_chat }
-  :customer(ticket)
+
+  // An edit copies the desk, which is too slow to do for every message.
+  if not @desk.is_attended(ticket) { @desk.edit_value(desk => desk.attend(ticket)) }
 }
 
 spec fn is_at_desk(desk: Desk, client: Client) -> Bool {
@@ -255,7 +282,7 @@ spec fn is_at_desk(desk: Desk, client: Client) -> Bool {
 spec fn no_chat_stopped_silently(was: Desk, desk: Desk) -> Bool {
   every call in was.calls {
     if call.chat is some(chat) {
-      desk.calls.has(call)
+      call.has_same_chat_in(desk.calls)
         or Outboxes.tell(client: :customer(call.ticket), notice: :requeued) called
         or Outboxes.tell(client: :agent(chat.agent), notice: :ended(call.ticket)) called
     }
@@ -319,11 +346,21 @@ fn State.end_call(edit self, edit tx: Tx, ticket: Ticket) {
     notice == :ended(ticket) and are_chatting(old @desk, :customer(ticket), hearer)
   }
 
+  // Estimates go by just the chats that were attended.
+  claim if (old @desk).is_attended(ticket) {
+    RecentChats.add called
+  } else {
+    identical(@recent, old @recent)
+  }
+
   now = Clock.monotonic()
   call = @desk.edit_value(desk => desk.end_call(ticket, now)) else return
   @paces.remove(ticket)
   if call.chat is some(chat) {
-    @recent.edit_value(recent => recent.add(call.needs.topic, now - chat.started))
+    if chat.is_attended {
+      @recent.edit_value(recent => recent.add(call.needs.topic, now - chat.started))
+    }
+
     @outboxes.tell(edit tx, :agent(chat.agent), :ended(ticket))
   } else {
     @history.edit_value(history => history.add_abandoned(call, now))
