@@ -300,6 +300,32 @@ test "a customer can't flood an agent" {
 
 fn longest_say(prefix: Str) -> Text { "{prefix.pad_end(2048, 'x')}\n" }
 
+test "a long paste costs an agent only that line" {
+  with_server(() => {
+    start_three_chats()
+    expect send("ann", "say 1 {"x".repeat(2043)}\nsay 2 hi\n") == "error line_too_long\nok\n"
+    expect receive("a") == ""
+    expect receive("b") == "message hi\n"
+    expect send("ann", "say 1 {"x".repeat(2042)}\n") == "ok\n"
+    expect receive("a") == "message {"x".repeat(2042)}\n"
+  })
+}
+
+test "a long line closes a connection only if it's the first" {
+  with_server(() => {
+    start_three_chats()
+    expect send("a", "{" ".repeat(1_000_000)}quit\n") == "error line_too_long\n"
+    expect receive("ann") == ""
+    expect send("a", "say hi\n") == "ok\n"
+    expect receive("ann") == "message 1 hi\n"
+
+    _ = open("sue", "supervisor sue-0123456789abcdef")
+    expect send("sue", "{"x".repeat(3000)}\n") == "error line_too_long\n"
+    expect send("sue", "report\n").starts_with("topic billing waiting=0 ")
+    expect open("stranger", "x".repeat(3000)) == "bye line_too_long\n<closed>"
+  })
+}
+
 // Has ann's 19 customers send her 1.5 MB that she doesn't read, and returns all that each heard.
 fn bury_ann() -> List<Text> {
   _ = sign_in("ann", "20 tech=5 en=5")
