@@ -20,9 +20,29 @@ fn outlast_a_flood(port: net.Port, flood: Str) {
   supervisor.expect_line("topic tech ", "waiting=0 ")
 }
 
+// Each kind of client sends one line that's four times the server's memory, and carries on.
+fn outlast_huge_lines(port: net.Port) {
+  megabyte = " ".repeat(1 << 20)
+  openings: List<Text> = [
+    "call tech en",
+    "agent {token(0)} 1 tech=5 en=5",
+    "supervisor supervisor-0123456789",
+  ]
+  for opening in openings {
+    var peer = Peer.new(port, opening)
+    for _ in 0..256 { peer.connection.send(megabyte) }
+    peer.send("quit\ndance\nquit")
+    peer.expect_line("error ", "line_too_long")
+    peer.expect_line("error ", "bad_command")
+    peer.expect_line("bye ", "quit")
+  }
+}
+
 fn main() {
+  with_server(Setup { agent_count: 1, memory: "64M" }, outlast_huge_lines)
+
   // Long lines fill a connection's input buffer, and empty ones its output buffer.
-  for (empty_lines, line_size) in [(0, 2000), (0, 100), (20, 1000)] {
+  for (empty_lines, line_size) in [(0, 2000), (0, 100), (20, 1000), (0, 3000), (0, 190_000)] {
     unit = "\n".repeat(empty_lines) + "say {"x".repeat(line_size)}\n"
     flood = unit.repeat(200_000 / unit.size)
     with_server(Setup { agent_count: 1, memory: "64M" }, port => outlast_a_flood(port, flood))

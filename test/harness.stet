@@ -7,7 +7,7 @@ import server/listener { Connection }
 
 pub const max_line_size = 2048
 
-pub type Peer { socket: net.Conn, connection: Connection }
+pub type Peer { socket: net.Conn, pub connection: Connection }
 
 pub fn Peer.new(port: net.Port, first_line: Str) -> Peer {
   socket = net.connect("127.0.0.1", port)
