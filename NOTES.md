@@ -32,7 +32,8 @@
 - The desk holds 5,000 calls, waiting or in chats. If the machine has too few connections for that, it holds fewer, and logs how many. It keeps an eighth of the connections spare, and one for each agent and supervisor, up to half of the rest.
 - The last fiftieth of the desk's places, rounded down, is kept for high priority. A normal call gets `line_full` once only those are left. Calls of both priorities count, waiting or chatting.
 - A normal call from an address that's at `--calls-per-address` gets `too_many_calls`, even if the line is also full. A refused call uses no ticket and appears in no report.
-- A chat limit is from 1 to 20, and a client's line is at most 2,048 bytes.
+- A chat limit is from 1 to 20.
+- `error line_too_long` is sent as soon as a line is over the limit, without waiting for its end. The client is still sent everything else meanwhile.
 - A client is disconnected if it's silent for a minute before its first line, falls 1 MB behind in reading, or blocks a write for a minute. One that's 1 MB behind leaves the desk at the start of the next round, without waiting for its connection to close.
 - Nothing outlasts a restart. A call is its connection, and the supervisor's figures count from when the server started.
 - A short token or code works like any other. It only gets a warning when the server starts.

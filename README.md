@@ -57,6 +57,8 @@ Both sides send UTF-8 lines, so `nc 127.0.0.1 7000` will do as a client. Here `>
 
 A first line that's refused gets `error REASON`, and the connection closes. Each later line gets `ok` or `error REASON`, except that `quit` gets `bye quit`. After a `say`, `ok` means that the message was accepted, and not that it was read: it's lost if its reader drops first. Times are in seconds, or `none`.
 
+A line may have 2,048 bytes, not counting its ending. A longer one gets one `error line_too_long` and has no other effect, unless it's the client's first, which gets `bye line_too_long`.
+
 | To | Line | Meaning |
 |-|-|-|
 | Customer | `waiting position=N level=N estimate=S` | Their place among those with the same topic and language, the lowest level that they now accept, and the wait that's left. It's sent when it changes. |
@@ -67,7 +69,7 @@ A first line that's refused gets `error REASON`, and the connection closes. Each
 | Supervisor | `topic NAME waiting=N longest_wait=S chatting=N answered=N answered_after=S abandoned=N abandoned_after=S` | A report has one for each topic. The two `_after` figures are average waits. |
 | Anyone | `bye REASON` | The connection is closing: `quit`, `chat_ended`, `replaced`, `too_slow`, `idle`, `line_too_long`, `server_full` or `shutdown`. |
 
-The errors are `bad_command`, `unknown_topic`, `unknown_language`, `unknown_skill`, `bad_skills`, `bad_limit`, `bad_token`, `try_later`, `line_full`, `too_many_calls`, `bad_message`, `no_such_chat` and `too_fast`. NOTES.md has the limits and the finer rules.
+The errors are `bad_command`, `unknown_topic`, `unknown_language`, `unknown_skill`, `bad_skills`, `bad_limit`, `bad_token`, `try_later`, `line_full`, `too_many_calls`, `bad_message`, `no_such_chat`, `too_fast` and `line_too_long`. NOTES.md has the limits and the finer rules.
 
 ## What's proved and what's tested
 

@@ -166,18 +166,24 @@ test "a desk that has handed out no codes accepts none" {
 }
 
 test "however an agent drops, their customer is next" {
-  last_words = each("", "quit\n", "x".repeat(3000))
+  // The third leaves her connection open, so sending it takes half a second.
+  (last_words, reply, waited) = each(
+    ("", "", 61),
+    ("quit\n", "bye quit\n<closed>", 61),
+    ("x".repeat(3000), "error line_too_long\n", 62),
+  )
+
   with_server(() => {
     _ = sign_in("ann", "1 tech=5 en=5")
     _ = open("a", "call tech en")
     _ = open("b", "call tech en")
     wait(1m)
-    if last_words != "" { expect send("ann", last_words).ends_with("<closed>") }
+    if last_words != "" { expect send("ann", last_words).ends_with(reply) }
     close("ann")
     expect receive("a").starts_with("requeued\n")
 
     expect sign_in("bob", "1 tech=3 en=5")
-      .contains("chat 1 topic=tech language=en priority=normal waited=61\n")
+      .contains("chat 1 topic=tech language=en priority=normal waited={waited}\n")
     expect receive("a") == "connected bob\n"
     expect not receive("b").contains("connected")
   })

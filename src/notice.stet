@@ -27,6 +27,7 @@ pub type Refusal =
   | bad_message
   | no_such_chat
   | too_fast
+  | line_too_long
 
 // Why the server is closing a connection.
 pub type Farewell =

@@ -90,17 +90,31 @@ fn in_own_heap<R: Copy + Owned>(change: concurrent fn() -> R fails Refusal) -> R
 }
 
 fn converse(edit connection: Connection, session: Session, client: Client) {
+  // A line that's too long is dropped as it arrives. `skip_line` would wait for the end of it, and
+  // the client would be sent nothing meanwhile.
+  var is_in_long_line = false
   loop {
     outbox = shared_state.change(Shared, (state, _) => state.collect_output(client))
     connection.send(outbox.text)
     if outbox.is_last { return }
 
     connection.mark_idle()
-    line = connection.read_line_or(
+    input = connection.read_line_or(
       max_line_size,
       session.bell,
       () => shared_state.read(Shared, state => state.has_output(client)),
-    ) else continue
+    ) catch :too_long {
+      if not is_in_long_line { connection.send(Notice.error(:line_too_long).line()) }
+      is_in_long_line = true
+      connection.skip(connection.buffered().find_or_end('\n'))
+      continue
+    }
+
+    line = input else continue
+    if is_in_long_line {
+      is_in_long_line = false  // That was its last part.
+      continue
+    }
 
     in_own_heap(
       () => shared_state.change(Shared, (state, tx) => state.handle_line(edit tx, client, line))
@@ -113,7 +127,14 @@ fn supervise(edit connection: Connection, name: Str) {
   connection.send(Notice.welcome(name).line())
   loop {
     connection.mark_idle()
-    match SupervisorCommand.parse(connection.read_line(max_line_size)) {
+    line = connection.read_line(max_line_size) catch :too_long {
+      connection.send(Notice.error(:line_too_long).line())
+      connection.mark_idle()
+      connection.skip_line()
+      continue
+    }
+
+    match SupervisorCommand.parse(line) {
       some(:report) => {
         reports = shared_state.read(Shared, state => state.report())
         for topic, report in reports { connection.send(Notice.topic(topic, report).line()) }
