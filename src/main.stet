@@ -25,6 +25,11 @@ data Options is cli.Cli {
   calls_per_address: CallsPerAddress?,  // how many normal calls one address may have at a time
 }
 
+// There's no way in but the one that checks tokens.
+claim never uses state.State.call except [talk.serve]
+claim never uses state.State.sign_in except [talk.serve]
+claim never uses talk.supervise except [talk.serve]
+
 // The exit code is 2 for a bad option, and 1 for any other failure.
 fn main() {
   options = cli.read<Options>(program)

@@ -615,6 +615,26 @@ test "a token is good for only its own role" {
   })
 }
 
+test "a guesser who has run out of tries gets nothing, and a right token still works" {
+  (opening, name, reply) = each(
+    ("supervisor TOKEN", "sue", "welcome sue"),
+    ("agent TOKEN 1 billing=5 en=5", "ann", "welcome ann"),
+    ("call billing en TOKEN", "gold", "ticket 1"),
+  )
+
+  public_address = "11.0.0.1"
+  guess = opening.replace("TOKEN", "1234")
+  with_server(() => {
+    for _ in 0..30 {
+      expect open_from(public_address, guess).reply == "error bad_token"
+    }
+
+    expect open_from(public_address, guess).reply == "error try_later"
+    expect open_from(public_address, opening.replace("TOKEN", "{name}-0123456789abcdef")).reply
+      == reply
+  })
+}
+
 test "--step sets how long each level is held" {
   with_server(["--step=4s"], () => {
     _ = sign_in("ann", "1 tech=2 en=5")

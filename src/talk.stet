@@ -9,7 +9,7 @@ import ./desk { Address, Profile }
 import ./menu { Menu }
 import ./notice { Farewell, Notice, Refusal }
 import ./outbox { Bell, Client }
-import ./state { Shared }
+import ./state { Shared, State }
 
 const max_line_size = 2048
 
@@ -41,6 +41,22 @@ pub fn handle_connection(edit connection: Connection, menu: Menu, access: Access
 }
 
 fn serve(edit connection: Connection, opening: Opening, access: Access) {
+  // Nobody signs in, or gets priority, unless what they sent was verified for that role.
+  claim before State.sign_in(_, _, _, profile) {
+    opening is :agent(given, _, _)
+      and verify(token: given, tokens: access.agents) returned profile.name
+  }
+
+  claim before supervise(_, name) {
+    opening is :supervisor(given) and verify(token: given, tokens: access.supervisors) returned name
+  }
+
+  claim before State.call(_, _, _, _, priority, _) {
+    priority is :normal
+      or (opening is :call(_, some(given))
+        and verify(token: given, tokens: access.priority_codes) returned _)
+  }
+
   // People may sit in silence for as long as they like. TCP keepalive drops a dead connection.
   connection.idle_timeout = forever
 
