@@ -192,14 +192,18 @@ pub spec fn Desk.has_chat(self, ticket: Ticket, id: AgentId) -> Bool {
   @calls.any(call => call.ticket == ticket and call.is_with(id))
 }
 
+pub fn Desk.chat_of(self, ticket: Ticket) -> Chat? {
+  @calls.first_where(call => call.ticket == ticket)?.chat
+}
+
 // The agent that this customer is chatting with, if any.
 pub fn Desk.agent_of(self, ticket: Ticket) -> AgentId? {
   claim every id: AgentId { (result == id) == @has_chat(ticket, id) }
 
-  @calls.first_where(call => call.ticket == ticket)?.chat?.agent
+  @chat_of(ticket)?.agent
 }
 
-pub fn Desk.is_attended(self, ticket: Ticket) -> Bool {
+pub spec fn Desk.is_attended(self, ticket: Ticket) -> Bool {
   @calls.any(call => call.ticket == ticket and call.is_attended())
 }
 

@@ -266,10 +266,11 @@ fn State.obey_agent(edit self, edit tx: Tx, id: AgentId, command: AgentCommand) 
 }
 
 fn State.attend(edit self, id: AgentId, ticket: Ticket) fails Refusal {
-  if @desk.agent_of(ticket) != id { fail Refusal.no_such_chat }
+  chat = @desk.chat_of(ticket) else fail Refusal.no_such_chat
+  if chat.agent != id { fail Refusal.no_such_chat }
 
   // An edit copies the desk, which is too slow to do for every message.
-  if not @desk.is_attended(ticket) { @desk.edit_value(desk => desk.attend(ticket)) }
+  if not chat.is_attended { @desk.edit_value(desk => desk.attend(ticket)) }
 }
 
 spec fn is_at_desk(desk: Desk, client: Client) -> Bool {
