@@ -26,7 +26,7 @@
 - If a customer leaves, in any way, before their present agent has had a message passed on since that `connected`, no breather starts and the chat is left out of the estimates. A breather that's already running goes on. The agent still gets `ended`, and the call still counts as answered. An agent's own `end` always gives a breather and always counts.
 - An agent's new sign-in replaces their old one, whose customers go back in line. It keeps the rest of their breather, and ends a pause.
 - A call is abandoned if it ends while it's waiting. It's answered only once, so a call that's dropped and then given up counts as both.
-- An estimate goes by the topic's last 20 finished chats that an agent spoke in or ended, or the desk's if the topic has had none. It allows for the bar, for breathers and for the calls that are ahead in any line, but never for those behind. It's rounded up to 10 seconds. It's `none` if no agent at work suits the call, or if a chat has to end first and none ever has.
+- An estimate goes by the topic's last 20 finished chats that an agent spoke in or ended, or the desk's if the topic has had none. It allows for the bar, for breathers and for the calls that are ahead in any line, but never for those behind. It's rounded up to 10 seconds. It's `none` if no agent at work suits the call, or if a chat has to end first and there's none to go by.
 - A message can't be empty, or hold control characters (including tabs) or marks that change the direction of text. Spaces around it are dropped.
 - A customer can send 20 messages in a burst, and then two a second. Further ones are refused.
 - The desk holds 5,000 calls, waiting or in chats. If the machine has too few connections for that, it holds fewer, and logs how many. It keeps an eighth of the connections spare, and one for each agent and supervisor, up to half of the rest.
@@ -36,4 +36,5 @@
 - `error line_too_long` is sent as soon as a line is over the limit, without waiting for its end. The client is still sent everything else meanwhile.
 - A client is disconnected if it's silent for a minute before its first line, falls 1 MB behind in reading, or blocks a write for a minute. One that's 1 MB behind leaves the desk at the start of the next round, without waiting for its connection to close.
 - Nothing outlasts a restart. A call is its connection, and the supervisor's figures count from when the server started.
-- A short token or code works like any other. It only gets a warning when the server starts.
+- A token or code under 16 bytes is accepted, with only a warning when the server starts.
+- A public address has 30 wrong tries at a token or code, and then one every 2 seconds. While it has none left, any that it sends under 16 bytes gets `try_later`.

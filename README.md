@@ -80,7 +80,8 @@ The errors are `bad_command`, `unknown_topic`, `unknown_language`, `unknown_skil
 - An agent's name has one sign-in at a time, and never more chats than that sign-in's limit.
 - When an agent is taken off the desk, their customers wait again with the same place and arrival time.
 - A chat starts only with an agent who isn't paused, and whose level is enough for that customer's wait. After a round of matching, nobody is waiting while such an agent is free.
-- Ending a chat gives its agent a whole breather, nothing cuts that short, and they get no new chat during it, even if they sign in again.
+- When a chat ends, its agent gets a whole breather if they spoke in it or ended it. Nothing cuts that short, and they get no new chat during it, even if they sign in again.
+- When any other call ends, nobody's breather starts or changes, and the chat lengths that estimates go by stay as they were. What an earlier agent said doesn't count for the next.
 - Pausing or resuming an agent does so for just that agent, and nothing else changes a sign-in's pause.
 - The desk returns exactly the calls that it connected, dropped or ended.
 
@@ -94,15 +95,21 @@ The errors are `bad_command`, `unknown_topic`, `unknown_language`, `unknown_skil
 
 These proofs stop at the outbox. To be told something is to have its line added to the end of yours, which happens unless you've been told `bye` or are 1 MB behind. They take as given what a line was parsed as, and whose connection it came from.
 
-**Proved of the limit on calls** (src/capacity.stet): it leaves a connection for each agent and supervisor, if they need no more than a third of them. Counting the connections and keeping to the limit are only tested.
+**Proved of the limits on calls** (src/capacity.stet and src/state.stet):
+- The desk's places leave a connection for each agent and supervisor, if they need no more than a third of them. Counting the connections is only tested.
+- The desk never has more calls than places, and normal calls never take the fiftieth that's kept for priority.
+- No address has more normal calls than `--calls-per-address`. Telling which address a caller has is only tested.
+- The desk refuses a call just when one of those limits says so. A refused call changes nothing, and no call turns out another.
+
+**Proved of signing in** (src/access.stet and src/talk.stet): nobody becomes an agent or a supervisor, or gets priority, unless the token or code that they sent was found among that role's. Someone who has run out of tries is refused. This takes as given how the tokens are read, and the library's check of a token against them.
 
 **Only tested:**
 - Tying each connection to its own client, sending its outbox, noticing that it has dropped, and taking a client who is too slow off the desk.
 - That rounds are held four times a second, and that the options, a client's first line, `pause`, `resume`, `end` and `quit` reach the desk.
 - Choosing among the agents who are good enough.
-- Tokens and priority codes, parsing, the wording of lines, and the pace of a customer's messages.
+- Parsing, dropping a line that's too long, the wording of lines, and the pace of a customer's messages.
 - Positions, statuses, estimates and reports, and that no message or token reaches the log or a supervisor.
 
-A plain model (src/model.tests) is compared with the desk under drawn policies. In random days of 200 steps, it also gives every line that customers and agents should get, and the supervisor's figures. For an estimate it checks only the rounding and, in most cases, whether there should be one. src/standing.tests compares estimates with the waits that really follow, on drawn desks where nobody holds out and each chat takes its usual time. Other tests run the server on a simulated network, and take the built server through a full line of 5,000 calls, and through a crowd and a flood on a small machine. `try_later` isn't tested, since only a client at a public address can get it.
+A plain model (src/model.tests) is compared with the desk under drawn policies. In random days of 200 steps, it also gives every line that customers and agents should get, the calls that are refused, the chat lengths that estimates go by, and the supervisor's figures. For an estimate it checks only the rounding and, in most cases, whether there should be one. src/standing.tests compares estimates with the waits that really follow, on drawn desks where nobody holds out and each chat takes its usual time. Other tests run the server on a simulated network, and take the built server through a full line of 5,000 calls, and through a crowd, a flood and lines of 256 MB on a small machine.
 
 **Checked at run time:** that the clock hasn't gone backward, at each arrival, and that everyone who is told something has an outbox. If such a check fails, that change is dropped and the server carries on.
