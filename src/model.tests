@@ -99,10 +99,10 @@ pub fn Model.suits(self, agent: ModelAgent, needs: Needs) -> Bool {
 }
 
 // The best of the agents who could take this call now. There can be several, in an exact tie.
-fn Model.best_agents(self, call: ModelCall) -> List<Int> {
+fn Model.best_agents(self, call: ModelCall, chat_counts: Map<Int, Int>) -> List<Int> {
   var merits = Map<Int, (Int, Int, Int, Duration)>()
   for agent in @agents {
-    chats = @chat_count(agent.id)
+    chats = chat_counts[agent.id]
     if agent.is_paused or @is_resting(agent) or chats == agent.profile.limit { continue }
     if not @suits(agent, call.needs) { continue }
     level = agent.profile.skills.topics[call.needs.topic]
@@ -119,11 +119,13 @@ fn Model.best_agents(self, call: ModelCall) -> List<Int> {
 // exact tie open, so `chosen` has the agent that the real desk gave each ticket.
 pub fn Model.hold_round(edit self, chosen: Map<Int, Int>) -> List<ModelCall> {
   var connected = List<ModelCall>()
+  var chat_counts = Map.of(@agents, agent => (agent.id, @chat_count(agent.id)))
   for call in @line() {
-    best = @best_agents(call)
+    best = @best_agents(call, chat_counts)
     id = best.first_where(each_id => chosen.get(call.ticket) == each_id)
       else best.first()
       else continue
+    chat_counts[id] += 1
     connected.push(ModelCall { ..call, agent: id })
     for edit other in @calls {
       if other.ticket == call.ticket { other = ModelCall { ..call, agent: id, connected: @now } }
