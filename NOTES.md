@@ -1,7 +1,7 @@
 # Notes
 
 ## Open questions about the spec
-- **Does an agent who drops get a breather for the chats that they had spoken in?** Here they don't, since those chats were cut off and haven't ended. So an agent who reconnects can take their customers straight back. With a breather, those customers would wait it out or start over with someone else.
+None.
 
 ## Rules that must always hold
 1. I'm never passed over for a later customer with the same topic, language and priority.
@@ -9,9 +9,13 @@
 3. As an agent, I never have more chats than I said I could juggle.
 4. If my agent drops, I'm back in line with my original arrival time.
 5. I get a less expert agent only once I've waited for a better one, and I'm not left waiting while an agent who is good enough is free.
-6. As an agent, I get my whole breather after every chat that I spoke in or ended, and no new chat during it.
-7. What I say goes only to the other person in my chat.
+6. As an agent, I get my whole breather after every chat that I spoke in, ended or transferred, and no new chat during it. If I drop, I get none for the chats that were cut off.
+7. What I say goes only to the other person in my chat, and to that call's later agents.
 8. However many normal calls come, they never take the places kept for priority, and no limit on calls ever turns out a customer who already has a ticket.
+9. If I'm transferred, I keep my arrival time, language and priority, and I'm never passed over for a later customer in my new line with the same priority. A line is one topic in one language.
+10. As an agent, I get the kept history of each call that I take, whole and in order, and nothing from any other call.
+11. A transfer note reaches only the agents who later take that call, and never a customer.
+12. A history ends with its call, and never reaches a customer, a supervisor or the log.
 
 ## Other rules
 - Matches are made, and standings sent, four times a second.
@@ -20,15 +24,18 @@
 - Calls are offered to agents by priority and then by arrival, across all topics and languages. One that nobody can take holds up only those with the same needs and priority.
 - A customer holds out for an expert even if none is signed in. An agent never gets a topic that they didn't list.
 - Of the agents who could take a call, it goes to the one with the highest level in the topic, then in the language, then the fewest chats, and then the one who has gone longest without a new chat.
-- A dropped customer's wait counts from their first arrival, including the time in the chat, both for the bar and in reports. Their next agent isn't shown what was said.
+- A dropped or transferred customer's wait counts from their first arrival, including the time in the chat, both for the bar and in reports.
+- A transfer counts as the agent's own `end` of a chat on the old topic, for the breather and the estimates. Any agent may then get the call, even the same one. No limit on calls refuses a transfer, and nor does having no agent for the new topic.
+- Neither a refused transfer nor getting a history counts as the agent speaking.
+- Only messages and notes count toward a history's 8,192 bytes, without the spaces around them. Names and topics don't, and a transfer with no note is an entry of no bytes.
 - Closing a connection, or just its sending side, is the same as `quit`. One that dies silently is noticed after 100 to 200 seconds.
 - A breather covers the whole agent, and not just the seat that came free. Their other chats go on.
 - If a customer leaves, in any way, before their present agent has had a message passed on since that `connected`, no breather starts and the chat is left out of the estimates. A breather that's already running goes on. The agent still gets `ended`, and the call still counts as answered. An agent's own `end` always gives a breather and always counts.
 - An agent's new sign-in replaces their old one, whose customers go back in line. It keeps the rest of their breather, and ends a pause.
-- A call is abandoned if it ends while it's waiting. It's answered only once, so a call that's dropped and then given up counts as both.
+- A call is abandoned if it ends while it's waiting. It's waiting, chatting or abandoned under its present topic. It's answered only once, under the topic of its first chat, so a call that's dropped or transferred and then given up counts as both.
 - An estimate goes by the topic's last 20 finished chats that an agent spoke in or ended, or the desk's if the topic has had none. It allows for the bar, for breathers and for the calls that are ahead in any line, but never for those behind. It's rounded up to 10 seconds. It's `none` if no agent at work suits the call, or if a chat has to end first and there's none to go by.
-- A message can't be empty, or hold control characters (including tabs) or marks that change the direction of text. Spaces around it are dropped.
-- A customer can send 20 messages in a burst, and then two a second. Further ones are refused.
+- A message or a note can't be empty, or hold control characters (including tabs) or marks that change the direction of text. Spaces around it are dropped, so a transfer with only spaces after its topic has no note.
+- A customer can send 20 messages in a burst, and then two a second. Further ones are refused. It's one allowance for the whole call, waiting or chatting.
 - The desk holds 5,000 calls, waiting or in chats. If the machine has too few connections for that, it holds fewer, and logs how many. It keeps an eighth of the connections spare, and one for each agent and supervisor, up to half of the rest.
 - The last fiftieth of the desk's places, rounded down, is kept for high priority. A normal call gets `line_full` once only those are left. Calls of both priorities count, waiting or chatting.
 - A normal call from an address that's at `--calls-per-address` gets `too_many_calls`, even if the line is also full. A refused call uses no ticket and appears in no report.
