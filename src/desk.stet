@@ -25,7 +25,7 @@ pub data Call {
   arrived: MonotonicTime,
   address: Address,
   chat: Chat? = none,
-  was_dropped: Bool = false,
+  was_requeued: Bool = false,
 }
 
 pub fn Call.is_waiting(self) -> Bool { @chat is none }
@@ -304,14 +304,14 @@ pub fn Desk.sign_out(edit self, id: AgentId) -> List<Ticket> {
 
   // Their customers wait again, with the same place and arrival time. No other call changes.
   claim @calls.size == old @calls.size and every i, was in old @calls {
-    @calls[i] == if was.is_with(id) { Call { ..was, chat: none, was_dropped: true } } else { was }
+    @calls[i] == if was.is_with(id) { Call { ..was, chat: none, was_requeued: true } } else { was }
   }
 
   tickets = @calls.filter(call => call.is_with(id)).map(call => call.ticket)
   for edit call in @calls {
     if call.is_with(id) {
       call.chat = none
-      call.was_dropped = true
+      call.was_requeued = true
     }
   }
 

@@ -22,22 +22,22 @@ pub data TopicReport {
   chatting: Int = 0,
 }
 
-pub type History { by_topic: Map<Text, Outcomes> }
+pub type Tally { by_topic: Map<Text, Outcomes> }
 
-pub fn History.new(topics: [Text]) -> History {
-  History { by_topic: Map.of(topics, topic => (topic, Outcomes {})) }
+pub fn Tally.new(topics: [Text]) -> Tally {
+  Tally { by_topic: Map.of(topics, topic => (topic, Outcomes {})) }
 }
 
 // A call counts as answered only once, however many of its agents drop.
-pub fn History.add_answered(edit self, call: Call, now: MonotonicTime) {
-  if not call.was_dropped { @by_topic[call.needs.topic].answered.add(now - call.arrived) }
+pub fn Tally.add_answered(edit self, call: Call, now: MonotonicTime) {
+  if not call.was_requeued { @by_topic[call.needs.topic].answered.add(now - call.arrived) }
 }
 
-pub fn History.add_abandoned(edit self, call: Call, now: MonotonicTime) {
+pub fn Tally.add_abandoned(edit self, call: Call, now: MonotonicTime) {
   @by_topic[call.needs.topic].abandoned.add(now - call.arrived)
 }
 
-pub fn History.report(self, calls: [Call], now: MonotonicTime) -> Map<Text, TopicReport> {
+pub fn Tally.report(self, calls: [Call], now: MonotonicTime) -> Map<Text, TopicReport> {
   var reports = Map<Text, TopicReport>()
   for topic, outcomes in @by_topic { reports[topic] = TopicReport { outcomes } }
   for call in calls {

@@ -9,7 +9,7 @@ import ./estimate { RecentChats }
 import ./notice { Farewell, Refusal }
 import ./outbox { Bell, Client, Outbox, Outboxes }
 import ./policy { Needs, Policy }
-import ./report { History, TopicReport }
+import ./report { Tally, TopicReport }
 import ./standing { Standings }
 
 // Without this, anyone could call and flood an agent until the agent's outbox overflowed.
@@ -23,7 +23,7 @@ pub type State {
   max_calls: Size,
   calls_per_address: CallsPerAddress?,
   desk: Frozen<Desk>,
-  history: Frozen<History>,
+  tally: Frozen<Tally>,
   recent: Frozen<RecentChats> = Frozen.of(RecentChats.new()),
   outboxes: Outboxes = Outboxes.new(),
   paces: Table<Ticket, Bucket> = Table(),
@@ -74,7 +74,7 @@ pub fn new(
     max_calls,
     calls_per_address,
     desk: Frozen.of(Desk.new(policy)),
-    history: Frozen.of(History.new(topics)),
+    tally: Frozen.of(Tally.new(topics)),
   }
 
   shared_state.new(state, State.visit_tables)
@@ -364,7 +364,7 @@ fn State.end_call(edit self, edit tx: Tx, ticket: Ticket) {
 
     @outboxes.tell(edit tx, :agent(chat.agent), :ended(ticket))
   } else {
-    @history.edit_value(history => history.add_abandoned(call, now))
+    @tally.edit_value(tally => tally.add_abandoned(call, now))
   }
 }
 
@@ -464,13 +464,13 @@ fn State.introduce(edit self, edit tx: Tx, call: Call) {
   claim was_introduced(@desk, call) and identical(@desk, old @desk)
 
   chat = call.chat else panic("a call that was just connected has a chat")
-  @history.edit_value(history => history.add_answered(call, chat.started))
+  @tally.edit_value(tally => tally.add_answered(call, chat.started))
   @outboxes.tell(edit tx, :customer(call.ticket), :connected(@desk.agents[chat.agent].profile.name))
   @outboxes.tell(edit tx, :agent(chat.agent), :chat(call, chat.started - call.arrived))
 }
 
 pub fn State.report(self) -> Map<Text, TopicReport> {
-  @history.report(@desk.calls, Clock.monotonic())
+  @tally.report(@desk.calls, Clock.monotonic())
 }
 
 pub fn State.has_output(self, client: Client) -> Bool { @outboxes.has_text(client) }

@@ -19,7 +19,7 @@ fn new_state(
     max_calls,
     calls_per_address,
     desk: Frozen.of(Desk.new(policy)),
-    history: Frozen.of(History.new(topics)),
+    tally: Frozen.of(Tally.new(topics)),
   }
 }
 
