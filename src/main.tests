@@ -15,7 +15,7 @@ const usual_options: List<Str> = [
 ]
 
 const tokens: List<Str> = [
-  "AGENT_TOKENS=ann:ann-0123456789abcdef,bob:bob-0123456789abcdef",
+  "AGENT_TOKENS=ann:ann-0123456789abcdef,bob:bob-0123456789abcdef,cat:cat-0123456789abcdef",
   "SUPERVISOR_TOKENS=sue:sue-0123456789abcdef",
   "PRIORITY_CODES=gold:gold-0123456789abcdef",
 ]
@@ -244,20 +244,25 @@ test "messages that everyone sends at once don't cross" {
   })
 }
 
-test "no message or token reaches the log, a supervisor or the customer's next agent" {
+test "no message or token reaches the log or a supervisor, and no token an agent" {
   with_server(() => {
     since = checkpoint()
     _ = sign_in("ann", "1 tech=5 en=5")
     _ = open("a", "call tech en gold-0123456789abcdef")
     _ = send("a", "say My PIN is 4711\nsay 4711\t\n4711\n")
     expect send("ann", "say 1 Is that 4711?\nsay 2 4711\nquit\n").contains("My PIN is 4711")
+    next_agent = sign_in("bob", "1 tech=5 en=5")
     heard = [
-      sign_in("bob", "1 tech=5 en=5"),
       open("sue", "supervisor sue-0123456789abcdef\nreport"),
       open("eve", "supervisor ann-0123456789abcdef"),
     ]
 
-    expect heard[0].contains("chat 1 ")
+    expect next_agent.contains("chat 1 ") and not next_agent.contains("0123456789abcdef")
+    expect next_agent.lines().filter(line => line.contains("4711")) == [
+      "history 1 customer My PIN is 4711",
+      "history 1 customer 4711",
+      "history 1 agent ann Is that 4711?",
+    ]
     for secret in ["4711", "0123456789abcdef"] {
       expect heard.all(text => not text.contains(secret))
       expect since.places_reached(secret) == [] and not since.output().contains(secret)
@@ -752,5 +757,50 @@ test "the server doesn't start with a bad option" {
   scenarios.run(main, autostart: false, settings: tokens, () => {
     ending = run_command("--listen=127.0.0.1:8090 --languages=en {options}")
     expect ending.exit_code == 2 and ending.stderr.contains(complaint)
+  })
+}
+
+const no_delays: List<Str> = ["--step=0s", "--breather=0s"]
+
+// What an agent heard, without `welcome` and `status`, and with just the ticket of each `chat`.
+fn chat_lines(heard: Str) -> List<Text> {
+  heard.lines()
+    .filter(line => not line.starts_with("welcome ") and not line.starts_with("status "))
+    .map(line => "{line.cut_text(" topic=").0}")
+}
+
+test "a history comes straight after its chat line, with what the last agent never read" {
+  with_server(no_delays, () => {
+    _ = sign_in("ann", "2 billing=5 en=5")
+    for customer in ["a", "b"] { _ = open(customer, "call billing en") }
+    for customer in ["a", "b"] { expect send(customer, "say I'm {customer}\n") == "ok\n" }
+    close("ann")
+    expect sign_in("cat", "2 billing=5 en=5").lines() == [
+      "welcome cat",
+      "chat 1 topic=billing language=en priority=normal waited=2",
+      "history 1 customer I'm a",
+      "chat 2 topic=billing language=en priority=normal waited=1",
+      "history 2 customer I'm b",
+      "status full chats=2/2 waiting=0",
+    ]
+    expect receive("a") == "requeued\nconnected cat\n"
+  })
+}
+
+test "each agent gets the newest 50 entries, and a count of all that have gone" {
+  said = List.filled_by(53, at => "history 1 agent ann m{at + 1}")
+  with_server(no_delays, () => {
+    _ = sign_in("ann", "1 billing=5 en=5")
+    _ = open("a", "call billing en")
+    _ = send("ann", List.filled_by(53, at => "say 1 m{at + 1}\n").join(""))
+    close("ann")
+    second = chat_lines(sign_in("cat", "1 billing=5 en=5"))
+    expect second[..2] == ["chat 1", "history 1 skipped 3"] and second[2..] == said[3..]
+
+    _ = send("cat", "say 1 m54\n")
+    close("cat")
+    third = chat_lines(sign_in("ann", "1 billing=5 en=5"))
+    expect third[..2] == ["chat 1", "history 1 skipped 4"]
+    expect third[2..] == said[4..] + ["history 1 agent cat m54"]
   })
 }

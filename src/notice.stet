@@ -1,5 +1,6 @@
 // The lines that the server sends.
 import ./desk { Call, Ticket }
+import ./history { Entry, History }
 import ./menu { Menu }
 import ./report { TopicReport }
 import ./standing { Load, Place }
@@ -47,7 +48,7 @@ pub type Notice =
   | waiting(Place)
   | status(Load)
   | connected(agent_name: Text)
-  | chat(call: Call, waited: Duration)
+  | chat(call: Call, waited: Duration, history: History)
   | from_agent(Message)
   | from_customer(ticket: Ticket, message: Message)
   | requeued
@@ -57,6 +58,7 @@ pub type Notice =
   | error(Refusal)
   | bye(Farewell)
 
+// A `chat` line and its history are one piece, which nothing can come between or cut short.
 pub fn Notice.line(self) -> Text {
   match self {
     :hello(menu) => "hello topics={menu.topics.join(",")} languages={menu.languages.join(",")}\n"
@@ -67,9 +69,10 @@ pub fn Notice.line(self) -> Text {
     :status(load) =>
       "status {load.availability.name} chats={load.chats}/{load.limit} waiting={load.waiting}\n"
     :connected(agent_name) => "connected {agent_name}\n"
-    :chat(call, waited) =>
+    :chat(call, waited, history) =>
       "chat {Int(call.ticket)} topic={call.needs.topic} language={call.needs.language}"
         + " priority={call.priority.name} waited={waited.seconds()}\n"
+        + history_lines(call.ticket, history)
     :from_agent(message) => "message {message}\n"
     :from_customer(ticket, message) => "message {Int(ticket)} {message}\n"
     :requeued => "requeued\n"
@@ -79,6 +82,22 @@ pub fn Notice.line(self) -> Text {
     :error(refusal) => "error {refusal.name}\n"
     :bye(farewell) => "bye {farewell.name}\n"
   }
+}
+
+fn history_lines(ticket: Ticket, history: History) -> Text {
+  var lines = ""
+  if history.skipped > 0 {
+    lines.add("history {Int(ticket)} skipped {history.skipped}\n")
+  }
+
+  for entry in history.entries { lines.add("history {Int(ticket)} {describe(entry)}\n") }
+
+  lines
+}
+
+table describe(entry: Entry) -> Text {
+  :customer(message)    => "customer {message}"
+  :agent(name, message) => "agent {name} {message}"
 }
 
 fn topic_line(name: Str, report: TopicReport) -> Text {

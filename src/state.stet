@@ -6,6 +6,7 @@ import ./capacity { CallsPerAddress, places_open_to }
 import ./command { AgentCommand, CustomerCommand }
 import ./desk { Address, AgentId, Call, Desk, Priority, Profile, Ticket }
 import ./estimate { RecentChats }
+import ./history { History }
 import ./notice { Farewell, Refusal }
 import ./outbox { Bell, Client, Outbox, Outboxes }
 import ./policy { Needs, Policy }
@@ -27,6 +28,7 @@ pub type State {
   recent: Frozen<RecentChats> = Frozen.of(RecentChats.new()),
   outboxes: Outboxes = Outboxes.new(),
   paces: Table<Ticket, Bucket> = Table(),
+  histories: Table<Ticket, History> = Table(),
 }
   // However many normal calls come, they never hold the last fiftieth of the places.
   claim @desk.calls.size <= @max_calls
@@ -40,7 +42,7 @@ pub type State {
   // Whichever method starts a chat, both people in it are told.
   claim every method {
     every call in @desk.calls {
-      call.is_waiting() or call.has_same_chat_in(old @desk.calls) or was_introduced(@desk, call)
+      call.is_waiting() or call.has_same_chat_in(old @desk.calls) or was_introduced(self, call)
     }
   }
   // Whichever method stops a chat, the person who is left in it is told.
@@ -62,6 +64,7 @@ pub type State {
 fn State.visit_tables(edit self, edit visitor: Visitor) {
   @outboxes.visit(edit visitor)
   @paces.visit(edit visitor)
+  @histories.visit(edit visitor)
 }
 
 pub fn new(
@@ -111,6 +114,7 @@ pub fn State.call(
   now = Clock.monotonic()
   ticket = @desk.edit_value(desk => desk.arrive(needs, priority, now, address))
   @paces.put(ticket, Bucket.full(customer_pace, now))
+  @histories.put(ticket, History.new())
   @outboxes.open(:customer(ticket), bell)
   @outboxes.tell(edit tx, :customer(ticket), :ticket(ticket))
   :customer(ticket)
@@ -216,6 +220,7 @@ fn State.obey_customer(edit self, edit tx: Tx, ticket: Ticket, command: Customer
       agent = @desk.agent_of(ticket) else fail Refusal.no_such_chat
       pace = @paces.at_to_edit(ticket).try_take(customer_pace, Clock.monotonic())
       if pace is not :allowed { fail Refusal.too_fast }
+      @histories.at_to_edit(ticket).add(:customer(message))
       @outboxes.tell(edit tx, :agent(agent), :from_customer(ticket, message))
     }
     :quit => @dismiss(edit tx, :customer(ticket), :quit)
@@ -253,6 +258,7 @@ fn State.obey_agent(edit self, edit tx: Tx, id: AgentId, command: AgentCommand) 
   match command {
     :say(ticket, message) => {
       @attend(id, ticket)
+      @histories.at_to_edit(ticket).add(:agent(@desk.agents[id].profile.name, message))
       @outboxes.tell(edit tx, :customer(ticket), :from_agent(message))
     }
     :end(ticket) => {
@@ -357,6 +363,7 @@ fn State.end_call(edit self, edit tx: Tx, ticket: Ticket) {
   now = Clock.monotonic()
   call = @desk.edit_value(desk => desk.end_call(ticket, now)) else return
   @paces.remove(ticket)
+  @histories.remove(ticket)
   if call.chat is some(chat) {
     if chat.is_attended {
       @recent.edit_value(recent => recent.add(call.needs.topic, now - chat.started))
@@ -421,13 +428,14 @@ pub fn State.hold_round(edit self, edit tx: Tx) {
   for id, load in loads { @outboxes.tell_standing(edit tx, :agent(id), :status(load)) }
 }
 
-spec fn was_introduced(desk: Desk, call: Call) -> Bool {
+spec fn was_introduced(state: State, call: Call) -> Bool {
   call.chat is some(chat)
-    and desk.agents.get(chat.agent) is some(agent)
+    and state.desk.agents.get(chat.agent) is some(agent)
+    and state.histories.get(call.ticket) is some(history)
     and Outboxes.tell(client: :customer(call.ticket), notice: :connected(agent.profile.name)) called
     and Outboxes.tell(
       client: :agent(chat.agent),
-      notice: :chat(call, chat.started - call.arrived),
+      notice: :chat(call, chat.started - call.arrived, history),
     ) called
 }
 
@@ -446,7 +454,7 @@ fn State.start_chats(edit self, edit tx: Tx, now: MonotonicTime) {
       not (old @desk.calls).has(call) and call.chat is some(chat) and match notice {
         :connected(name) =>
           hearer == :customer(call.ticket) and name == @desk.agents[chat.agent].profile.name
-        :chat(told, _) => hearer == :agent(chat.agent) and told == call
+        :chat(told, _, _) => hearer == :agent(chat.agent) and told == call
         else => false
       }
     }
@@ -454,19 +462,20 @@ fn State.start_chats(edit self, edit tx: Tx, now: MonotonicTime) {
 
   connected = @desk.edit_value(desk => desk.connect_waiting(now))
   for at, call in connected {
-    invariant every done in connected[..at] { was_introduced(@desk, done) }
+    invariant every done in connected[..at] { was_introduced(self, done) }
 
     @introduce(edit tx, call)
   }
 }
 
 fn State.introduce(edit self, edit tx: Tx, call: Call) {
-  claim was_introduced(@desk, call) and identical(@desk, old @desk)
+  claim was_introduced(self, call) and identical(@desk, old @desk)
 
   chat = call.chat else panic("a call that was just connected has a chat")
   @tally.edit_value(tally => tally.add_answered(call, chat.started))
   @outboxes.tell(edit tx, :customer(call.ticket), :connected(@desk.agents[chat.agent].profile.name))
-  @outboxes.tell(edit tx, :agent(chat.agent), :chat(call, chat.started - call.arrived))
+  history = @histories.at(call.ticket)
+  @outboxes.tell(edit tx, :agent(chat.agent), :chat(call, chat.started - call.arrived, history))
 }
 
 pub fn State.report(self) -> Map<Text, TopicReport> {

@@ -32,6 +32,9 @@ data Peer {
   is_closing: Bool = false,
 }
 
+// The end of a `history` line, and how many of its bytes count toward the limit.
+data Said { words: Text, size: Int }
+
 type Day {
   state: State,
   model: Model,
@@ -40,6 +43,7 @@ type Day {
   answered: Map<Int, (Text, Duration)> = Map(),  // Each has the call's topic and wait.
   abandoned: Map<Int, (Text, Duration)> = Map(),
   paid_until: Map<Int, Duration> = Map(),  // Each message uses up half a second.
+  said: Map<Int, List<Said>> = Map(),      // All that was ever said in each call.
 }
 
 fn customer(ticket: Int) -> Client { :customer(Ticket(ticket)) }
@@ -118,6 +122,19 @@ fn Day.sign_in(edit self, edit tx: Tx, profile: Profile) {
   @peers.push(Peer { client, bell, due: "welcome {profile.name}\n" })
 }
 
+fn Day.remember(edit self, ticket: Int, speaker: Str, text: Str) {
+  @said.get_or_insert(ticket, []).push(Said { words: "{speaker} {text}".trim(), size: text.size })
+}
+
+fn Day.history(self, ticket: Int) -> List<Text> {
+  all = @said.get(ticket) else return []
+  var kept = min(all.size, 50)
+  while all.last_items(kept).sum(said => said.size) > 8192 { kept -= 1 }
+
+  skipped: List<Text> = if kept < all.size { ["skipped {all.size - kept}"] } else { [] }
+  skipped + all.last_items(kept).map(said => said.words)
+}
+
 // Each of these two returns the reply to a line.
 fn Day.customer_sends(edit self, ticket: Int, line: Str) -> Text {
   match line.cut(' ') {
@@ -127,6 +144,7 @@ fn Day.customer_sends(edit self, ticket: Int, line: Str) -> Text {
       paid_until = max(@paid_until.get(ticket) else 0s, @model.now) + 500ms
       if paid_until > @model.now + 10s { return "error too_fast" }
       @paid_until[ticket] = paid_until
+      @remember(ticket, "customer", text)
       @owe(agent(id), "message {ticket} {text}")
     }
     ("quit", none) => @dismiss(customer(ticket), "quit")
@@ -137,12 +155,14 @@ fn Day.customer_sends(edit self, ticket: Int, line: Str) -> Text {
 }
 
 fn Day.agent_sends(edit self, id: Int, line: Str) -> Text {
+  name = @model.agents.first_where(other => other.id == id)?.profile.name else panic("no agent")
   chats = @model.calls.filter(call => call.agent == id)
   own = Map.of(chats, call => ("{call.ticket}", call.ticket))
   match line.words().list() {
     ["say", number, text] => {
       ticket = own.get(number) else return "error no_such_chat"
       @owe(customer(ticket), "message {text}")
+      @remember(ticket, "agent {name}", text)
       @model.spoken_in.add((ticket, id))
     }
     ["say", number] if number.to_int() is not none => return "error bad_message"
@@ -186,6 +206,8 @@ fn Day.introduce(edit self, call: ModelCall) {
     "chat {call.ticket} topic={call.needs.topic} language={call.needs.language}"
       + " priority={priority} waited={seconds(waited)}",
   )
+
+  for words in @history(call.ticket) { @owe(agent(helper.id), "history {call.ticket} {words}") }
 }
 
 // The estimate is the real one. This checks only whether there should be one, and its rounding.
@@ -277,7 +299,7 @@ fn draw_levels(edit rng: Rng, names: [Text]) -> Map<Text, Level> {
 fn Day.draw_line(self, edit rng: Rng) -> Text {
   tickets = @model.calls.filter(call => call.agent is not none).map(call => call.ticket)
   ticket = draw(edit rng, tickets + [rng.between(1, @model.last_ticket + 1)])
-  text = "secret{rng.below(1000)}"
+  text = "secret{rng.below(1000)}" + "é".repeat(draw(edit rng, [0, 0, 200, 1000]))
   draw(edit rng, [
     "say {text}",
     "say {ticket} {text}",
@@ -343,7 +365,7 @@ test "everyone is sent just the lines that a plain model says" (seed: u64) {
   }
 
   day.compare()
-  expect day.state.paces.is_empty()
+  expect day.state.paces.is_empty() and day.state.histories.is_empty()
 }
 
 fn State.dial(edit self, priority: Priority) -> Client fails Refusal {
