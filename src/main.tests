@@ -274,7 +274,7 @@ test "nobody can speak in, or end, a chat that isn't theirs" {
   with_server(() => {
     start_three_chats()
     _ = open("d", "call tech es")
-    expect send("d", "say Hello?\nend 1\n") == "error no_such_chat\nerror bad_command\n"
+    expect send("d", "say Hello?\nend 1\n") == "ok\nerror bad_command\n"
     expect send("bob", "say 1 Hi\nend 1\nsay 4 Hi\nend 4\nend 9\n")
       == "error no_such_chat\n".repeat(5)
     for other in ["a", "d", "ann"] { expect receive(other) == "" }
@@ -405,7 +405,7 @@ test "an agent who is too slow drops at once, and their customers return to thei
     }
 
     // Her connection is still open, and she had a seat to spare.
-    expect send("c0", "say Hello?\n") == "error no_such_chat\n"
+    expect send("c0", "say Hello?\n") == "ok\n"
     expect open("late", "call tech en") == "ticket 20\nwaiting position=20 level=5 estimate=none\n"
     expect sign_in("bob", "1 tech=5 en=5")
       .contains("chat 1 topic=tech language=en priority=normal waited=21\n")
@@ -802,5 +802,74 @@ test "each agent gets the newest 50 entries, and a count of all that have gone" 
     third = chat_lines(sign_in("ann", "1 billing=5 en=5"))
     expect third[..2] == ["chat 1", "history 1 skipped 4"]
     expect third[2..] == said[4..] + ["history 1 agent cat m54"]
+  })
+}
+
+test "a waiting customer can speak, at the usual pace, and each of their agents gets it" {
+  with_server(no_delays, () => {
+    _ = open("a", "call billing en")
+    expect send("a", "say charged twice\nsay\n") == "ok\nerror bad_message\n"
+    expect chat_lines(sign_in("ann", "1 billing=5 en=5"))
+      == ["chat 1", "history 1 customer charged twice"]
+    expect send("ann", "say 1 sorry\n") == "ok\n"
+    close("ann")
+    expect receive("a").starts_with("connected ann\nmessage sorry\nrequeued\n")
+    expect send("a", "say hello?\n") == "ok\n"
+    expect chat_lines(sign_in("cat", "1 billing=5 en=5")) == [
+      "chat 1",
+      "history 1 customer charged twice",
+      "history 1 agent ann sorry",
+      "history 1 customer hello?",
+    ]
+
+    _ = send("a", "say thanks\n")
+    expect receive("cat") == "message 1 thanks\n"
+
+    _ = open("b", "call billing en")
+    expect send("b", List.filled_by(21, at => "say m{at}\n").join(""))
+      == "ok\n".repeat(20) + "error too_fast\n"
+    heard = chat_lines(send("cat", "end 1\n"))
+    expect heard[..3] == ["ended 1", "ok", "chat 2"]
+    expect heard[3..] == List.filled_by(20, at => "history 2 customer m{at}")
+  })
+}
+
+test "an agent can take twenty full histories at once" {
+  long = List.filled(4, "é".repeat(1000))
+  with_server(no_delays, () => {
+    var due = List<Text>()
+    for ticket in 1..=20 {
+      said = long + ["x".repeat(if ticket == 20 { 193 } else { 192 })]
+      _ = open("c{ticket}", "call billing en\nsay {said.join("\nsay ")}")
+      var lines = said.map(text => "history {ticket} customer {text}")
+      if ticket == 20 { lines[0] = "history 20 skipped 1" }
+      due.push("chat {ticket}")
+      due += lines
+    }
+
+    expect chat_lines(sign_in("ann", "20 billing=5 en=5")) == due
+    expect send("ann", "say 20 Hi\n") == "ok\n"
+  })
+}
+
+test "what's said as a chat starts comes once, as history or as a message" {
+  with_server(no_delays, () => {
+    _ = open("a", "call billing en")
+    (_, heard) = simulate(
+      only: [],
+      () => tasks.all(
+        () => for at in 0..10 { _ = write_bytes_until("a", "say m{at}\n", 50ms, _ => false) },
+        () => sign_in("ann", "1 billing=5 en=5"),
+      ),
+    )
+
+    lines = chat_lines(heard + receive("ann"))
+    early = lines.count(line => line.starts_with("history "))
+    expect 0 < early < 10 and lines[0] == "chat 1"
+    expect lines[1..] == List.filled_by(10, at => if at < early {
+      "history 1 customer m{at}"
+    } else {
+      "message 1 m{at}"
+    })
   })
 }

@@ -217,11 +217,12 @@ fn State.obey_customer(edit self, edit tx: Tx, ticket: Ticket, command: Customer
 
   match command {
     :say(message) => {
-      agent = @desk.agent_of(ticket) else fail Refusal.no_such_chat
       pace = @paces.at_to_edit(ticket).try_take(customer_pace, Clock.monotonic())
       if pace is not :allowed { fail Refusal.too_fast }
       @histories.at_to_edit(ticket).add(:customer(message))
-      @outboxes.tell(edit tx, :agent(agent), :from_customer(ticket, message))
+      if @desk.agent_of(ticket) is some(agent) {
+        @outboxes.tell(edit tx, :agent(agent), :from_customer(ticket, message))
+      }
     }
     :quit => @dismiss(edit tx, :customer(ticket), :quit)
   }

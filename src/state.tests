@@ -139,13 +139,13 @@ fn Day.history(self, ticket: Int) -> List<Text> {
 fn Day.customer_sends(edit self, ticket: Int, line: Str) -> Text {
   match line.cut(' ') {
     ("say", some(text)) => {
-      id = @model.calls.first_where(call => call.ticket == ticket)?.agent
-        else return "error no_such_chat"
       paid_until = max(@paid_until.get(ticket) else 0s, @model.now) + 500ms
       if paid_until > @model.now + 10s { return "error too_fast" }
       @paid_until[ticket] = paid_until
       @remember(ticket, "customer", text)
-      @owe(agent(id), "message {ticket} {text}")
+      if @model.calls.first_where(call => call.ticket == ticket)?.agent is some(id) {
+        @owe(agent(id), "message {ticket} {text}")
+      }
     }
     ("quit", none) => @dismiss(customer(ticket), "quit")
     else => return "error bad_command"

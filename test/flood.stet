@@ -1,6 +1,27 @@
 // Has a full line of customers send far more than the built server can keep up with.
 import net
-import ./harness { Peer, Setup, fill_line, token, with_server }
+import ./harness { Peer, Setup, fill_line, max_line_size, token, with_server }
+
+fn next_reply(edit customer: Peer) -> Text {
+  loop {
+    line = customer.read_after("")
+    if not line.starts_with("waiting ") { return line }
+  }
+}
+
+// After the first 20 messages, whether one is too fast depends on when the server gets to it.
+fn expect_replies(edit customer: Peer, flood: Str) {
+  var accepted = 0
+  for line in flood.lines() {
+    match next_reply(edit customer) {
+      "error bad_command" if line.is_empty() => {}
+      "error line_too_long" if line.size > max_line_size => {}
+      "ok" if 0 < line.size <= max_line_size => accepted += 1
+      "error too_fast" if 0 < line.size <= max_line_size and accepted >= 20 => {}
+      else => panic("the server sent a wrong reply")
+    }
+  }
+}
 
 // Everyone who was let in keeps their connection and gets every reply, and leaves when they quit.
 fn outlast_a_flood(port: net.Port, flood: Str) {
@@ -12,7 +33,7 @@ fn outlast_a_flood(port: net.Port, flood: Str) {
   for edit customer in customers {
     agent.send("pause")
     agent.expect_line("ok", "")
-    for _ in 0..flood.count("\n") { customer.expect_line("error ", "") }
+    expect_replies(edit customer, flood)
     customer.expect_line("bye ", "quit")
   }
 
