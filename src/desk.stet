@@ -14,8 +14,8 @@ pub type Address = distinct u64
 // The listener gives this to all the callers whom it can't tell apart.
 const unknown_address = Address(0)
 
-// A chat is attended once its agent speaks in it or ends it. Only then does it earn a breather, or
-// count toward the estimates.
+// A chat is attended once its agent speaks in it or ends it. Only then, or if it's transferred,
+// does it earn a breather or count toward the estimates.
 pub data Chat { agent: AgentId, started: MonotonicTime, is_attended: Bool = false }
 
 pub data Call {
@@ -111,14 +111,22 @@ pub type Desk {
         }
     }
   }
-  // No method changes a call's arrival time, needs, priority or address.
+  // No method changes a call's arrival time, language, priority or address.
   claim every method {
     every call in @calls {
       every was in old @calls {
         if was.ticket == call.ticket {
-          (was.arrived, was.needs, was.priority) == (call.arrived, call.needs, call.priority)
-            and was.address == call.address
+          (was.arrived, was.priority, was.address) == (call.arrived, call.priority, call.address)
+            and was.needs.language == call.needs.language
         }
+      }
+    }
+  }
+  // Only a transfer changes its topic.
+  claim every method except [transfer] {
+    every call in @calls {
+      every was in old @calls {
+        if was.ticket == call.ticket { was.needs == call.needs }
       }
     }
   }
@@ -249,15 +257,28 @@ pub fn Desk.end_call(edit self, ticket: Ticket, now: MonotonicTime) -> Call? {
   at = try @calls.find_where(call => call.ticket == ticket)
   call = @calls.remove(at)
   if call.chat is some(chat) {
-    edit agent = @agents[chat.agent]
-    agent.chat_count -= 1
-    if chat.is_attended {
-      agent.rests_until = max(agent.rests_until, now + @policy.breather)
-      @breather_ends[agent.profile.name] = agent.rests_until
-    }
+    @agents[chat.agent].chat_count -= 1
+    if chat.is_attended { @start_breather(chat.agent, now) }
   }
 
   call
+}
+
+// Ends a call's chat, and has it wait for another topic.
+pub fn Desk.transfer(edit self, ticket: Ticket, topic: Text, now: MonotonicTime) {
+  at = @calls.find_where(call => call.ticket == ticket) else panic("there's no such call")
+  edit call = @calls[at]
+  chat = call.chat.take() else panic("only a chat can be transferred")
+  call.needs.topic = topic
+  call.was_requeued = true
+  @agents[chat.agent].chat_count -= 1
+  @start_breather(chat.agent, now)
+}
+
+fn Desk.start_breather(edit self, id: AgentId, now: MonotonicTime) {
+  edit agent = @agents[id]
+  agent.rests_until = max(agent.rests_until, now + @policy.breather)
+  @breather_ends[agent.profile.name] = agent.rests_until
 }
 
 pub fn Desk.sign_in(edit self, profile: Profile, now: MonotonicTime) -> AgentId {

@@ -107,6 +107,28 @@ test "neither a pause nor a chat that ends out of order cuts a breather short" {
   expect desk.connect(35s) == [(tickets[2], agent)]
 }
 
+test "a transferred customer is behind earlier ones in the new line, and ahead of later ones" {
+  var desk = new_desk(), biller = profile(level: 5)
+  biller.skills.topics.swap_remove("tech")
+  ann = desk.sign_in(biller, at(0s))
+  tickets = [tech, billing, tech].map(needs => desk.arrive(needs, :normal, at(0s)))
+  expect desk.connect(0s) == [(tickets[1], ann)]
+
+  desk.transfer(tickets[1], "tech", at(30s))
+  bob = desk.sign_in(profile(level: 4, limit: 3, name: "bob"), at(30s))
+  expect desk.connect(30s) == tickets.map(ticket => (ticket, bob))
+}
+
+test "an agent rests after a transfer, even without speaking, and can then get the same call" {
+  var desk = new_desk()
+  agent = desk.sign_in(profile(level: 5), at(0s))
+  ticket = desk.arrive(billing, :normal, at(0s))
+  _ = desk.connect(0s)
+  desk.transfer(ticket, "tech", at(12s))
+  expect desk.connect(27s - 1us) == []
+  expect desk.connect(27s) == [(ticket, agent)]
+}
+
 type Few = Int where 0 <= it <= 4
 
 // An agent's levels in two topics, or in two languages. They list at least one.
@@ -126,6 +148,7 @@ type Step =
   | sign_in(limit: ChatLimit, topics: Levels, languages: Levels)
   | speak(pick: u8)
   | end_call(pick: u8, is_by_agent: Bool)
+  | transfer(pick: u8)
   | sign_out(pick: u8)
   | set_paused(pick: u8, is_paused: Bool)
   | wait(tens_of_seconds: Few)
@@ -164,6 +187,15 @@ fn take_step(edit desk: Desk, edit model: Model, step: Step) {
       if is_by_agent and desk.agent_of(Ticket(ticket)) is not none { desk.attend(Ticket(ticket)) }
       expect desk.end_call(Ticket(ticket), now).map(call => Int(call.ticket))
         == model.end_call(ticket, is_by_agent)?.ticket
+    }
+    :transfer(pick) => {
+      ticket = one_of(tickets, pick)
+      if model.calls.first_where(call => call.ticket == ticket and call.agent is not none)
+          is some(call) {
+        topic = if call.needs.topic == "tech" { "billing" } else { "tech" }
+        desk.transfer(Ticket(ticket), topic, now)
+        model.transfer(ticket, topic)
+      }
     }
     :sign_out(pick) => {
       id = one_of(ids, pick)

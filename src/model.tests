@@ -50,6 +50,14 @@ pub fn Model.end_call(edit self, ticket: Int, is_by_agent: Bool = false) -> Mode
   call
 }
 
+// The agent ends the chat, and the call comes back to its old place under a new topic.
+pub fn Model.transfer(edit self, ticket: Int, topic: Str) {
+  call = @end_call(ticket, is_by_agent: true) else panic("there's no such call")
+  @spoken_in.retain(((spoken_to, _)) => spoken_to != ticket)
+  @calls.push(ModelCall { ..call, needs: Needs { ..call.needs, topic }, agent: none })
+  @calls.sort_by(other => other.ticket)
+}
+
 // Returns the tickets of the customers who were dropped.
 pub fn Model.sign_out(edit self, id: Int) -> List<Int> {
   @agents.retain(agent => agent.id != id)
