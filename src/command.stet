@@ -11,7 +11,15 @@ pub type Opening =
   | supervisor(token: Text)
 
 pub type CustomerCommand = say(Message) | quit
-pub type AgentCommand = say(ticket: Ticket, message: Message) | end(Ticket) | pause | resume | quit
+
+pub type AgentCommand =
+  | say(ticket: Ticket, message: Message)
+  | end(Ticket)
+  | transfer(ticket: Ticket, topic: Text, note: Message?)
+  | pause
+  | resume
+  | quit
+
 pub type SupervisorCommand = report | quit
 
 pub fn Opening.parse(line: [u8], menu: Menu) -> Opening fails Refusal {
@@ -69,18 +77,28 @@ pub fn CustomerCommand.parse(line: [u8]) -> CustomerCommand fails Refusal {
   }
 }
 
-pub fn AgentCommand.parse(line: [u8]) -> AgentCommand fails Refusal {
+pub fn AgentCommand.parse(line: [u8], menu: Menu) -> AgentCommand fails Refusal {
   match first_word(line.utf8() else fail Refusal.bad_command) {
     ("say", rest) => {
       (ticket, text) = first_word(rest)
       :say(parse_ticket(ticket), parse_message(text))
     }
     ("end", ticket) => :end(parse_ticket(ticket))
+    ("transfer", rest) => parse_transfer(rest, menu)
     ("pause", "") => :pause
     ("resume", "") => :resume
     ("quit", "") => :quit
     else => fail Refusal.bad_command
   }
+}
+
+fn parse_transfer(text: Str, menu: Menu) -> AgentCommand fails Refusal {
+  (number, rest) = first_word(text)
+  (topic, note) = first_word(rest)
+  ticket = parse_ticket(number)
+  if topic.is_empty() { fail Refusal.bad_command }
+  if not menu.topics.has(topic) { fail Refusal.unknown_topic }
+  :transfer(ticket, topic, if note.is_empty() { none } else { parse_message(note) })
 }
 
 pub fn SupervisorCommand.parse(line: [u8]) -> SupervisorCommand? {

@@ -4,12 +4,17 @@ import ./notice { Message }
 const max_entries = 50
 const max_bytes = 8192
 
-pub type Entry = customer(Message) | agent(name: Text, message: Message)
+pub type Entry =
+  | customer(Message)
+  | agent(name: Text, message: Message)
+  | transfer(name: Text, old_topic: Text, note: Message?)
 
 // Only what someone typed counts toward the limit on bytes.
 table size_of(entry: Entry) -> Size {
-  :customer(message) => message.size
-  :agent(_, message) => message.size
+  :customer(message)          => message.size
+  :agent(_, message)          => message.size
+  :transfer(_, _, some(note)) => note.size
+  :transfer(_, _, none)       => 0
 }
 
 // `entries` has the oldest first, and `skipped` counts those that came before it and have gone.

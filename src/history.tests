@@ -22,3 +22,19 @@ test "one long entry pushes out several, even a short one that there would be ro
   history = history_of([1, 1, 2000, 2000, 2000, 2000, 2000])
   expect history.skipped == 3 and history.entries.size == 4
 }
+
+test "a transfer counts as one entry, and as just the bytes of its note" {
+  var history = history_of([2000, 2000, 2000, 2000, 190])
+  history.add(:transfer("ann", "billing", "é"))
+  for _ in 0..44 { history.add(:transfer("ann", "billing", none)) }
+  expect history.skipped == 0
+
+  history.add(:transfer("ann", "billing", none))
+  expect history.skipped == 1
+}
+
+test "a note can push out a message" {
+  var history = history_of([2000, 2000, 2000, 2000, 191])
+  history.add(:transfer("ann", "billing", "é"))
+  expect history.skipped == 1
+}

@@ -27,6 +27,7 @@ pub type Refusal =
   | too_many_calls
   | bad_message
   | no_such_chat
+  | same_topic
   | too_fast
   | line_too_long
 
@@ -52,6 +53,7 @@ pub type Notice =
   | from_agent(Message)
   | from_customer(ticket: Ticket, message: Message)
   | requeued
+  | transferred(topic: Text)
   | ended(Ticket)
   | topic(name: Text, report: TopicReport)
   | ok
@@ -76,6 +78,7 @@ pub fn Notice.line(self) -> Text {
     :from_agent(message) => "message {message}\n"
     :from_customer(ticket, message) => "message {Int(ticket)} {message}\n"
     :requeued => "requeued\n"
+    :transferred(topic) => "transferred {topic}\n"
     :ended(ticket) => "ended {Int(ticket)}\n"
     :topic(name, report) => topic_line(name, report)
     :ok => "ok\n"
@@ -96,8 +99,10 @@ fn history_lines(ticket: Ticket, history: History) -> Text {
 }
 
 table describe(entry: Entry) -> Text {
-  :customer(message)    => "customer {message}"
-  :agent(name, message) => "agent {name} {message}"
+  :customer(message)                     => "customer {message}"
+  :agent(name, message)                  => "agent {name} {message}"
+  :transfer(name, old_topic, some(note)) => "transfer {name} {old_topic} {note}"
+  :transfer(name, old_topic, none)       => "transfer {name} {old_topic}"
 }
 
 fn topic_line(name: Str, report: TopicReport) -> Text {

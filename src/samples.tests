@@ -1,7 +1,9 @@
 // Values that several modules' tests share.
 import ./desk { ChatLimit, Desk, Profile }
+import ./menu { Menu }
 import ./policy { Level, Needs, Policy, Skills }
 
+pub const usual_menu = Menu.parse("billing,tech", "en,es") else panic("that's a menu")
 pub const billing = Needs { topic: "billing", language: "en" }
 pub const tech = Needs { topic: "tech", language: "en" }
 

@@ -7,7 +7,8 @@ import ./command { AgentCommand, CustomerCommand }
 import ./desk { Address, AgentId, Call, Desk, Priority, Profile, Ticket }
 import ./estimate { RecentChats }
 import ./history { History }
-import ./notice { Farewell, Refusal }
+import ./menu { Menu }
+import ./notice { Farewell, Message, Refusal }
 import ./outbox { Bell, Client, Outbox, Outboxes }
 import ./policy { Needs, Policy }
 import ./report { Tally, TopicReport }
@@ -156,7 +157,7 @@ spec fn stays_in_chats(client: Client, was: State, state: State) -> Bool {
 }
 
 // Carries out a line from a client, and answers with `ok` or an error.
-pub fn State.handle_line(edit self, edit tx: Tx, client: Client, line: [u8]) {
+pub fn State.handle_line(edit self, edit tx: Tx, client: Client, line: [u8], menu: Menu) {
   // A message goes to the other person in the chat that it was said in, under its sender's ticket.
   claim before Outboxes.tell(_, _, hearer, notice) {
     match notice {
@@ -165,7 +166,7 @@ pub fn State.handle_line(edit self, edit tx: Tx, client: Client, line: [u8]) {
         and CustomerCommand.parse(line) returned :say(message)
       :from_agent(message) => hearer is :customer(ticket)
         and are_chatting(old @desk, client, hearer)
-        and AgentCommand.parse(line) returned :say(ticket, message)
+        and AgentCommand.parse(line, _) returned :say(ticket, message)
       else => true
     }
   }
@@ -177,7 +178,7 @@ pub fn State.handle_line(edit self, edit tx: Tx, client: Client, line: [u8]) {
   claim if (old @outboxes).of(client) is some(outbox) and not outbox.is_last {
     match client {
       :customer(_) => CustomerCommand.parse(line) called
-      :agent(_) => AgentCommand.parse(line) called
+      :agent(_) => AgentCommand.parse(line, _) called
     }
   }
 
@@ -185,7 +186,7 @@ pub fn State.handle_line(edit self, edit tx: Tx, client: Client, line: [u8]) {
     client is :customer(sender) and State.obey_customer(ticket: sender, command: parsed) called
   }
 
-  claim after AgentCommand.parse(_) returned parsed {
+  claim after AgentCommand.parse(_, _) returned parsed {
     client is :agent(sender) and State.obey_agent(id: sender, command: parsed) called
   }
 
@@ -193,7 +194,7 @@ pub fn State.handle_line(edit self, edit tx: Tx, client: Client, line: [u8]) {
   {
     match client {
       :customer(ticket) => @obey_customer(edit tx, ticket, CustomerCommand.parse(line))
-      :agent(id) => @obey_agent(edit tx, id, AgentCommand.parse(line))
+      :agent(id) => @obey_agent(edit tx, id, AgentCommand.parse(line, menu))
     }
 
     @outboxes.tell(edit tx, client, :ok)
@@ -266,6 +267,7 @@ fn State.obey_agent(edit self, edit tx: Tx, id: AgentId, command: AgentCommand) 
       @attend(id, ticket)
       @dismiss(edit tx, :customer(ticket), :chat_ended)
     }
+    :transfer(ticket, topic, note) => @transfer(edit tx, id, ticket, topic, note)
     :pause => @desk.edit_value(desk => desk.set_paused(id, true))
     :resume => @desk.edit_value(desk => desk.set_paused(id, false))
     :quit => @dismiss(edit tx, :agent(id), :quit)
@@ -278,6 +280,23 @@ fn State.attend(edit self, id: AgentId, ticket: Ticket) fails Refusal {
 
   // An edit copies the desk, which is too slow to do for every message.
   if not chat.is_attended { @desk.edit_value(desk => desk.attend(ticket)) }
+}
+
+fn State.transfer(edit self, edit tx: Tx, id: AgentId, ticket: Ticket, topic: Text, note: Message?)
+    fails Refusal {
+  call = @desk.calls.first_where(other => other.ticket == ticket and other.is_with(id))
+    else fail Refusal.no_such_chat
+  chat = call.chat else panic("a call that's with an agent has a chat")
+  old_topic = call.needs.topic
+  if topic == old_topic { fail Refusal.same_topic }
+
+  now = Clock.monotonic()
+  @desk.edit_value(desk => desk.transfer(ticket, topic, now))
+  @recent.edit_value(recent => recent.add(old_topic, now - chat.started))
+  @histories.at_to_edit(ticket).add(:transfer(@desk.agents[id].profile.name, old_topic, note))
+  @outboxes.tell(edit tx, :agent(id), :ended(ticket))
+  @outboxes.tell(edit tx, :customer(ticket), :transferred(topic))
+  @outboxes.forget_standing(:customer(ticket))
 }
 
 spec fn is_at_desk(desk: Desk, client: Client) -> Bool {

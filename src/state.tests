@@ -5,7 +5,7 @@ import tasks
 import ./model { Model, ModelAgent, ModelCall }
 import ./notice { Notice }
 import ./policy { Level, Skills }
-import ./samples { billing, new_desk }
+import ./samples { billing, new_desk, usual_menu }
 
 const topics: List<Text> = ["billing", "tech"]
 const languages: List<Text> = ["en", "es"]
@@ -168,6 +168,18 @@ fn Day.agent_sends(edit self, id: Int, line: Str) -> Text {
     ["say", number] if number.to_int() is not none => return "error bad_message"
     ["end", number] =>
       @dismiss(customer(own.get(number) else return "error no_such_chat"), "chat_ended")
+    ["transfer", number, topic, ..] => {
+      if not topics.has(topic) { return "error unknown_topic" }
+      ticket = own.get(number) else return "error no_such_chat"
+      old_topic =
+        chats.first_where(call => call.ticket == ticket)?.needs.topic else panic("no call")
+      if topic == old_topic { return "error same_topic" }
+      @model.transfer(ticket, topic)
+      @remember(ticket, "transfer {name} {old_topic}", line.words().get(3) else "")
+      @owe(agent(id), "ended {ticket}")
+      @owe(customer(ticket), "transferred {topic}")
+      @peer(customer(ticket)).standing = ""
+    }
     ["pause"] => @model.set_paused(id, true)
     ["resume"] => @model.set_paused(id, false)
     ["quit"] => @dismiss(agent(id), "quit")
@@ -178,7 +190,7 @@ fn Day.agent_sends(edit self, id: Int, line: Str) -> Text {
 }
 
 fn Day.send(edit self, edit tx: Tx, client: Client, line: Str) {
-  @state.handle_line(edit tx, client, line)
+  @state.handle_line(edit tx, client, line, usual_menu)
   if @peer(client).is_closing { return }
   reply = match client {
     :customer(ticket) => @customer_sends(Int(ticket), line)
@@ -300,11 +312,14 @@ fn Day.draw_line(self, edit rng: Rng) -> Text {
   tickets = @model.calls.filter(call => call.agent is not none).map(call => call.ticket)
   ticket = draw(edit rng, tickets + [rng.between(1, @model.last_ticket + 1)])
   text = "secret{rng.below(1000)}" + "é".repeat(draw(edit rng, [0, 0, 200, 1000]))
+  topic = if rng.chance(0.1) { "sales" } else { draw(edit rng, topics) }
   draw(edit rng, [
     "say {text}",
     "say {ticket} {text}",
     "say {ticket}",
     "end {ticket}",
+    "transfer {ticket} {topic}",
+    "transfer {ticket} {topic} {text}",
     "pause",
     "resume",
     "quit",
@@ -381,7 +396,7 @@ test "a line that's full of normal calls still has places for priority" {
   for ticket in normal_places + 1..=places { expect state.dial(:high) == customer(ticket) }
   expect state.dial(:high) fails :line_full
 
-  state.handle_line(edit tx, customer(1), "quit")
+  state.handle_line(edit tx, customer(1), "quit", usual_menu)
   if normal_places < places { expect state.dial(:normal) fails :line_full }
   expect state.dial(:high) == customer(places + 1)
 }

@@ -35,12 +35,12 @@ pub fn handle_connection(edit connection: Connection, menu: Menu, access: Access
   line = connection.read_line(max_line_size)
 
   // A refused first line closes the connection, since the client may speak some other protocol.
-  serve(edit connection, Opening.parse(line, menu), access) catch Refusal(refusal) {
+  serve(edit connection, Opening.parse(line, menu), menu, access) catch Refusal(refusal) {
     connection.send(Notice.error(refusal).line())
   }
 }
 
-fn serve(edit connection: Connection, opening: Opening, access: Access) {
+fn serve(edit connection: Connection, opening: Opening, menu: Menu, access: Access) {
   // Nobody signs in, or gets priority, unless what they sent was verified for that role.
   claim before State.sign_in(_, _, _, profile) {
     opening is :agent(given, _, _)
@@ -86,7 +86,7 @@ fn serve(edit connection: Connection, opening: Opening, access: Access) {
     }
   }
 
-  converse(edit connection, session, client)
+  converse(edit connection, session, client, menu)
 }
 
 // However a connection ends, even in a panic, its client leaves the desk.
@@ -105,7 +105,7 @@ fn in_own_heap<R: Copy + Owned>(change: concurrent fn() -> R fails Refusal) -> R
   }
 }
 
-fn converse(edit connection: Connection, session: Session, client: Client) {
+fn converse(edit connection: Connection, session: Session, client: Client, menu: Menu) {
   // A line that's too long is dropped as it arrives. `skip_line` would wait for the end of it, and
   // the client would be sent nothing meanwhile.
   var is_in_long_line = false
@@ -133,7 +133,10 @@ fn converse(edit connection: Connection, session: Session, client: Client) {
     }
 
     in_own_heap(
-      () => shared_state.change(Shared, (state, tx) => state.handle_line(edit tx, client, line))
+      () => shared_state.change(
+        Shared,
+        (state, tx) => state.handle_line(edit tx, client, line, menu),
+      )
     )
   }
 }
