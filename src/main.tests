@@ -591,9 +591,9 @@ test "a supervisor sees the waits and the abandoned calls by topic" {
 
     expect send("sue", "report\n")
       == "topic billing waiting=0 longest_wait=none chatting=0"
-        + " answered=0 answered_after=none abandoned=0 abandoned_after=none\n"
+        + " answered=0 answered_after=none abandoned=0 abandoned_after=none transferred=0\n"
         + "topic tech waiting=2 longest_wait=21 chatting=1"
-        + " answered=1 answered_after=22 abandoned=2 abandoned_after=16\nok\n"
+        + " answered=1 answered_after=22 abandoned=2 abandoned_after=16 transferred=0\nok\n"
     expect send("sue", "end 1\nquit\n") == "error bad_command\nbye quit\n<closed>"
   })
 }
@@ -874,6 +874,14 @@ test "what's said as a chat starts comes once, as history or as a message" {
   })
 }
 
+// Each topic's line of a report, without the times.
+fn counts_reported() -> List<Text> {
+  open("sue", "supervisor sue-0123456789abcdef\nreport")
+    .lines()
+    .filter(line => line.starts_with("topic "))
+    .map(line => line.words().filter(word => not word.has('_')).join(" "))
+}
+
 test "a transferred customer keeps their place, and only their next agent gets the note" {
   with_server(no_delays, () => {
     since = checkpoint()
@@ -900,6 +908,10 @@ test "a transferred customer keeps their place, and only their next agent gets t
     expect receive("a") == "connected bob\n"
     expect since.places_reached("card is fine") == []
       and not since.output().contains("card is fine")
+    expect counts_reported() == [
+      "topic billing waiting=0 chatting=0 answered=1 abandoned=0 transferred=1",
+      "topic tech waiting=2 chatting=1 answered=0 abandoned=0 transferred=0",
+    ]
   })
 }
 
@@ -915,6 +927,10 @@ test "a transferred call keeps its language, and stays behind high priority" {
       == ["chat 4", "chat 2", "history 2 transfer ann billing", "chat 3"]
     expect send("a", "quit\n")
       == "transferred tech\nwaiting position=1 level=1 estimate=none\nbye quit\n<closed>"
+    expect counts_reported() == [
+      "topic billing waiting=0 chatting=0 answered=2 abandoned=0 transferred=2",
+      "topic tech waiting=0 chatting=3 answered=2 abandoned=1 transferred=0",
+    ]
   })
 }
 
@@ -974,6 +990,10 @@ test "a transfer gets the first error that applies, ignores the limits, and can 
     _ = send("bob", "transfer 1 billing it's a refund\n")
     expect chat_lines(receive("ann"))
       == ["chat 1", "history 1 transfer ann billing", "history 1 transfer bob tech it's a refund"]
+    expect counts_reported() == [
+      "topic billing waiting=0 chatting=2 answered=2 abandoned=0 transferred=1",
+      "topic tech waiting=0 chatting=0 answered=0 abandoned=0 transferred=1",
+    ]
   })
 }
 

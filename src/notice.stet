@@ -111,7 +111,8 @@ fn topic_line(name: Str, report: TopicReport) -> Text {
   "topic {name} waiting={report.waiting} longest_wait={seconds(report.longest_wait)}"
     + " chatting={report.chatting}"
     + " answered={answered.count} answered_after={seconds(answered.average())}"
-    + " abandoned={abandoned.count} abandoned_after={seconds(abandoned.average())}\n"
+    + " abandoned={abandoned.count} abandoned_after={seconds(abandoned.average())}"
+    + " transferred={report.outcomes.transferred}\n"
 }
 
 fn seconds(duration: Duration?) -> Text {

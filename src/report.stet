@@ -12,8 +12,8 @@ pub fn Waits.average(self) -> Duration? {
   if @count == 0 { none } else { @total / @count }
 }
 
-// The waits that have ended since the server started, by how they ended.
-pub data Outcomes { answered: Waits = Waits {}, abandoned: Waits = Waits {} }
+// What has become of a topic's calls since the server started.
+pub data Outcomes { answered: Waits = Waits {}, abandoned: Waits = Waits {}, transferred: Int = 0 }
 
 pub data TopicReport {
   outcomes: Outcomes,
@@ -28,7 +28,7 @@ pub fn Tally.new(topics: [Text]) -> Tally {
   Tally { by_topic: Map.of(topics, topic => (topic, Outcomes {})) }
 }
 
-// A call counts as answered only once, however many of its agents drop.
+// A call counts as answered only once, however many of its agents drop or transfer it.
 pub fn Tally.add_answered(edit self, call: Call, now: MonotonicTime) {
   if not call.was_requeued { @by_topic[call.needs.topic].answered.add(now - call.arrived) }
 }
@@ -36,6 +36,8 @@ pub fn Tally.add_answered(edit self, call: Call, now: MonotonicTime) {
 pub fn Tally.add_abandoned(edit self, call: Call, now: MonotonicTime) {
   @by_topic[call.needs.topic].abandoned.add(now - call.arrived)
 }
+
+pub fn Tally.add_transferred(edit self, old_topic: Str) { @by_topic[old_topic].transferred += 1 }
 
 pub fn Tally.report(self, calls: [Call], now: MonotonicTime) -> Map<Text, TopicReport> {
   var reports = Map<Text, TopicReport>()

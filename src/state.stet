@@ -293,6 +293,7 @@ fn State.transfer(edit self, edit tx: Tx, id: AgentId, ticket: Ticket, topic: Te
   now = Clock.monotonic()
   @desk.edit_value(desk => desk.transfer(ticket, topic, now))
   @recent.edit_value(recent => recent.add(old_topic, now - chat.started))
+  @tally.edit_value(tally => tally.add_transferred(old_topic))
   @histories.at_to_edit(ticket).add(:transfer(@desk.agents[id].profile.name, old_topic, note))
   @outboxes.tell(edit tx, :agent(id), :ended(ticket))
   @outboxes.tell(edit tx, :customer(ticket), :transferred(topic))

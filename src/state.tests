@@ -42,6 +42,7 @@ type Day {
   addresses: Map<Int, Address> = Map(),
   answered: Map<Int, (Text, Duration)> = Map(),  // Each has the call's topic and wait.
   abandoned: Map<Int, (Text, Duration)> = Map(),
+  transferred_from: List<Text> = [],
   paid_until: Map<Int, Duration> = Map(),  // Each message uses up half a second.
   said: Map<Int, List<Said>> = Map(),      // All that was ever said in each call.
 }
@@ -175,6 +176,7 @@ fn Day.agent_sends(edit self, id: Int, line: Str) -> Text {
         chats.first_where(call => call.ticket == ticket)?.needs.topic else panic("no call")
       if topic == old_topic { return "error same_topic" }
       @model.transfer(ticket, topic)
+      @transferred_from.push(old_topic)
       @remember(ticket, "transfer {name} {old_topic}", line.words().get(3) else "")
       @owe(agent(id), "ended {ticket}")
       @owe(customer(ticket), "transferred {topic}")
@@ -283,7 +285,8 @@ fn Day.report_line(self, topic: Str) -> Text {
   waits = calls.filter(call => call.agent is none).map(call => @model.now - call.arrived)
   "topic {topic} waiting={waits.size} longest_wait={seconds(waits.max())}"
     + " chatting={calls.size - waits.size}"
-    + " {figures("answered", @answered, topic)} {figures("abandoned", @abandoned, topic)}\n"
+    + " {figures("answered", @answered, topic)} {figures("abandoned", @abandoned, topic)}"
+    + " transferred={@transferred_from.count(old_topic => old_topic == topic)}\n"
 }
 
 // A connection that's closing is left unread until it ends, so that it can still send lines.
