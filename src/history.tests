@@ -1,8 +1,12 @@
 fn history_of(sizes: [Size]) -> History {
-  var history = History.new()
+  var history = History.new(Ticket(7))
   for size in sizes { history.add(:agent("ann", "x".repeat(size))) }
 
   history
+}
+
+fn lines_of(sizes: [Size]) -> Text {
+  sizes.map(size => "history 7 agent ann {"x".repeat(size)}\n").join("")
 }
 
 test "a history keeps its newest 50 entries" {
@@ -10,17 +14,17 @@ test "a history keeps its newest 50 entries" {
 
   history = history_of(List.filled_by(53, at => at + 1))
   expect history.skipped == 3
-  expect history.entries.map(size_of) == List.filled_by(50, at => at + 4)
+  expect history.lines.value == lines_of(List.filled_by(50, at => at + 4))
 }
 
 test "a history keeps 8,192 bytes, not counting names, and older entries go whole" {
   expect history_of([2000, 2000, 2000, 2000, 192]).skipped == 0
-  expect history_of([2000, 2000, 2000, 2000, 193]).entries.map(size_of) == [2000, 2000, 2000, 193]
+  expect history_of([2000, 2000, 2000, 2000, 193]).lines.value == lines_of([2000, 2000, 2000, 193])
 }
 
 test "one long entry pushes out several, even a short one that there would be room for" {
   history = history_of([1, 1, 2000, 2000, 2000, 2000, 2000])
-  expect history.skipped == 3 and history.entries.size == 4
+  expect history.skipped == 3 and history.lines.value == lines_of([2000, 2000, 2000, 2000])
 }
 
 test "a transfer counts as one entry, and as just the bytes of its note" {

@@ -60,7 +60,7 @@ pub type Notice =
   | error(Refusal)
   | bye(Farewell)
 
-// A `chat` line and its history are one piece, which nothing can come between or cut short.
+// For a `chat`, this is all that comes before its history's entries.
 pub fn Notice.line(self) -> Text {
   match self {
     :hello(menu) => "hello topics={menu.topics.join(",")} languages={menu.languages.join(",")}\n"
@@ -71,10 +71,15 @@ pub fn Notice.line(self) -> Text {
     :status(load) =>
       "status {load.availability.name} chats={load.chats}/{load.limit} waiting={load.waiting}\n"
     :connected(agent_name) => "connected {agent_name}\n"
-    :chat(call, waited, history) =>
-      "chat {Int(call.ticket)} topic={call.needs.topic} language={call.needs.language}"
-        + " priority={call.priority.name} waited={waited.seconds()}\n"
-        + history_lines(call.ticket, history)
+    :chat(
+      call, waited, history,
+    ) => "chat {Int(call.ticket)} topic={call.needs.topic} language={call.needs.language}"
+      + " priority={call.priority.name} waited={waited.seconds()}\n"
+      + if history.skipped > 0 {
+        "history {Int(call.ticket)} skipped {history.skipped}\n"
+      } else {
+        ""
+      }
     :from_agent(message) => "message {message}\n"
     :from_customer(ticket, message) => "message {Int(ticket)} {message}\n"
     :requeued => "requeued\n"
@@ -87,15 +92,8 @@ pub fn Notice.line(self) -> Text {
   }
 }
 
-fn history_lines(ticket: Ticket, history: History) -> Text {
-  var lines = ""
-  if history.skipped > 0 {
-    lines.add("history {Int(ticket)} skipped {history.skipped}\n")
-  }
-
-  for entry in history.entries { lines.add("history {Int(ticket)} {describe(entry)}\n") }
-
-  lines
+pub fn history_line(ticket: Ticket, entry: Entry) -> Text {
+  "history {Int(ticket)} {describe(entry)}\n"
 }
 
 table describe(entry: Entry) -> Text {

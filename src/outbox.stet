@@ -12,8 +12,21 @@ pub type Client = customer(Ticket) | agent(AgentId)
 // Each connection has a bell of its own, which is rung when a line is added to its outbox.
 pub type Bell = tasks.Notify
 
-// If `is_last` is set, the text ends with a `bye`, and the connection closes once that's sent.
-pub data Outbox { text: Text = "", is_last: Bool = false }
+// The pieces are sent first, and then the text. If `is_last` is set, that ends with a `bye`, and
+// the connection closes once it's sent.
+pub data Outbox { pieces: List<Frozen<Text>> = [], text: Text = "", is_last: Bool = false }
+
+fn Outbox.size(self) -> Int { @pieces.sum(piece => piece.value.size) + @text.size }
+
+// A history is shared and not copied, or a round that starts thousands of chats could need more
+// memory than there is, and then so would every round after it.
+fn Outbox.add(edit self, notice: Notice) {
+  @text.add(notice.line())
+  if notice is :chat(_, _, history) {
+    @pieces.push(Frozen.of(replace(edit @text, "")))
+    @pieces.push(history.lines)
+  }
+}
 
 pub type Outboxes {
   by_client: Table<Client, Outbox> = Table(),
@@ -50,7 +63,7 @@ pub fn Outboxes.remove(edit self, client: Client) {
 
 pub spec fn Outboxes.of(self, client: Client) -> Outbox? { @by_client.get(client) }
 
-pub fn Outboxes.has_text(self, client: Client) -> Bool { @by_client.at(client).text != "" }
+pub fn Outboxes.has_text(self, client: Client) -> Bool { @by_client.at(client).size() > 0 }
 
 pub fn Outboxes.is_closing(self, client: Client) -> Bool { @by_client.at(client).is_last }
 
@@ -64,8 +77,8 @@ pub fn Outboxes.tell(edit self, edit tx: Tx, client: Client, notice: Notice) {
 
   if @is_closing(client) { return }
   edit outbox = @by_client.at_to_edit(client)
-  is_full = outbox.text.size >= max_outbox_size
-  outbox.text.add(if is_full { Notice.bye(:too_slow).line() } else { notice.line() })
+  is_full = outbox.size() >= max_outbox_size
+  if is_full { outbox.add(:bye(:too_slow)) } else { outbox.add(notice) }
   outbox.is_last = is_full or notice is :bye(_)
   if is_full { @overflowed.push_back(client) }
   tx.wake_all(@bells.at(client))

@@ -115,7 +115,7 @@ pub fn State.call(
   now = Clock.monotonic()
   ticket = @desk.edit_value(desk => desk.arrive(needs, priority, now, address))
   @paces.put(ticket, Bucket.full(customer_pace, now))
-  @histories.put(ticket, History.new())
+  @histories.put(ticket, History.new(ticket))
   @outboxes.open(:customer(ticket), bell)
   @outboxes.tell(edit tx, :customer(ticket), :ticket(ticket))
   :customer(ticket)

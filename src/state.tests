@@ -5,7 +5,7 @@ import tasks
 import ./model { Model, ModelAgent, ModelCall }
 import ./notice { Notice }
 import ./policy { Level, Skills }
-import ./samples { billing, new_desk, usual_menu }
+import ./samples { billing, new_desk, profile, usual_menu }
 
 const topics: List<Text> = ["billing", "tech"]
 const languages: List<Text> = ["en", "es"]
@@ -202,8 +202,15 @@ fn Day.send(edit self, edit tx: Tx, client: Client, line: Str) {
   @owe(client, reply)
 }
 
+// Empties an outbox, and returns it with its pieces joined to its text.
+fn State.collect_text(edit self, client: Client) -> Outbox {
+  outbox = @collect_output(client)
+  text = outbox.pieces.map(piece => piece.value).join("") + outbox.text
+  Outbox { text, is_last: outbox.is_last }
+}
+
 fn Day.disconnect(edit self, edit tx: Tx, peer: Peer) {
-  expect @state.collect_output(peer.client) == Outbox { text: peer.due, is_last: peer.is_closing }
+  expect @state.collect_text(peer.client) == Outbox { text: peer.due, is_last: peer.is_closing }
   for _ in 0..2 { @state.disconnect(edit tx, peer.bell) }
   @leave(peer.client)
   @peers.retain(other => other.client != peer.client)
@@ -294,7 +301,7 @@ fn Day.compare(edit self) {
   for edit peer in @peers {
     if peer.is_closing { continue }
     expect @state.has_output(peer.client) == (peer.due != "")
-    expect @state.collect_output(peer.client) == Outbox { text: replace(edit peer.due, "") }
+    expect @state.collect_text(peer.client) == Outbox { text: replace(edit peer.due, "") }
   }
 
   expect @state.report().map((topic, report) => Notice.topic(topic, report).line())
@@ -384,6 +391,24 @@ test "everyone is sent just the lines that a plain model says" (seed: u64) {
 
   day.compare()
   expect day.state.paces.is_empty() and day.state.histories.is_empty()
+}
+
+test "histories count toward how far behind an agent is, and each comes whole" {
+  var state = new_state(5000), tx = Tx.for_test()
+  ann = state.sign_in(edit tx, Bell.new(), profile(level: 5))
+  for _ in 0..140 {
+    caller = state.dial(:normal)
+    for _ in 0..4 {
+      state.handle_line(edit tx, caller, "say {"x".repeat(2000)}", usual_menu)
+    }
+
+    state.hold_round(edit tx)
+    state.handle_line(edit tx, caller, "quit", usual_menu)
+  }
+
+  text = state.collect_text(ann).text
+  expect text.ends_with("bye too_slow\n") and 1 << 20 <= text.size < (1 << 20) + 9000
+  expect text.count("\nhistory ") == 4 * text.count("\nchat ")
 }
 
 fn State.dial(edit self, priority: Priority) -> Client fails Refusal {

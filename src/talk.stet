@@ -111,6 +111,7 @@ fn converse(edit connection: Connection, session: Session, client: Client, menu:
   var is_in_long_line = false
   loop {
     outbox = shared_state.change(Shared, (state, _) => state.collect_output(client))
+    for piece in outbox.pieces { connection.send(piece.value) }
     connection.send(outbox.text)
     if outbox.is_last { return }
 

@@ -1,5 +1,6 @@
-// Fills the built server's line under a memory limit, checks that dropped calls stay at its front,
-// and then has every call answered, with the longest message in each. It opens some 5,300 sockets.
+// Fills the built server's line, and every call's history, under a memory limit. It checks that
+// dropped calls stay at the front, and then has all the calls answered at once, with the longest
+// message in each. It opens some 5,300 sockets.
 import net
 import ./harness { Peer, Setup, max_line_size, token, with_server }
 
@@ -8,11 +9,30 @@ const normal_calls = 4900
 const chat_limit = 20
 const agent_count = max_calls / chat_limit
 
+const messages_per_history = 16
+
 const normal_call = "call tech en"
 const priority_call = "call tech en gold-0123456789abcdef"
 
-fn sign_in(port: net.Port, agent: Int) -> Peer {
-  Peer.new(port, "agent {token(agent)} {chat_limit} tech=5 en=5")
+fn sign_in_line(agent: Int) -> Text { "agent {token(agent)} {chat_limit} tech=5 en=5" }
+
+fn message(ticket: Int, at: Int) -> Text {
+  "{ticket} {at} ".pad_end(8192 / messages_per_history, 'x')
+}
+
+fn fill_history(edit customer: Peer, ticket: Int) {
+  customer.send(List.filled_by(messages_per_history, at => "say {message(ticket, at)}").join("\n"))
+  for _ in 0..messages_per_history { customer.expect_line("ok", "") }
+}
+
+// Reads the agent's next chat and the whole history that follows it, and returns its ticket.
+fn take_chat(edit agent: Peer) -> Int {
+  ticket = agent.read_after("chat ").cut(' ').0.to_int() else panic("no ticket")
+  for at in 0..messages_per_history {
+    agent.expect_line("", "history {ticket} customer {message(ticket, at)}")
+  }
+
+  ticket
 }
 
 fn admit(port: net.Port, first_line: Str, ticket: Int) -> Peer {
@@ -43,21 +63,21 @@ fn take_every_place(port: net.Port) -> List<Peer> {
 
 fn work_a_full_line(port: net.Port) {
   var customers = take_every_place(port)
+  for ticket in 2..=customers.size { fill_history(edit customers[ticket - 1], ticket) }
 
   // Each of these agents gets the first priority calls, and then drops them.
   for _ in 0..2 {
-    var agent = sign_in(port, 0)
+    var agent = Peer.new(port, sign_in_line(0))
     for turn in 1..=chat_limit { agent.expect_line("chat ", "{normal_calls + turn} ") }
     agent.expect_line("status ", "full chats=20/20 waiting={max_calls - chat_limit}")
   }
 
-  var agents = List.filled_by(agent_count, agent => sign_in(port, agent))
+  var agents = List.filled_by(agent_count, agent => Peer.new(port, "{sign_in_line(agent)}\npause"))
+  for edit agent in agents { agent.send("resume") }
+
   longest = "x".repeat(max_line_size - "say ".size)
   for edit agent in agents {
-    tickets = List.filled_by(
-      chat_limit,
-      _ => agent.read_after("chat ").cut(' ').0.to_int() else panic("no ticket"),
-    )
+    tickets = List.filled_by(chat_limit, _ => take_chat(edit agent))
     for ticket in tickets {
       edit customer = customers[ticket - 1]
       customer.send("say {longest}")
