@@ -266,6 +266,26 @@ pub fn Desk.end_call(edit self, ticket: Ticket, now: MonotonicTime) -> Call? {
 
 // Ends a call's chat, and has it wait for another topic.
 pub fn Desk.transfer(edit self, ticket: Ticket, topic: Text, now: MonotonicTime) {
+  // It keeps its place and all else but its topic. No other call changes.
+  claim @calls.size == old @calls.size and every i, was in old @calls {
+    @calls[i]
+      == if was.ticket == ticket {
+        Call { ..was, needs: Needs { ..was.needs, topic }, chat: none, was_requeued: true }
+      } else {
+        was
+      }
+  }
+
+  // Its agent gets a whole breather, whether or not they spoke.
+  claim every call in old @calls {
+    if call.ticket == ticket and call.chat is some(chat) {
+      @agents.get(chat.agent)?.rests_until
+          == max(now + @policy.breather, (old @agents)[chat.agent].rests_until)
+        and @breather_ends.get((old @agents)[chat.agent].profile.name) is some(end)
+        and end >= now + @policy.breather
+    }
+  }
+
   at = @calls.find_where(call => call.ticket == ticket) else panic("there's no such call")
   edit call = @calls[at]
   chat = call.chat.take() else panic("only a chat can be transferred")

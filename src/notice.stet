@@ -71,15 +71,10 @@ pub fn Notice.line(self) -> Text {
     :status(load) =>
       "status {load.availability.name} chats={load.chats}/{load.limit} waiting={load.waiting}\n"
     :connected(agent_name) => "connected {agent_name}\n"
-    :chat(
-      call, waited, history,
-    ) => "chat {Int(call.ticket)} topic={call.needs.topic} language={call.needs.language}"
-      + " priority={call.priority.name} waited={waited.seconds()}\n"
-      + if history.skipped > 0 {
-        "history {Int(call.ticket)} skipped {history.skipped}\n"
-      } else {
-        ""
-      }
+    :chat(call, waited, history) =>
+      "chat {Int(call.ticket)} topic={call.needs.topic} language={call.needs.language}"
+        + " priority={call.priority.name} waited={waited.seconds()}\n"
+        + skipped_line(call.ticket, history.skipped)
     :from_agent(message) => "message {message}\n"
     :from_customer(ticket, message) => "message {Int(ticket)} {message}\n"
     :requeued => "requeued\n"
@@ -90,6 +85,10 @@ pub fn Notice.line(self) -> Text {
     :error(refusal) => "error {refusal.name}\n"
     :bye(farewell) => "bye {farewell.name}\n"
   }
+}
+
+fn skipped_line(ticket: Ticket, skipped: Int) -> Text {
+  if skipped > 0 { "history {Int(ticket)} skipped {skipped}\n" } else { "" }
 }
 
 pub fn history_line(ticket: Ticket, entry: Entry) -> Text {

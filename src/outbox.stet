@@ -16,7 +16,15 @@ pub type Bell = tasks.Notify
 // the connection closes once it's sent.
 pub data Outbox { pieces: List<Frozen<Text>> = [], text: Text = "", is_last: Bool = false }
 
-fn Outbox.size(self) -> Int { @pieces.sum(piece => piece.value.size) + @text.size }
+pub spec fn Outbox.bytes(self) -> [u8] {
+  @pieces.flat_map(piece => piece.value.bytes) + @text.bytes
+}
+
+fn Outbox.size(self) -> Int {
+  claim result == @bytes().size
+
+  @pieces.sum(piece => piece.value.size) + @text.size
+}
 
 // A history is shared and not copied, or a round that starts thousands of chats could need more
 // memory than there is, and then so would every round after it.
@@ -70,9 +78,15 @@ pub fn Outboxes.is_closing(self, client: Client) -> Bool { @by_client.at(client)
 pub fn Outboxes.tell(edit self, edit tx: Tx, client: Client, notice: Notice) {
   claim every other: Client { other == client or @of(other) == (old self).of(other) }
 
-  // The line goes at the end of their outbox, unless they've been told goodbye or are too slow.
-  claim if (old self).of(client) is some(was) and not was.is_last and was.text.size < 1 << 20 {
-    @of(client) is some(outbox) and outbox.text.bytes == was.text.bytes + notice.line().bytes
+  // The line goes at the end of their outbox, unless they've been told goodbye or are too slow. A
+  // `chat` line has its whole history straight after it.
+  claim if (old self).of(client) is some(was) and not was.is_last and was.bytes().size < 1 << 20 {
+    @of(client) is some(outbox)
+      and outbox.bytes()
+        == was.bytes() + notice.line().bytes + match notice {
+          :chat(_, _, history) => history.lines.value.bytes
+          else => []
+        }
   }
 
   if @is_closing(client) { return }

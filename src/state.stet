@@ -8,7 +8,7 @@ import ./desk { Address, AgentId, Call, Desk, Priority, Profile, Ticket }
 import ./estimate { RecentChats }
 import ./history { History }
 import ./menu { Menu }
-import ./notice { Farewell, Message, Refusal }
+import ./notice { Farewell, Message, Notice, Refusal }
 import ./outbox { Bell, Client, Outbox, Outboxes }
 import ./policy { Needs, Policy }
 import ./report { Tally, TopicReport }
@@ -55,6 +55,11 @@ pub type State {
   claim every method {
     before Desk.end_call(_, _, time) { last Clock.monotonic returned time }
   }
+  claim every method {
+    before Desk.transfer(_, _, _, time) { last Clock.monotonic returned time }
+  }
+  // Only an agent's command transfers a call.
+  claim every method except [handle_line, obey_agent, transfer] { Desk.transfer never called }
   // Only an agent's command makes a chat attended.
   claim every method except [handle_line, obey_agent, attend] { Desk.attend never called }
   // Only a client's line leads to a message, so handle_line's claims cover every one.
@@ -250,6 +255,15 @@ fn State.obey_agent(edit self, edit tx: Tx, id: AgentId, command: AgentCommand) 
       and agent.rests_until >= now + @desk.policy.breather
   }
 
+  // A transfer is carried out as it was sent, and no other command makes one.
+  claim if command is :transfer(ticket, topic, note) {
+    State.transfer(_, _, id, ticket, topic, note) called
+  }
+
+  claim before State.transfer(_, _, sender, ticket, topic, note) {
+    sender == id and command == :transfer(ticket, topic, note)
+  }
+
   // No other command makes a chat attended.
   claim before Desk.attend(_, attended) {
     command is (:say(ticket, _) | :end(ticket))
@@ -284,6 +298,30 @@ fn State.attend(edit self, id: AgentId, ticket: Ticket) fails Refusal {
 
 fn State.transfer(edit self, edit tx: Tx, id: AgentId, ticket: Ticket, topic: Text, note: Message?)
     fails Refusal {
+  claim stays_in_chats(:agent(id), old self, self)
+
+  // It's refused just if the chat isn't theirs or already has that topic, and then nothing changes.
+  claim if not (old @desk).has_chat(ticket, id) {
+    fails Refusal.no_such_chat
+  } else if (old @desk.calls).any(call => call.ticket == ticket and call.needs.topic == topic) {
+    fails Refusal.same_topic
+  } else {
+    succeeds
+      and @desk.calls.any(
+        call => call.ticket == ticket and call.is_waiting() and call.needs.topic == topic
+      )
+      and Outboxes.tell(client: :agent(id), notice: :ended(ticket)) called
+      and Outboxes.tell(client: :customer(ticket), notice: :transferred(topic)) called
+  }
+
+  claim if fails { identical(self, old self) }
+
+  // Nobody is told anything else, so the note is in no line.
+  claim before Outboxes.tell(_, _, hearer, notice) {
+    (hearer == :agent(id) and notice == :ended(ticket))
+      or (hearer == :customer(ticket) and notice == :transferred(topic))
+  }
+
   call = @desk.calls.first_where(other => other.ticket == ticket and other.is_with(id))
     else fail Refusal.no_such_chat
   chat = call.chat else panic("a call that's with an agent has a chat")
@@ -460,6 +498,17 @@ spec fn was_introduced(state: State, call: Call) -> Bool {
     ) called
 }
 
+// This tells one of the two people in this call's chat of it. The agent gets that call's history.
+spec fn introduces(state: State, call: Call, hearer: Client, notice: Notice) -> Bool {
+  call.chat is some(chat) and match notice {
+    :connected(name) =>
+      hearer == :customer(call.ticket) and state.desk.agents.get(chat.agent)?.profile.name == name
+    :chat(told, _, history) =>
+      hearer == :agent(chat.agent) and told == call and state.histories.get(call.ticket) == history
+    else => false
+  }
+}
+
 fn State.start_chats(edit self, edit tx: Tx, now: MonotonicTime) {
   // Each new chat starts now, and nobody is left waiting for an agent who could take them.
   claim every call in @desk.calls {
@@ -472,18 +521,16 @@ fn State.start_chats(edit self, edit tx: Tx, now: MonotonicTime) {
   // Nobody is told anything but the two people in a chat that has just started.
   claim every Outboxes.tell(_, _, hearer, notice) returned _ {
     any call in @desk.calls {
-      not (old @desk.calls).has(call) and call.chat is some(chat) and match notice {
-        :connected(name) =>
-          hearer == :customer(call.ticket) and name == @desk.agents[chat.agent].profile.name
-        :chat(told, _, _) => hearer == :agent(chat.agent) and told == call
-        else => false
-      }
+      not (old @desk.calls).has(call) and introduces(self, call, hearer, notice)
     }
   }
 
   connected = @desk.edit_value(desk => desk.connect_waiting(now))
   for at, call in connected {
     invariant every done in connected[..at] { was_introduced(self, done) }
+    invariant every Outboxes.tell(_, _, hearer, notice) returned _ {
+      any done in connected { introduces(self, done, hearer, notice) }
+    }
 
     @introduce(edit tx, call)
   }
@@ -491,6 +538,10 @@ fn State.start_chats(edit self, edit tx: Tx, now: MonotonicTime) {
 
 fn State.introduce(edit self, edit tx: Tx, call: Call) {
   claim was_introduced(self, call) and identical(@desk, old @desk)
+  claim identical(@histories, old @histories)
+  claim every Outboxes.tell(_, _, hearer, notice) returned _ {
+    introduces(self, call, hearer, notice)
+  }
 
   chat = call.chat else panic("a call that was just connected has a chat")
   @tally.edit_value(tally => tally.add_answered(call, chat.started))

@@ -3,7 +3,6 @@
 import random { Rng }
 import tasks
 import ./model { Model, ModelAgent, ModelCall }
-import ./notice { Notice }
 import ./policy { Level, Skills }
 import ./samples { billing, new_desk, profile, usual_menu }
 
