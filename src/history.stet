@@ -22,24 +22,64 @@ table size_of(entry: Entry) -> Size {
 data Sizes { line: Size, counted: Size }
 
 // `lines` has a line for each entry that's kept, oldest first, and `skipped` counts those that have
-// gone. It's one frozen text, which is quick to add to, and which an outbox can share.
+// gone. The lines are one frozen text, which is quick to add to, and which an outbox can share.
+pub data Kept { lines: Frozen<Text> = Frozen.of(""), skipped: Int = 0 }
+
 pub type History {
-  ticket: Ticket,
-  pub readonly lines: Frozen<Text> = Frozen.of(""),
+  pub readonly ticket: Ticket,
+  pub readonly kept: Kept = Kept {},
   sizes: List<Sizes> = [],
-  pub readonly skipped: Int = 0,
+  // Every entry that it was ever given.
+  pub readonly added: ProofOnly<List<Entry>> = proof_only([]),
+}
+  // Its lines are those of the newest entries, whole and in order, and the rest are counted.
+  claim 0 <= @kept.skipped <= @added.size
+  claim @kept.lines.value.bytes == lines_for(@ticket, @added[@kept.skipped..])
+  // It keeps as many as fit.
+  claim fits(@added[@kept.skipped..])
+    and (@kept.skipped == 0 or not fits(@added[@kept.skipped - 1..]))
+  claim are_sizes_of(@sizes, @ticket, @added[@kept.skipped..])
+
+spec fn lines_for(ticket: Ticket, entries: [Entry]) -> [u8] {
+  entries.flat_map(entry => history_line(ticket, entry).bytes)
+}
+
+spec fn are_sizes_of(sizes: [Sizes], ticket: Ticket, entries: [Entry]) -> Bool {
+  sizes.size == entries.size and every i, entry in entries {
+    sizes[i].line == history_line(ticket, entry).size and sizes[i].counted == size_of(entry)
+  }
+}
+
+spec fn fits(entries: [Entry]) -> Bool {
+  entries.size <= 50 and entries.sum(entry => size_of(entry)) <= 8192
 }
 
 pub fn History.new(ticket: Ticket) -> History { History { ticket } }
 
 pub fn History.add(edit self, entry: Entry) {
+  claim @added == old @added + [entry] and @ticket == old @ticket
+
+  @added = proof_only(@added + [entry])
   line = history_line(@ticket, entry)
   @sizes.push(Sizes { line: line.size, counted: size_of(entry) })
   var start = 0
-  while @sizes.size > max_entries or @sizes.sum(kept => kept.counted) > max_bytes {
+  spec whole = @kept.lines.value.bytes + line.bytes
+  prove @added[@kept.skipped..] == (old @added)[@kept.skipped..] + [entry]
+  while @sizes.size > max_entries or @sizes.sum(sizes => sizes.counted) > max_bytes {
+    invariant 0 <= @kept.skipped <= @added.size
+      and @added == old @added + [entry]
+      and @ticket == old @ticket
+    invariant are_sizes_of(@sizes, @ticket, @added[@kept.skipped..])
+    invariant 0 <= start <= whole.size
+      and whole[start..] == lines_for(@ticket, @added[@kept.skipped..])
+    invariant @kept.skipped == 0 or not fits(@added[@kept.skipped - 1..])
+    invariant @sizes.sum(sizes => sizes.counted)
+      == @added[@kept.skipped..].sum(other => size_of(other))
+
+    prove @added[@kept.skipped..] == [@added[@kept.skipped]] + @added[@kept.skipped + 1..]
     start += @sizes.remove(0).line
-    @skipped += 1
+    @kept.skipped += 1
   }
 
-  @lines = Frozen.of((@lines.value + line)[start..])
+  @kept.lines = Frozen.of((@kept.lines.value + line)[start..])
 }

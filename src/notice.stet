@@ -1,6 +1,6 @@
 // The lines that the server sends.
 import ./desk { Call, Ticket }
-import ./history { Entry, History }
+import ./history { Entry, Kept }
 import ./menu { Menu }
 import ./report { TopicReport }
 import ./standing { Load, Place }
@@ -49,7 +49,7 @@ pub type Notice =
   | waiting(Place)
   | status(Load)
   | connected(agent_name: Text)
-  | chat(call: Call, waited: Duration, history: History)
+  | chat(call: Call, waited: Duration, history: Kept)
   | from_agent(Message)
   | from_customer(ticket: Ticket, message: Message)
   | requeued

@@ -494,7 +494,7 @@ spec fn was_introduced(state: State, call: Call) -> Bool {
     and Outboxes.tell(client: :customer(call.ticket), notice: :connected(agent.profile.name)) called
     and Outboxes.tell(
       client: :agent(chat.agent),
-      notice: :chat(call, chat.started - call.arrived, history),
+      notice: :chat(call, chat.started - call.arrived, history.kept),
     ) called
 }
 
@@ -503,8 +503,9 @@ spec fn introduces(state: State, call: Call, hearer: Client, notice: Notice) -> 
   call.chat is some(chat) and match notice {
     :connected(name) =>
       hearer == :customer(call.ticket) and state.desk.agents.get(chat.agent)?.profile.name == name
-    :chat(told, _, history) =>
-      hearer == :agent(chat.agent) and told == call and state.histories.get(call.ticket) == history
+    :chat(told, _, history) => hearer == :agent(chat.agent)
+      and told == call
+      and state.histories.get(call.ticket)?.kept == history
     else => false
   }
 }
@@ -546,7 +547,7 @@ fn State.introduce(edit self, edit tx: Tx, call: Call) {
   chat = call.chat else panic("a call that was just connected has a chat")
   @tally.edit_value(tally => tally.add_answered(call, chat.started))
   @outboxes.tell(edit tx, :customer(call.ticket), :connected(@desk.agents[chat.agent].profile.name))
-  history = @histories.at(call.ticket)
+  history = @histories.at(call.ticket).kept
   @outboxes.tell(edit tx, :agent(chat.agent), :chat(call, chat.started - call.arrived, history))
 }
 
