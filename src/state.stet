@@ -6,7 +6,7 @@ import ./capacity { CallsPerAddress, places_open_to }
 import ./command { AgentCommand, CustomerCommand }
 import ./desk { Address, AgentId, Call, Desk, Priority, Profile, Ticket }
 import ./estimate { RecentChats }
-import ./history { History }
+import ./history { Entry, History }
 import ./menu { Menu }
 import ./notice { Farewell, Message, Notice, Refusal }
 import ./outbox { Bell, Client, Outbox, Outboxes }
@@ -39,6 +39,21 @@ pub type State {
     every address: Address {
       @desk.calls.count(call => call.priority is :normal and call.address == address) <= limit
     }
+  }
+  // Each call has a history of its own, which ends with it.
+  claim every ticket: Ticket {
+    match @histories.get(ticket) {
+      some(history) => history.ticket == ticket and is_at_desk(@desk, :customer(ticket))
+      none => not is_at_desk(@desk, :customer(ticket))
+    }
+  }
+  // Only a client's line changes a history, and it begins empty.
+  claim every method except [handle_line, obey_customer, obey_agent, transfer] {
+    adds_no_entry(old self, self)
+  }
+  // A history is sent only as a chat starts, so start_chats's claims say who gets it.
+  claim every method except [hold_round, start_chats, introduce] {
+    before Outboxes.tell(_, _, _, notice) { notice is not :chat(_, _, _) }
   }
   // Whichever method starts a chat, both people in it are told.
   claim every method {
@@ -161,6 +176,28 @@ spec fn stays_in_chats(client: Client, was: State, state: State) -> Bool {
   }
 }
 
+spec fn adds_no_entry(was: State, state: State) -> Bool {
+  every ticket: Ticket {
+    if state.histories.get(ticket) is some(history) {
+      if was.histories.get(ticket) is some(earlier) {
+        history.added == earlier.added
+      } else {
+        history.added.is_empty()
+      }
+    }
+  }
+}
+
+// This entry is now at the end of this call's history, and no other history has changed.
+spec fn adds_entry(was: State, state: State, ticket: Ticket, entry: Entry) -> Bool {
+  was.histories.get(ticket) is some(earlier)
+    and state.histories.get(ticket) is some(history)
+    and history.added == earlier.added + [entry]
+    and every other: Ticket {
+      other == ticket or identical(state.histories.get(other), was.histories.get(other))
+    }
+}
+
 // Carries out a line from a client, and answers with `ok` or an error.
 pub fn State.handle_line(edit self, edit tx: Tx, client: Client, line: [u8], menu: Menu) {
   // A message goes to the other person in the chat that it was said in, under its sender's ticket.
@@ -221,6 +258,14 @@ fn State.obey_customer(edit self, edit tx: Tx, ticket: Ticket, command: Customer
     }
   }
 
+  // Waiting or not, a message that's accepted goes into their own call's history. Nothing else
+  // does.
+  claim if succeeds and command is :say(message) {
+    adds_entry(old self, self, ticket, :customer(message))
+  } else {
+    adds_no_entry(old self, self)
+  }
+
   match command {
     :say(message) => {
       pace = @paces.at_to_edit(ticket).try_take(customer_pace, Clock.monotonic())
@@ -242,6 +287,18 @@ fn State.obey_agent(edit self, edit tx: Tx, id: AgentId, command: AgentCommand) 
     succeeds
       and Outboxes.tell(client: :customer(ticket), notice: :from_agent(message)) called
       and Outboxes.tell.calls.size == 1
+  }
+
+  // A message or a transfer that's accepted goes into that call's history. Nothing else does.
+  claim if fails {
+    adds_no_entry(old self, self)
+  } else {
+    match command {
+      :say(ticket, message) => (old @desk).has_chat(ticket, id)
+        and adds_entry(old self, self, ticket, :agent((old @desk).agents[id].profile.name, message))
+      :transfer(ticket, _, note) => adds_transfer(old self, self, id, ticket, note)
+      else => adds_no_entry(old self, self)
+    }
   }
 
   // Speaking in a chat earns a breather when it ends, and ending it starts one.
@@ -296,6 +353,20 @@ fn State.attend(edit self, id: AgentId, ticket: Ticket) fails Refusal {
   if not chat.is_attended { @desk.edit_value(desk => desk.attend(ticket)) }
 }
 
+spec fn adds_transfer(
+  was: State,
+  state: State,
+  id: AgentId,
+  ticket: Ticket,
+  note: Message?,
+) -> Bool {
+  was.desk.agents.get(id) is some(agent) and any call in was.desk.calls {
+    call.ticket == ticket
+      and call.is_with(id)
+      and adds_entry(was, state, ticket, :transfer(agent.profile.name, call.needs.topic, note))
+  }
+}
+
 fn State.transfer(edit self, edit tx: Tx, id: AgentId, ticket: Ticket, topic: Text, note: Message?)
     fails Refusal {
   claim stays_in_chats(:agent(id), old self, self)
@@ -310,6 +381,7 @@ fn State.transfer(edit self, edit tx: Tx, id: AgentId, ticket: Ticket, topic: Te
       and @desk.calls.any(
         call => call.ticket == ticket and call.is_waiting() and call.needs.topic == topic
       )
+      and adds_transfer(old self, self, id, ticket, note)
       and Outboxes.tell(client: :agent(id), notice: :ended(ticket)) called
       and Outboxes.tell(client: :customer(ticket), notice: :transferred(topic)) called
   }
@@ -472,6 +544,11 @@ pub fn State.hold_round(edit self, edit tx: Tx) {
   while @outboxes.next_overflowed() is some(client) {
     invariant every call in @desk.calls { call.is_waiting() or (old @desk.calls).has(call) }
     invariant no_chat_stopped_silently(old @desk, @desk)
+    invariant every ticket: Ticket {
+      if @histories.get(ticket) is some(history) {
+        identical((old @histories).get(ticket), history)
+      }
+    }
 
     @leave_desk(edit tx, client)
   }
