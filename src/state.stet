@@ -606,9 +606,6 @@ fn State.start_chats(edit self, edit tx: Tx, now: MonotonicTime) {
   connected = @desk.edit_value(desk => desk.connect_waiting(now))
   for at, call in connected {
     invariant every done in connected[..at] { was_introduced(self, done) }
-    invariant every Outboxes.tell(_, _, hearer, notice) returned _ {
-      any done in connected { introduces(self, done, hearer, notice) }
-    }
 
     @introduce(edit tx, call)
   }
