@@ -213,6 +213,19 @@ pub fn State.handle_line(edit self, edit tx: Tx, client: Client, line: [u8], men
     }
   }
 
+  // Nothing else that's told has a client's own words in it, so a transfer's note goes to nobody.
+  claim before Outboxes.tell(_, _, _, notice) {
+    match notice {
+      :transferred(topic) => AgentCommand.parse(line, _) returned :transfer(_, topic, _)
+      :from_customer(_, _) | :from_agent(_) | :ok | :error(_) | :bye(_) | :ended(_) | :requeued =>
+        true
+      else => false
+    }
+  }
+
+  // Only obeying a command adds to a history.
+  claim never uses History.add except [State.obey_customer, State.obey_agent]
+
   // Whatever the line is, it adds nothing to the outbox of anyone who isn't chatting with them.
   claim stays_in_chats(client, old self, self)
 
@@ -281,6 +294,19 @@ fn State.obey_customer(edit self, edit tx: Tx, ticket: Ticket, command: Customer
 
 fn State.obey_agent(edit self, edit tx: Tx, id: AgentId, command: AgentCommand) {
   claim stays_in_chats(:agent(id), old self, self)
+
+  // Only a `say` has the agent's words passed on, and a transfer gives out just its topic.
+  claim before Outboxes.tell(_, _, hearer, notice) {
+    match notice {
+      :from_agent(message) => command is :say(ticket, said)
+        and said == message
+        and hearer == :customer(ticket)
+        and (old @desk).has_chat(ticket, id)
+      :transferred(topic) => command is :transfer(_, new_topic, _) and new_topic == topic
+      :bye(_) | :ended(_) | :requeued => true
+      else => false
+    }
+  }
 
   // A message in a chat is passed on, just once.
   claim if command is :say(ticket, message) and (old @desk).has_chat(ticket, id) {
@@ -538,6 +564,14 @@ pub fn State.hold_round(edit self, edit tx: Tx) {
   // Each round starts chats, and goes by the clock.
   claim State.start_chats called
   claim before State.start_chats(_, _, time) { last Clock.monotonic returned time }
+
+  // Only starting a chat sends a history.
+  claim never uses Outboxes.tell except [
+    State.start_chats,
+    State.leave_desk,
+    Outboxes.tell_standing,
+  ]
+  claim before Outboxes.tell_standing(_, _, _, standing) { standing is (:waiting(_) | :status(_)) }
 
   // A client who is too slow hears nothing more, but their connection lasts until they've read what
   // came before. So they can't keep their chats, or get new ones, until it closes.
