@@ -1,6 +1,6 @@
 # Support Chat Waiting Line
 
-A TCP server that connects customers to support agents by skill, and carries their chats. A customer holds out for an expert at first, and accepts a less expert agent as the wait grows. Everyone is told where they stand, and a supervisor can see the waits and the abandoned calls by topic.
+A TCP server that connects customers to support agents by skill, and carries their chats. A customer holds out for an expert at first, and accepts a less expert agent as the wait grows. An agent can transfer a chat to another topic, and its history follows it. Everyone is told where they stand, and a supervisor can see the waits and the abandoned calls by topic.
 
 ## Running it
 
@@ -16,13 +16,13 @@ Use random tokens and priority codes of your own, of 16 bytes or more, since gue
 |-|-|-|
 | `--step` | `30s` | Levels run from 1 to 5. The level needed in a topic starts at 5, and drops by one each step. |
 | `--language-level` | `3` | The level needed in the customer's language, which never drops. |
-| `--breather` | `15s` | How long an agent gets no new chat, after each one that they spoke in or ended. |
+| `--breather` | `15s` | How long an agent gets no new chat, after each one that they spoke in, ended or transferred. |
 | `--connection-kb` | `128` | The memory to allow for each connection, which is enough for a client that floods the server. With less, more connections fit, but such clients can use up the memory and get others disconnected. |
 | `--calls-per-address` | no limit | How many normal calls one address may have, waiting or chatting, from 1 up. Priority calls, agents and supervisors are neither counted nor limited. |
 
 One address is one IPv4 address, or one IPv6 /48 network, as the server sees it. Everyone in an office shares one, and so does everyone who comes through a proxy, so behind a TLS proxy `--calls-per-address` limits all of your customers together.
 
-A full line of 5,000 calls needs a memory limit of about 2 GB, though it usually uses under 100 MB, and a hard limit of about 8,500 open files. With less, the line is shorter, and the server says so when it starts. If you trust your clients, `--connection-kb 20` fits a full line in 256 MB. The last fiftieth of the places, which is 100 of 5,000, is kept for calls with a priority code.
+A full line of 5,000 calls needs a memory limit of about 2 GB, and a hard limit of about 8,500 open files. It usually uses under 100 MB, and about 150 MB if every call has a full history. With lower limits, the line is shorter, and the server says so when it starts. If you trust your clients, `--connection-kb 20` fits a full line in 256 MB, histories and all. The last fiftieth of the places, which is 100 of 5,000, is kept for calls with a priority code.
 
 ## The protocol
 
@@ -51,11 +51,11 @@ Both sides send UTF-8 lines, so `nc 127.0.0.1 7000` will do as a client. Here `>
 
 | Who | First line | Then |
 |-|-|-|
-| Customer | `call TOPIC LANGUAGE [PRIORITY_CODE]` | `say TEXT`, `quit` |
-| Agent | `agent TOKEN CHAT_LIMIT NAME=LEVEL…`, with at least one topic and one language | `say TICKET TEXT`, `end TICKET`, `pause` (take no new chats), `resume`, `quit` |
+| Customer | `call TOPIC LANGUAGE [PRIORITY_CODE]` | `say TEXT` (waiting or chatting), `quit` |
+| Agent | `agent TOKEN CHAT_LIMIT NAME=LEVEL…`, with at least one topic and one language | `say TICKET TEXT`, `end TICKET`, `transfer TICKET TOPIC [NOTE]`, `pause` (take no new chats), `resume`, `quit` |
 | Supervisor | `supervisor TOKEN` | `report`, `quit` |
 
-A first line that's refused gets `error REASON`, and the connection closes. Each later line gets `ok` or `error REASON`, except that `quit` gets `bye quit`. After a `say`, `ok` means that the message was accepted, and not that it was read: it's lost if its reader drops first. Times are in seconds, or `none`.
+A first line that's refused gets `error REASON`, and the connection closes. Each later line gets `ok` or `error REASON`, except that `quit` gets `bye quit`. After a `say`, `ok` means that the message was accepted, and is in the call's history, but not that it was read. Times are in seconds, or `none`.
 
 A line may have 2,048 bytes, not counting its ending. A longer one gets one `error line_too_long` and has no other effect, unless it's the client's first, which gets `bye line_too_long`.
 
@@ -64,12 +64,27 @@ A line may have 2,048 bytes, not counting its ending. A longer one gets one `err
 | Customer | `waiting position=N level=N estimate=S` | Their place among those with the same topic and language, the lowest level that they now accept, and the wait that's left. It's sent when it changes. |
 | | `connected NAME`, `message TEXT` | The chat has started, or the agent said something. |
 | | `requeued` | The agent dropped, and they're back in line. |
+| | `transferred TOPIC` | The agent moved them to that topic's line, where they keep their arrival time. |
 | Agent | `status STATE chats=N/LIMIT waiting=N` | They're `ready`, `full`, `resting` or `paused`, and this many customers whom they suit are waiting. It's sent when it changes. |
 | | `chat TICKET …`, `message TICKET TEXT`, `ended TICKET` | A chat has started, its customer said something, or it's over. |
-| Supervisor | `topic NAME waiting=N longest_wait=S chatting=N answered=N answered_after=S abandoned=N abandoned_after=S` | A report has one for each topic. The two `_after` figures are average waits. |
+| | `history TICKET …` | What came before this chat. See below. |
+| Supervisor | `topic NAME waiting=N longest_wait=S chatting=N answered=N answered_after=S abandoned=N abandoned_after=S transferred=N` | A report has one for each topic. The two `_after` figures are average waits, and the last counts transfers out of the topic. |
 | Anyone | `bye REASON` | The connection is closing: `quit`, `chat_ended`, `replaced`, `too_slow`, `idle`, `line_too_long`, `server_full` or `shutdown`. |
 
-The errors are `bad_command`, `unknown_topic`, `unknown_language`, `unknown_skill`, `bad_skills`, `bad_limit`, `bad_token`, `try_later`, `line_full`, `too_many_calls`, `bad_message`, `no_such_chat`, `too_fast` and `line_too_long`. NOTES.md has the limits and the finer rules.
+The errors are `bad_command`, `unknown_topic`, `unknown_language`, `unknown_skill`, `bad_skills`, `bad_limit`, `bad_token`, `try_later`, `line_full`, `too_many_calls`, `bad_message`, `no_such_chat`, `same_topic`, `too_fast` and `line_too_long`. NOTES.md has the limits and the finer rules.
+
+### Transfers and histories
+
+A `transfer` gets `ended TICKET` and `ok`, and the call waits for its new topic with the same ticket, language, priority and arrival time. A refused one gets the first of these that applies: `bad_command`, `unknown_topic`, `bad_message` (for its note), `no_such_chat` or `same_topic`.
+
+A call's history has each message that was accepted, from either side, and each transfer. Whenever a chat starts, its agent gets the history straight after the `chat` line, oldest first:
+
+    history TICKET skipped N
+    history TICKET customer TEXT
+    history TICKET agent NAME TEXT
+    history TICKET transfer NAME OLD_TOPIC [NOTE]
+
+A call keeps as many of its newest entries as fit in 50 entries and 8,192 bytes of messages and notes. The `skipped` line comes only if some have gone, and counts them all. Only the call's agents see its history, which ends with the call.
 
 ## What's proved and what's tested
 
@@ -79,8 +94,9 @@ The errors are `bad_command`, `unknown_topic`, `unknown_language`, `unknown_skil
 - Every chat is with a signed-in agent who has the required level in the customer's language.
 - An agent's name has one sign-in at a time, and never more chats than that sign-in's limit.
 - When an agent is taken off the desk, their customers wait again with the same place and arrival time.
+- A transferred call waits under its new topic with the same place, arrival time, language and priority, so the rules above hold for it there. No other call changes.
 - A chat starts only with an agent who isn't paused, and whose level is enough for that customer's wait. After a round of matching, nobody is waiting while such an agent is free.
-- When a chat ends, its agent gets a whole breather if they spoke in it or ended it. Nothing cuts that short, and they get no new chat during it, even if they sign in again.
+- When a chat ends, its agent gets a whole breather if they spoke in it, ended it or transferred it. Nothing cuts that short, and they get no new chat during it, even if they sign in again.
 - When any other call ends, nobody's breather starts or changes, and the chat lengths that estimates go by stay as they were. What an earlier agent said doesn't count for the next.
 - Pausing or resuming an agent does so for just that agent, and nothing else changes a sign-in's pause.
 - The desk returns exactly the calls that it connected, dropped or ended.
@@ -90,8 +106,15 @@ The errors are `bad_command`, `unknown_topic`, `unknown_language`, `unknown_skil
 - Taking an agent off the desk tells just their customers `requeued`, and ending a call tells just its agent `ended`. No chat stops without one or the other.
 - A client who is dismissed, or whose disconnection has been handled, is off the desk. Every other customer is still there, with the same arrival time.
 - A wait and a breather both start at the clock's time.
-- A message is passed on only to the other person in the chat that it was said in. No command from a customer or an agent, even one that's refused, adds anything to the outbox of someone who isn't chatting with them.
+- A transfer is refused just when the chat isn't that agent's or already has that topic, and then it changes nothing. Otherwise its agent is told `ended` and its customer `transferred`. Its note is passed on to nobody, except in the call's history.
+- A `message` line goes only to the other person in the chat that it was said in. No command from a customer or an agent, even one that's refused, adds anything to the outbox of someone who isn't chatting with them.
 - A `say` in a chat is passed on once, unless its sender has been told `bye`, or a customer's is refused as `too_fast`.
+
+**Proved of histories** (src/history.stet and src/state.stet):
+- Each call has a history of its own, which begins empty and ends with the call.
+- Each message or transfer that's accepted is added to the end of that call's history, under the right name. Nothing else is added to any.
+- A history has the lines of as many of its newest entries as fit both limits, whole and in order, and counts the rest. The wording of those lines, and which bytes of an entry count, are only tested.
+- Whenever a chat starts, its agent gets that call's kept history straight after the `chat` line. No history goes into any outbox at another time, or into anyone else's.
 
 These proofs stop at the outbox. To be told something is to have its line added to the end of yours, which happens unless you've been told `bye` or are 1 MB behind. They take as given what a line was parsed as, and whose connection it came from.
 
@@ -108,8 +131,9 @@ These proofs stop at the outbox. To be told something is to have its line added 
 - That rounds are held four times a second, and that the options, a client's first line, `pause`, `resume`, `end` and `quit` reach the desk.
 - Choosing among the agents who are good enough.
 - Parsing, dropping a line that's too long, the wording of lines, and the pace of a customer's messages.
-- Positions, statuses, estimates and reports, and that no message or token reaches the log or a supervisor.
+- That a waiting customer's `say` is accepted.
+- Positions, statuses, estimates and reports, including how a transfer counts in them, and that no message, note or token reaches the log or a supervisor.
 
-A plain model (src/model.tests) is compared with the desk under drawn policies. In random days of 200 steps, it also gives every line that customers and agents should get, the calls that are refused, the chat lengths that estimates go by, and the supervisor's figures. For an estimate it checks only the rounding and, in most cases, whether there should be one. src/standing.tests compares estimates with the waits that really follow, on drawn desks where nobody holds out and each chat takes its usual time. Other tests run the server on a simulated network, and take the built server through a full line of 5,000 calls, and through a crowd, a flood and lines of 256 MB on a small machine.
+A plain model (src/model.tests) is compared with the desk under drawn policies. In random days of 200 steps, it also gives every line that customers and agents should get, the calls that are refused, the chat lengths that estimates go by, and the supervisor's figures. For an estimate it checks only the rounding and, in most cases, whether there should be one. src/standing.tests compares estimates with the waits that really follow, on drawn desks where nobody holds out and each chat takes its usual time. Other tests run the server on a simulated network, and take the built server through a full line of 5,000 calls with full histories, and through a crowd, a flood and lines of 256 MB on a small machine.
 
 **Checked at run time:** that the clock hasn't gone backward, at each arrival, and that everyone who is told something has an outbox. If such a check fails, that change is dropped and the server carries on.

@@ -20,7 +20,7 @@ data Options is cli.Cli {
   languages: Text,                      // what they can speak, as in en,es
   step: Delay = 30s,                    // how long a customer waits before the bar drops a level
   language_level: Level = 3,            // the level that an agent needs in a customer's language
-  breather: Delay = 15s,                // an agent's rest, after a chat they spoke in or ended
+  breather: Delay = 15s,                // the rest after a chat spoken in, ended or transferred
   connection_kb: ConnectionKb = 128,    // the memory to allow for each connection
   calls_per_address: CallsPerAddress?,  // how many normal calls one address may have at a time
 }
