@@ -43,7 +43,7 @@ pub spec fn Call.has_same_chat_in(self, calls: [Call]) -> Bool {
   }
 }
 
-// What an agent signs in with.
+// What an agent signs in with. They can change the limit later.
 pub data Profile { name: Text, limit: ChatLimit, skills: Skills }
 
 pub data Agent {
@@ -130,12 +130,20 @@ pub type Desk {
       }
     }
   }
-  // No method cuts a breather short, or changes the policy or what an agent signed in with.
+  // No method cuts a breather short, or changes the policy or an agent's name or skills.
   claim every method {
     @policy == old @policy and every id, agent in @agents {
       if (old @agents).get(id) is some(earlier) {
-        agent.rests_until >= earlier.rests_until and identical(agent.profile, earlier.profile)
+        agent.rests_until >= earlier.rests_until
+          and agent.profile.name == earlier.profile.name
+          and identical(agent.profile.skills, earlier.profile.skills)
       }
+    }
+  }
+  // Only set_limit changes anything that an agent signed in with.
+  claim every method except [set_limit] {
+    every id, agent in @agents {
+      if (old @agents).get(id) is some(earlier) { identical(agent.profile, earlier.profile) }
     }
   }
   // A person's breather holds for every sign-in of theirs, and no method forgets or shortens it.
@@ -323,6 +331,29 @@ pub fn Desk.set_paused(edit self, id: AgentId, is_paused: Bool) {
   }
 
   @agents[id].is_paused = is_paused
+}
+
+// Returns false if the agent has more chats than that, since none may be cut off to make it fit.
+pub fn Desk.set_limit(edit self, id: AgentId, limit: ChatLimit) -> Bool {
+  require @agents.has(id)
+  claim result == (@calls.count(call => call.is_with(id)) <= limit)
+  claim if result { only_set_limit(old self, self, id, limit) } else { identical(self, old self) }
+
+  if @agents[id].chat_count > limit { return false }
+  @agents[id].profile.edit_value(profile => profile.limit = limit)
+  true
+}
+
+// This agent now has this limit. No call, breather, pause or turn has changed, nor any other agent.
+pub spec fn only_set_limit(was: Desk, desk: Desk, id: AgentId, limit: ChatLimit) -> Bool {
+  identical(desk, Desk { ..was, agents: desk.agents })
+    and was.agents.get(id) is some(earlier)
+    and desk.agents.get(id) is some(agent)
+    and identical(agent, Agent { ..earlier, profile: agent.profile })
+    and identical(agent.profile.value, Profile { ..earlier.profile.value, limit })
+    and every other: AgentId {
+      other == id or identical(desk.agents.get(other), was.agents.get(other))
+    }
 }
 
 pub fn Desk.agent_named(self, name: Str) -> AgentId? {

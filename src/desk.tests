@@ -129,6 +129,21 @@ test "an agent rests after a transfer, even without speaking, and can then get t
   expect desk.connect(27s) == [(ticket, agent)]
 }
 
+test "a limit can come down to the chats that an agent has, and no further" {
+  var desk = new_desk()
+  agent = desk.sign_in(profile(level: 5, limit: 4), at(0s))
+  for _ in 0..2 { _ = desk.arrive(billing, :normal, at(0s)) }
+  _ = desk.connect(0s)
+  expect not desk.set_limit(agent, 1)
+  expect desk.agents[agent].profile.limit == 4
+
+  expect desk.set_limit(agent, 2)
+  tickets = List.filled_by(2, _ => desk.arrive(billing, :normal, at(0s)))
+  expect desk.connect(1h) == []
+  expect desk.set_limit(agent, 3)
+  expect desk.connect(1h) == [(tickets[0], agent)]
+}
+
 type Few = Int where 0 <= it <= 4
 
 // An agent's levels in two topics, or in two languages. They list at least one.
@@ -151,6 +166,7 @@ type Step =
   | transfer(pick: u8)
   | sign_out(pick: u8)
   | set_paused(pick: u8, is_paused: Bool)
+  | set_limit(pick: u8, extra_seats: Few)
   | wait(tens_of_seconds: Few)
   | round
 
@@ -205,6 +221,12 @@ fn take_step(edit desk: Desk, edit model: Model, step: Step) {
       id = one_of(ids, pick)
       if desk.agents.has(AgentId(id)) { desk.set_paused(AgentId(id), is_paused) }
       model.set_paused(id, is_paused)
+    }
+    :set_limit(pick, extra_seats) => {
+      (id, limit) = (one_of(ids, pick), 1 + extra_seats)
+      if desk.agents.has(AgentId(id)) {
+        expect desk.set_limit(AgentId(id), limit) == model.set_limit(id, limit)
+      }
     }
     :wait(tens_of_seconds) => model.now += 10s * tens_of_seconds
     :round => {

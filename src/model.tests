@@ -1,5 +1,5 @@
 // A slow, plain desk, written from SPEC.md and NOTES.md. It calls none of the real desk's code.
-import ./desk { Profile }
+import ./desk { ChatLimit, Profile }
 import ./policy { Needs, Policy }
 
 pub data ModelCall {
@@ -76,6 +76,16 @@ pub fn Model.set_paused(edit self, id: Int, is_paused: Bool) {
   for edit agent in @agents {
     if agent.id == id { agent.is_paused = is_paused }
   }
+}
+
+// Nobody may have more chats than their limit, so this returns false if they would.
+pub fn Model.set_limit(edit self, id: Int, limit: ChatLimit) -> Bool {
+  if @chat_count(id) > limit { return false }
+  for edit agent in @agents {
+    if agent.id == id { agent.profile.limit = limit }
+  }
+
+  true
 }
 
 pub fn Model.is_resting(self, agent: ModelAgent) -> Bool {
