@@ -52,7 +52,7 @@ Both sides send UTF-8 lines, so `nc 127.0.0.1 7000` will do as a client. Here `>
 | Who | First line | Then |
 |-|-|-|
 | Customer | `call TOPIC LANGUAGE [PRIORITY_CODE]` | `say TEXT` (waiting or chatting), `quit` |
-| Agent | `agent TOKEN CHAT_LIMIT NAME=LEVEL…`, with at least one topic and one language | `say TICKET TEXT`, `end TICKET`, `transfer TICKET TOPIC [NOTE]`, `pause` (take no new chats), `resume`, `quit` |
+| Agent | `agent TOKEN CHAT_LIMIT NAME=LEVEL…`, with at least one topic and one language | `say TICKET TEXT`, `end TICKET`, `transfer TICKET TOPIC [NOTE]`, `limit CHAT_LIMIT`, `pause` (take no new chats), `resume`, `quit` |
 | Supervisor | `supervisor TOKEN` | `report`, `quit` |
 
 A first line that's refused gets `error REASON`, and the connection closes. Each later line gets `ok` or `error REASON`, except that `quit` gets `bye quit`. After a `say`, `ok` means that the message was accepted, and is in the call's history, but not that it was read. Times are in seconds, or `none`.
@@ -71,7 +71,11 @@ A line may have 2,048 bytes, not counting its ending. A longer one gets one `err
 | Supervisor | `topic NAME waiting=N longest_wait=S chatting=N answered=N answered_after=S abandoned=N abandoned_after=S transferred=N` | A report has one for each topic. The two `_after` figures are average waits, and the last counts transfers out of the topic. |
 | Anyone | `bye REASON` | The connection is closing: `quit`, `chat_ended`, `replaced`, `too_slow`, `idle`, `line_too_long`, `server_full` or `shutdown`. |
 
-The errors are `bad_command`, `unknown_topic`, `unknown_language`, `unknown_skill`, `bad_skills`, `bad_limit`, `bad_token`, `try_later`, `line_full`, `too_many_calls`, `bad_message`, `no_such_chat`, `same_topic`, `too_fast` and `line_too_long`. NOTES.md has the limits and the finer rules.
+The errors are `bad_command`, `unknown_topic`, `unknown_language`, `unknown_skill`, `bad_skills`, `bad_limit`, `bad_token`, `try_later`, `line_full`, `too_many_calls`, `bad_message`, `no_such_chat`, `same_topic`, `too_many_chats`, `too_fast` and `line_too_long`. NOTES.md has the limits and the finer rules.
+
+### Changing a chat limit
+
+`limit N` gives an agent a new chat limit from 1 to 20, until their next `limit` or sign-in. It holds at once, and their `status`, matching and estimates follow in the next round. Their chats, pause and breather go on. A refused one changes nothing, and gets `bad_command` unless it has just one word, `bad_limit` if that isn't a number from 1 to 20, or `too_many_chats` if they have more than N chats now. To come down that far, `pause` until enough chats have ended, and then send `limit N` and `resume`.
 
 ### Transfers and histories
 

@@ -16,6 +16,7 @@ pub type AgentCommand =
   | say(ticket: Ticket, message: Message)
   | end(Ticket)
   | transfer(ticket: Ticket, topic: Text, note: Message?)
+  | limit(ChatLimit)
   | pause
   | resume
   | quit
@@ -85,6 +86,10 @@ pub fn AgentCommand.parse(line: [u8], menu: Menu) -> AgentCommand fails Refusal 
     }
     ("end", ticket) => :end(parse_ticket(ticket))
     ("transfer", rest) => parse_transfer(rest, menu)
+    ("limit", rest) => {
+      [word] = rest.words().list() else fail Refusal.bad_command
+      :limit(parse_limit(word))
+    }
     ("pause", "") => :pause
     ("resume", "") => :resume
     ("quit", "") => :quit

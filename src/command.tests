@@ -16,6 +16,15 @@ test "an agent signs in with a limit and a level for each skill" {
 test "a limit is from 1 to 20" {
   limit = each("0", "21", "-1", "two", "99999999999999999999")
   expect opening("agent secret {limit} tech=5 en=5") fails :bad_limit
+  expect from_agent("limit {limit}") fails :bad_limit
+}
+
+expect from_agent(" limit  20 ") == :limit(20)
+
+test "`limit` takes just one word, which is checked before its number" {
+  expect from_agent(
+    each("limit", "limit  ", "limit 2 3", "limit 2\t3", "limit 0 two")
+  ) fails :bad_command
 }
 
 test "skills need a topic and a language, each once, with levels from 1 to 5" {
@@ -55,7 +64,7 @@ test "a transfer's form is checked first, then its topic, and then its note" {
 
 test "no line makes a parser panic" (rest: List<u8>) {
   line = concat([
-    each("", "call ", "agent secret 1 ", "say ", "end ", "transfer ", "transfer 1 tech "),
+    each("", "call ", "agent secret 1 ", "say ", "end ", "transfer ", "transfer 1 tech ", "limit "),
     rest,
   ])
   _ = opening(line) catch _ {}

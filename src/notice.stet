@@ -28,6 +28,7 @@ pub type Refusal =
   | bad_message
   | no_such_chat
   | same_topic
+  | too_many_chats
   | too_fast
   | line_too_long
 

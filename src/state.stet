@@ -4,7 +4,7 @@ import rate_limit { Bucket, BucketLimit }
 import shared_state { SharedState, Table, Tx, Visitor }
 import ./capacity { CallsPerAddress, places_open_to }
 import ./command { AgentCommand, CustomerCommand }
-import ./desk { Address, AgentId, Call, Desk, Priority, Profile, Ticket }
+import ./desk { Address, AgentId, Call, ChatLimit, Desk, Priority, Profile, Ticket }
 import ./estimate { RecentChats }
 import ./history { Entry, History }
 import ./menu { Menu }
@@ -365,10 +365,15 @@ fn State.obey_agent(edit self, edit tx: Tx, id: AgentId, command: AgentCommand) 
       @dismiss(edit tx, :customer(ticket), :chat_ended)
     }
     :transfer(ticket, topic, note) => @transfer(edit tx, id, ticket, topic, note)
+    :limit(limit) => @set_limit(id, limit)
     :pause => @desk.edit_value(desk => desk.set_paused(id, true))
     :resume => @desk.edit_value(desk => desk.set_paused(id, false))
     :quit => @dismiss(edit tx, :agent(id), :quit)
   }
+}
+
+fn State.set_limit(edit self, id: AgentId, limit: ChatLimit) fails Refusal {
+  if not @desk.edit_value(desk => desk.set_limit(id, limit)) { fail Refusal.too_many_chats }
 }
 
 fn State.attend(edit self, id: AgentId, ticket: Ticket) fails Refusal {

@@ -181,6 +181,11 @@ fn Day.agent_sends(edit self, id: Int, line: Str) -> Text {
       @owe(customer(ticket), "transferred {topic}")
       @peer(customer(ticket)).standing = ""
     }
+    ["limit", word] => {
+      limit = word.to_int() else return "error bad_limit"
+      if limit < 1 or limit > 20 { return "error bad_limit" }
+      if not @model.set_limit(id, limit) { return "error too_many_chats" }
+    }
     ["pause"] => @model.set_paused(id, true)
     ["resume"] => @model.set_paused(id, false)
     ["quit"] => @dismiss(agent(id), "quit")
@@ -329,6 +334,7 @@ fn Day.draw_line(self, edit rng: Rng) -> Text {
     "end {ticket}",
     "transfer {ticket} {topic}",
     "transfer {ticket} {topic} {text}",
+    "limit {draw(edit rng, [0, 1, 1, 1, 2, 3, 20, 21])}",
     "pause",
     "resume",
     "quit",
