@@ -4,7 +4,7 @@ import rate_limit { Bucket, BucketLimit }
 import shared_state { SharedState, Table, Tx, Visitor }
 import ./capacity { CallsPerAddress, places_open_to }
 import ./command { AgentCommand, CustomerCommand }
-import ./desk { Address, AgentId, Call, ChatLimit, Desk, Priority, Profile, Ticket }
+import ./desk { Address, AgentId, Call, ChatLimit, Desk, Priority, Profile, Ticket, only_set_limit }
 import ./estimate { RecentChats }
 import ./history { Entry, History }
 import ./menu { Menu }
@@ -75,8 +75,10 @@ pub type State {
   }
   // Only an agent's command transfers a call.
   claim every method except [handle_line, obey_agent, transfer] { Desk.transfer never called }
+  // Only an agent's command changes a limit.
+  claim every method except [handle_line, obey_agent, set_limit] { Desk.set_limit never called }
   // Only an agent's command makes a chat attended.
-  claim every method except [handle_line, obey_agent, attend] { Desk.attend never called }
+  claim every method except [handle_line, obey_agent, end_chat, attend] { Desk.attend never called }
   // Only a client's line leads to a message, so handle_line's claims cover every one.
   claim every method except [handle_line, obey_customer, obey_agent] {
     before Outboxes.tell(_, _, _, notice) { notice is not (:from_customer(_, _) | :from_agent(_)) }
@@ -347,6 +349,19 @@ fn State.obey_agent(edit self, edit tx: Tx, id: AgentId, command: AgentCommand) 
     sender == id and command == :transfer(ticket, topic, note)
   }
 
+  // A `limit` is carried out as it was sent, and no other command changes one.
+  claim if command is :limit(limit) { State.set_limit(_, id, limit) called }
+  claim before Desk.set_limit(_, sender, limit) { sender == id and command == :limit(limit) }
+
+  // A `limit` cuts off no chat, changes no breather, and changes nobody's limit but its sender's.
+  claim if command is :limit(_) {
+    @desk.calls == old @desk.calls and every other, was in old @desk.agents {
+      @desk.agents.get(other) is some(agent)
+        and agent.rests_until == was.rests_until
+        and (other == id or agent.profile.limit == was.profile.limit)
+    }
+  }
+
   // No other command makes a chat attended.
   claim before Desk.attend(_, attended) {
     command is (:say(ticket, _) | :end(ticket))
@@ -360,10 +375,7 @@ fn State.obey_agent(edit self, edit tx: Tx, id: AgentId, command: AgentCommand) 
       @histories.at_to_edit(ticket).add(:agent(@desk.agents[id].profile.name, message))
       @outboxes.tell(edit tx, :customer(ticket), :from_agent(message))
     }
-    :end(ticket) => {
-      @attend(id, ticket)
-      @dismiss(edit tx, :customer(ticket), :chat_ended)
-    }
+    :end(ticket) => @end_chat(edit tx, id, ticket)
     :transfer(ticket, topic, note) => @transfer(edit tx, id, ticket, topic, note)
     :limit(limit) => @set_limit(id, limit)
     :pause => @desk.edit_value(desk => desk.set_paused(id, true))
@@ -372,7 +384,31 @@ fn State.obey_agent(edit self, edit tx: Tx, id: AgentId, command: AgentCommand) 
   }
 }
 
+fn State.end_chat(edit self, edit tx: Tx, id: AgentId, ticket: Ticket) fails Refusal {
+  claim stays_in_chats(:agent(id), old self, self)
+
+  // Ending a chat starts a whole breather.
+  claim if (old @desk).has_chat(ticket, id) {
+    last Clock.monotonic returned now
+      and @desk.agents.get(id) is some(agent)
+      and agent.rests_until >= now + @desk.policy.breather
+  }
+
+  @attend(id, ticket)
+  @dismiss(edit tx, :customer(ticket), :chat_ended)
+}
+
 fn State.set_limit(edit self, id: AgentId, limit: ChatLimit) fails Refusal {
+  // It's refused just if they have more chats than that, and then the desk stays as it was.
+  claim if (old @desk.calls).count(call => call.is_with(id)) > limit {
+    fails Refusal.too_many_chats and identical(@desk.value, old @desk.value)
+  } else {
+    succeeds and only_set_limit(old @desk, @desk, id, limit)
+  }
+
+  // Nothing but the desk changes, so nobody is told anything.
+  claim identical(self, State { ..old self, desk: @desk })
+
   if not @desk.edit_value(desk => desk.set_limit(id, limit)) { fail Refusal.too_many_chats }
 }
 
