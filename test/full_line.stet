@@ -1,6 +1,6 @@
 // Fills the built server's line, and every call's history, under a memory limit. It checks that
-// dropped calls stay at the front, and then has all the calls answered at once, with the longest
-// message in each. It opens some 5,300 sockets.
+// dropped calls stay at the front, and then has all the calls answered at once, by agents who raise
+// their limits, with the longest message in each. It opens some 5,300 sockets.
 import net
 import ./harness { Peer, Setup, max_line_size, token, with_server }
 
@@ -14,7 +14,7 @@ const messages_per_history = 16
 const normal_call = "call tech en"
 const priority_call = "call tech en gold-0123456789abcdef"
 
-fn sign_in_line(agent: Int) -> Text { "agent {token(agent)} {chat_limit} tech=5 en=5" }
+fn sign_in_line(agent: Int, limit: Int) -> Text { "agent {token(agent)} {limit} tech=5 en=5" }
 
 fn message(ticket: Int, at: Int) -> Text {
   "{ticket} {at} ".pad_end(8192 / messages_per_history, 'x')
@@ -67,17 +67,20 @@ fn work_a_full_line(port: net.Port) {
 
   // Each of these agents gets the first priority calls, and then drops them.
   for _ in 0..2 {
-    var agent = Peer.new(port, sign_in_line(0))
+    var agent = Peer.new(port, sign_in_line(0, chat_limit))
     for turn in 1..=chat_limit { agent.expect_line("chat ", "{normal_calls + turn} ") }
     agent.expect_line("status ", "full chats=20/20 waiting={max_calls - chat_limit}")
   }
 
-  var agents = List.filled_by(agent_count, agent => Peer.new(port, "{sign_in_line(agent)}\npause"))
-  for edit agent in agents { agent.send("resume") }
+  var agents =
+    List.filled_by(agent_count, agent => Peer.new(port, "{sign_in_line(agent, 1)}\npause"))
+  for edit agent in agents { agent.send("limit {chat_limit}\nresume") }
 
   longest = "x".repeat(max_line_size - "say ".size)
   for edit agent in agents {
     tickets = List.filled_by(chat_limit, _ => take_chat(edit agent))
+    agent.send("limit {chat_limit - 1}")
+    agent.expect_line("error ", "too_many_chats")
     for ticket in tickets {
       edit customer = customers[ticket - 1]
       customer.send("say {longest}")
