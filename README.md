@@ -96,7 +96,7 @@ A call keeps as many of its newest entries as fit in 50 entries and 8,192 bytes 
 - No chat starts while an earlier customer with the same topic, language and priority is left waiting.
 - High priority goes first, and then the earlier call: no call gets an agent who was good enough for one that's ahead of it and left waiting.
 - Every chat is with a signed-in agent who has the required level in the customer's language.
-- An agent's name has one sign-in at a time, and never more chats than that sign-in's limit.
+- An agent's name has one sign-in at a time, and never more chats than their present limit.
 - When an agent is taken off the desk, their customers wait again with the same place and arrival time.
 - A transferred call waits under its new topic with the same place, arrival time, language and priority, so the rules above hold for it there. No other call changes.
 - A chat starts only with an agent who isn't paused, and whose level is enough for that customer's wait. After a round of matching, nobody is waiting while such an agent is free.
@@ -121,6 +121,11 @@ A call keeps as many of its newest entries as fit in 50 entries and 8,192 bytes 
 - Whenever a chat starts, its agent gets that call's kept history straight after the `chat` line. No history goes into any outbox at another time, or into anyone else's.
 
 These proofs stop at the outbox. To be told something is to have its line added to the end of yours, which happens unless you've been told `bye` or are 1 MB behind. They take as given what a line was parsed as, and whose connection it came from.
+
+**Proved of changing a chat limit** (src/desk.stet and src/state.stet), taking as given what the line was parsed as:
+- An agent's `limit` is refused just when they have more chats than that, and then the desk stays as it was. Otherwise it becomes their limit.
+- It changes nothing else: no chat, breather, pause or turn, and nobody else's limit.
+- Nothing else changes a sign-in's limit.
 
 **Proved of the limits on calls** (src/capacity.stet and src/state.stet):
 - The desk's places leave a connection for each agent and supervisor, if they need no more than a third of them. Counting the connections is only tested.
