@@ -92,6 +92,8 @@ A call keeps as many of its newest entries as fit in 50 entries and 8,192 bytes 
 
 ## What's proved and what's tested
 
+The proofs take as given what a line was parsed as, and whose connection it came from. They stop at your outbox, which holds the lines that you have yet to be sent. To be "told" something is to have its line added to the end of it, which happens unless you've been told `bye` or are 1 MB behind.
+
 **Proved of the desk** (src/desk.stet), which decides who is connected to whom:
 - No chat starts while an earlier customer with the same topic, language and priority is left waiting.
 - High priority goes first, and then the earlier call: no call gets an agent who was good enough for one that's ahead of it and left waiting.
@@ -100,15 +102,15 @@ A call keeps as many of its newest entries as fit in 50 entries and 8,192 bytes 
 - When an agent is taken off the desk, their customers wait again with the same place and arrival time.
 - A transferred call waits under its new topic with the same place, arrival time, language and priority, so the rules above hold for it there. No other call changes.
 - A chat starts only with an agent who isn't paused, and whose level is enough for that customer's wait. After a round of matching, nobody is waiting while such an agent is free.
-- When a chat ends, its agent gets a whole breather if they spoke in it, ended it or transferred it. Nothing cuts that short, and they get no new chat during it, even if they sign in again.
-- When any other call ends, nobody's breather starts or changes, and the chat lengths that estimates go by stay as they were. What an earlier agent said doesn't count for the next.
-- Pausing or resuming an agent does so for just that agent, and nothing else changes a sign-in's pause.
-- The desk returns exactly the calls that it connected, dropped or ended.
+- When a chat ends, its agent gets a whole breather if they spoke in it, ended it or transferred it. Nothing cuts that short, and they get no new chat during it, even if they sign in again. A chat that's cut off because its agent drops, quits or signs in again earns none.
+- If a customer leaves while waiting, or before their present agent has spoken, nobody's breather starts or changes, and the chat lengths that estimates go by stay as they were.
+- Pausing or resuming an agent does so for just that agent.
+- The desk tells the rest of the server exactly which calls it connected, put back in line or ended.
 
 **Proved of who is told what** (src/state.stet and src/outbox.stet):
 - Whenever a chat starts, its customer is told `connected` and its agent `chat`. Starting chats tells nobody else anything.
 - Taking an agent off the desk tells just their customers `requeued`, and ending a call tells just its agent `ended`. No chat stops without one or the other.
-- A client who is dismissed, or whose disconnection has been handled, is off the desk. Every other customer is still there, with the same arrival time.
+- A client whom the server sends away, or whose disconnection it has handled, is off the desk. Every other customer is still there, with the same arrival time.
 - A wait and a breather both start at the clock's time.
 - A transfer is refused just when the chat isn't that agent's or already has that topic, and then it changes nothing. Otherwise its agent is told `ended` and its customer `transferred`. Its note is passed on to nobody, except in the call's history.
 - A `message` line goes only to the other person in the chat that it was said in. No command from a customer or an agent, even one that's refused, adds anything to the outbox of someone who isn't chatting with them.
@@ -120,29 +122,30 @@ A call keeps as many of its newest entries as fit in 50 entries and 8,192 bytes 
 - A history has the lines of as many of its newest entries as fit both limits, whole and in order, and counts the rest. The wording of those lines, and which bytes of an entry count, are only tested.
 - Whenever a chat starts, its agent gets that call's kept history straight after the `chat` line. No history goes into any outbox at another time, or into anyone else's.
 
-These proofs stop at the outbox. To be told something is to have its line added to the end of yours, which happens unless you've been told `bye` or are 1 MB behind. They take as given what a line was parsed as, and whose connection it came from.
-
-**Proved of changing a chat limit** (src/desk.stet and src/state.stet), taking as given what the line was parsed as:
-- An agent's `limit` is refused just when they have more chats than that, and then the desk stays as it was. Otherwise it becomes their limit.
-- It changes nothing else: no chat, breather, pause or turn, and nobody else's limit.
-- Nothing else changes a sign-in's limit.
+**Proved of changing a chat limit** (src/desk.stet and src/state.stet):
+- An agent's `limit N` becomes their limit, unless they have more than N chats. Then their limit stays as it was.
+- It changes no chat, no breather and nobody else's limit. That it leaves pauses and turns alone is only tested.
+- Nothing else changes a limit during a sign-in.
 
 **Proved of the limits on calls** (src/capacity.stet and src/state.stet):
-- The desk's places leave a connection for each agent and supervisor, if they need no more than a third of them. Counting the connections is only tested.
+- The desk's places leave a connection for each agent and supervisor, if the staff need no more than a third of all the connections. Counting the connections is only tested.
 - The desk never has more calls than places, and normal calls never take the fiftieth that's kept for priority.
 - No address has more normal calls than `--calls-per-address`. Telling which address a caller has is only tested.
 - The desk refuses a call just when one of those limits says so. A refused call changes nothing, and no call turns out another.
 
-**Proved of signing in** (src/access.stet and src/talk.stet): nobody becomes an agent or a supervisor, or gets priority, unless the token or code that they sent was found among that role's. Someone who has run out of tries is refused. This takes as given how the tokens are read, and the library's check of a token against them.
+**Proved of signing in** (src/access.stet and src/talk.stet): nobody becomes an agent or a supervisor, or gets priority, unless the token or code that they sent was found among that role's. This takes as given how the tokens are read, and the library's check of a token against them. Slowing down guesses is only tested, and applies just to guesses under 16 bytes from a public address.
 
 **Only tested:**
-- Tying each connection to its own client, sending its outbox, noticing that it has dropped, and taking a client who is too slow off the desk.
+- Tying each connection to its own client, sending its outbox, noticing that it has closed, and taking a client who is too slow off the desk.
 - That rounds are held four times a second, and that the options, a client's first line, `pause`, `resume`, `end` and `quit` reach the desk.
+- That only `pause` and `resume` change a pause during a sign-in, and that each command gets the right `ok` or `error`.
 - Choosing among the agents who are good enough.
 - Parsing, dropping a line that's too long, the wording of lines, and the pace of a customer's messages.
 - That a waiting customer's `say` is accepted.
 - Positions, statuses, estimates and reports, including how a transfer counts in them, and that no message, note or token reaches the log or a supervisor.
 
-A plain model (src/model.tests) is compared with the desk under drawn policies. In random days of 200 steps, it also gives every line that customers and agents should get, the calls that are refused, the chat lengths that estimates go by, and the supervisor's figures. For an estimate it checks only the rounding and, in most cases, whether there should be one. src/standing.tests compares estimates with the waits that really follow, on drawn desks where nobody holds out and each chat takes its usual time. Other tests run the server on a simulated network, and take the built server through a full line of 5,000 calls with full histories, and through a crowd, a flood and lines of 256 MB on a small machine.
+A plain model (src/model.tests) is compared with the desk under drawn policies. In random days of 200 steps, it also gives every line that customers and agents should get, the calls that are refused, the chat lengths that estimates go by, and the supervisor's figures. For an estimate it checks only the rounding and, in most cases, whether there should be one. src/standing.tests compares estimates with the waits that really follow, but only on drawn desks where no chat has started yet, nobody holds out, each chat takes its usual time, and an agent with a breather takes one chat at a time. Other tests run the server on a simulated network, and take the built server through a full line of 5,000 calls with full histories, and through a crowd, a flood and lines of 256 MB on a small machine.
+
+**Neither proved nor tested:** noticing a connection that dies silently. Until the server notices, that agent keeps their chats and gets new ones.
 
 **Checked at run time:** that the clock hasn't gone backward, at each arrival, and that everyone who is told something has an outbox. If such a check fails, that change is dropped and the server carries on.
