@@ -1,7 +1,7 @@
 # Notes
 
 ## Open questions about the spec
-Should an agent be able to lower their limit below the number of chats that they have? The ticket for `limit` says that a lower limit gets `ok` and holds from that moment, and that their chats go on. That would leave them over their limit, which SPEC.md and rule 3 forbid, and the ticket doesn't say that this rule changes. So just that `limit` is refused, with `error too_many_chats`. They can `pause` until enough chats have ended, and then send it again. To allow it, the rule would have to become "no agent gets a new chat while at or over their limit", and estimates would have to allow for chats whose end frees no seat.
+None.
 
 ## Rules that must always hold
 1. I'm never passed over for a later customer with the same topic, language and priority.
@@ -42,6 +42,7 @@ Should an agent be able to lower their limit below the number of chats that they
 - The last fiftieth of the desk's places, rounded down, is kept for high priority. A normal call gets `line_full` once only those are left. Calls of both priorities count, waiting or chatting.
 - A normal call from an address that's at `--calls-per-address` gets `too_many_calls`, even if the line is also full. A refused call uses no ticket and appears in no report.
 - A chat limit is from 1 to 20. An agent's is the one in their latest sign-in or accepted `limit`.
+- A `limit` under the agent's present chats gets `error too_many_chats`, since rule 3 holds at every moment.
 - A `limit` works while paused or resting, and neither starts nor ends a pause or a breather. It doesn't count as speaking, or change who has gone longest without a new chat.
 - `error line_too_long` is sent as soon as a line is over the limit, without waiting for its end. The client is still sent everything else meanwhile.
 - A client is disconnected if it's silent for a minute before its first line, falls 1 MB behind in reading, or blocks a write for a minute. One that's 1 MB behind leaves the desk at the start of the next round, without waiting for its connection to close.
