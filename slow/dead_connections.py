@@ -103,11 +103,62 @@ def long_silence(port):
     ann.expect("message 1 still here\n")
 
 
+def start_sides(port, side):
+    """Returns that side of a new chat, the other side, and what the other's messages begin with."""
+    ann, customer = start_chat(port)
+    return (ann, customer, "say") if side == "agent" else (customer, ann, "say 1")
+
+
+def is_noticed(port, side, quiet_for, writes):
+    """Each write is a time from the cut, and a number of long messages to send then."""
+    dead, other, say = start_sides(port, side)
+    time.sleep(quiet_for)
+    start = dead.unplug()
+    news = "requeued\n" if side == "agent" else "ended 1\n"
+    for at, count in writes:
+        if other.hears(news, start + at):
+            return
+        for _ in range(count):
+            other.send(f"{say} {'x' * 2000}")
+    assert other.hears(news, start + 200), f"{news!r} didn't come"
+
+
+def dies_with_no_room(port):
+    """The customer has stopped reading, but not for so much that a write is blocked."""
+    ann, customer = start_chat(port)
+    for _ in range(100):
+        ann.send(f"say 1 {'x' * 2000}")
+    time.sleep(5)
+    assert ann.hears("ended 1\n", customer.unplug() + 200), "Ann wasn't told `ended`"
+
+
+def stays(port, side, quiet_for, writes_at):
+    cut_off, other, say = start_sides(port, side)
+    time.sleep(quiet_for)
+    start = cut_off.unplug()
+    if writes_at is not None:
+        sleep_until(start + writes_at)
+        other.send(f"{say} hello?")
+    sleep_until(start + 29.8)
+    cut_off.plug_in()
+    sleep_until(start + 200)
+    if writes_at is not None:
+        cut_off.expect(" hello?\n")
+    other.send(f"{say} still there?")
+    cut_off.expect(" still there?\n")
+
+
+SIDES = ("agent", "customer")
+WRITES = [[], *[[(at, 1)] for at in range(0, 200, 19)], [(at, 20) for at in range(0, 200, 10)]]
+
 CASES = [
     *product([dead_agent], (5, 80, None)),
     (dead_customer,),
     (short_cut,),
     (long_silence,),
+    *product([is_noticed], SIDES, (0, 29), WRITES),
+    (dies_with_no_room,),
+    *product([stays], SIDES, (0, 29, 59), (None, 0, 3, 29)),
 ]
 
 
