@@ -10,7 +10,7 @@ A TCP server that connects customers to support agents by skill, and carries the
     export PRIORITY_CODES=gold:gold-0123456789abcdef    # optional
     tmp/main --listen 127.0.0.1:7000 --topics billing,tech --languages en,es
 
-Use random tokens and priority codes of your own, of 16 bytes or more, since guesses that come through a proxy or from a private network aren't slowed down. The server doesn't encrypt, so put a TLS proxy in front of it on a network that you don't trust. It saves nothing.
+Use random tokens and priority codes of your own, of 16 bytes or more, since guesses that come through a proxy or from a private network aren't slowed down. The server doesn't encrypt, so put a TLS proxy in front of it on a network that you don't trust. A connection that dies silently is noticed within 200 seconds, but behind a proxy, it's the proxy that has to notice. The server saves nothing.
 
 | Option | Default | Meaning |
 |-|-|-|
@@ -146,6 +146,6 @@ The proofs take as given what a line was parsed as, and whose connection it came
 
 A plain model (src/model.tests) is compared with the desk under drawn policies. In random days of 200 steps, it also gives every line that customers and agents should get, the calls that are refused, the chat lengths that estimates go by, and the supervisor's figures. For an estimate it checks only the rounding and, in most cases, whether there should be one. src/standing.tests compares estimates with the waits that really follow, but only on drawn desks where no chat has started yet, nobody holds out, each chat takes its usual time, and an agent with a breather takes one chat at a time. Other tests run the server on a simulated network, and take the built server through a full line of 5,000 calls with full histories, and through a crowd, a flood and lines of 256 MB on a small machine.
 
-**Neither proved nor tested:** noticing a connection that dies silently. Until the server notices, that agent keeps their chats and gets new ones.
+Noticing a connection that dies silently is left to the system's TCP timeouts, and is tested only on Linux, by slow/dead_connections.py. That takes seven minutes, so run it by hand. Until the server notices, that agent keeps their chats and gets new ones.
 
 **Checked at run time:** that the clock hasn't gone backward, at each arrival, and that everyone who is told something has an outbox. If such a check fails, that change is dropped and the server carries on.

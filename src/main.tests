@@ -1164,3 +1164,17 @@ test "a lower limit that crosses with new calls either keeps them waiting or is 
     expect heard.ends_with(due)
   })
 }
+
+// The simulated network ignores this option, so slow/dead_connections.py tests what it does.
+test "the system is told when to give up on each kind of client" {
+  opening = each(
+    "call billing en",
+    "agent ann-0123456789abcdef 1 billing=5 en=5",
+    "supervisor sue-0123456789abcdef",
+  )
+
+  with_server(() => {
+    _ = open("client", opening)
+    expect Sockets.set_option(what: :user_timeout, value: :time(80s)) returned :done
+  })
+}

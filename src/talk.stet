@@ -6,6 +6,7 @@ import server/listener { Connection }
 import ./access { Access, verify }
 import ./command { Opening, SupervisorCommand }
 import ./desk { Address, Profile }
+import ./link
 import ./menu { Menu }
 import ./notice { Farewell, Notice, Refusal }
 import ./outbox { Bell, Client }
@@ -57,8 +58,9 @@ fn serve(edit connection: Connection, opening: Opening, menu: Menu, access: Acce
         and verify(token: given, tokens: access.priority_codes) returned _)
   }
 
-  // People may sit in silence for as long as they like. TCP keepalive drops a dead connection.
+  // People may sit in silence for as long as they like, if their connection is alive.
   connection.idle_timeout = forever
+  link.notice_if_dead(connection.socket)
 
   // This comes first, since the task can be stopped between a change and the line after it.
   session = Session { bell: Bell.new() }
