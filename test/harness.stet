@@ -22,6 +22,11 @@ pub fn Peer.send(edit self, line: Str) {
   @connection.flush()
 }
 
+pub fn Peer.send_and_close(take self, text: Str) {
+  @socket.add(text)
+  Net.close(@socket)
+}
+
 // Skips to the next line that has this prefix, and returns the rest of it.
 pub fn Peer.read_after(edit self, prefix: Str) -> Text {
   loop {
@@ -34,6 +39,17 @@ pub fn Peer.expect_line(edit self, prefix: Str, start_of_rest: Str) {
   rest = @read_after(prefix)
   if not rest.starts_with(start_of_rest) {
     Log.line("expected {start_of_rest} after {prefix} but got {rest}")
+    panic("the server sent a wrong line")
+  }
+}
+
+// Checks the whole of the next line, apart from those that say where someone stands.
+pub fn Peer.expect_news(edit self, due: Str) {
+  loop {
+    line = @read_after("")
+    if line == due { return }
+    if line.starts_with("status ") or line.starts_with("waiting ") { continue }
+    Log.line("expected {due.first_bytes(40)} but got {line.first_bytes(40)}")
     panic("the server sent a wrong line")
   }
 }
