@@ -1178,3 +1178,16 @@ test "the system is told when to give up on each kind of client" {
     expect Sockets.set_option(what: :user_timeout, value: :time(80s)) returned :done
   })
 }
+
+test "what's sent while a write is blocked counts, under the usual limits, before the drop" {
+  with_server(() => {
+    _ = sign_in("ann", "1 tech=5 en=5")
+    socket = net.connect("127.0.0.1", 8090)
+    socket.add("call tech en\n")
+    wait(500ms)
+    _ = send("ann", longest_say("say 1 ").repeat(100))
+    socket.add("say {"x".repeat(2045)}\n" + "say Hey\n".repeat(21) + "say unfinished")
+    wait(1m)
+    expect chat_lines(receive("ann")) == List<Text>.filled(20, "message 1 Hey") + ["ended 1"]
+  })
+}

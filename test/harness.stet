@@ -22,6 +22,8 @@ pub fn Peer.send(edit self, line: Str) {
   @connection.flush()
 }
 
+pub fn Peer.reset_on_close(self) { Net.reset_on_close(@socket) }
+
 pub fn Peer.send_and_close(take self, text: Str) {
   @socket.add(text)
   Net.close(@socket)

@@ -1,10 +1,13 @@
 // Has clients of the built server close straight after their last lines. A scene can't show this,
 // since a reset on the simulated network loses even what had already arrived.
 import net
-import ./harness { Peer, Setup, token, with_server }
+import random { Rng }
+import ./harness { Peer, Setup, max_line_size, token, with_server }
+
+fn sign_in_line() -> Text { "agent {token(0)} 20 tech=5 en=5" }
 
 fn sign_in(port: net.Port) -> Peer {
-  var agent = Peer.new(port, "agent {token(0)} 20 tech=5 en=5")
+  var agent = Peer.new(port, sign_in_line())
   agent.expect_line("status ", "ready ")
   agent
 }
@@ -51,13 +54,64 @@ fn an_agent_ends_twenty_chats(port: net.Port, has_unread_replies: Bool) {
   }
 }
 
+// Returns some lines of every kind, and the messages that they should pass on. They're few enough
+// for the server's system to take them all at once, and for a customer's pace.
+fn draw_lines(edit rng: Rng, say: Str) -> (Text, List<Text>) {
+  var lines = "", messages = List<Text>()
+  for at in 0..rng.between(1, 20) {
+    if lines.size > 32_000 { break }
+    size = [20, 20, 1000, 2047, 2048, 2049, 2050, 9000][rng.below(8)]
+    is_say = rng.chance(0.8)
+    line = "{if is_say { say } else { "dance " }}{at}".pad_end(size, 'x')
+    lines += line + if rng.chance(0.5) { "\n" } else { "\r\n" }
+    if is_say and size <= max_line_size { messages.push(line[say.size..]) }
+  }
+
+  unfinished = "{say}never".pad_end([20, 2048, 3000][rng.below(3)], 'x')
+  (lines + if rng.chance(0.5) { unfinished } else { "" }, messages)
+}
+
+fn either_side_says_anything(port: net.Port, edit rng: Rng) {
+  var agent = sign_in(port)
+  Chat { customer, ticket } = start_chats(port, edit agent, 1).remove(0)
+  var (sender, hearer, say, message, last_news) = if rng.chance(0.5) {
+    (agent, customer, "say {ticket} ", "message ", "requeued")
+  } else {
+    (customer, agent, "say ", "message {ticket} ", "ended {ticket}")
+  }
+
+  (lines, messages) = draw_lines(edit rng, say)
+  if rng.chance(0.5) { sender.reset_on_close() }
+  sender.send_and_close(lines)
+  for text in messages { hearer.expect_news(message + text) }
+  hearer.expect_news(last_news)
+  hearer.send("quit")
+  hearer.expect_news("bye quit")
+}
+
+// A first line counts too, even if the greeting can't be sent.
+fn an_agent_signs_in_and_resets(port: net.Port) {
+  var earlier = sign_in(port)
+  socket = net.connect("127.0.0.1", port)
+  socket.add("{sign_in_line()}\n")
+  net.reset(socket)
+  earlier.expect_news("bye replaced")
+}
+
 fn main() {
-  with_server(Setup { agent_count: 1, memory: "256M", options: ["--breather=0s"] }, port => {
+  setup = Setup { agent_count: 1, memory: "256M", options: ["--breather=0s"] }
+  with_server(setup, port => {
     for _ in 0..3 {
       for ending in ["quit\n", "", "say six"] { a_customer_says_five_things(port, ending) }
       for has_unread_replies in [false, true] {
         an_agent_ends_twenty_chats(port, has_unread_replies)
       }
     }
+  })
+
+  with_server(setup, port => {
+    var rng = random.new(1)
+    for _ in 0..30 { either_side_says_anything(port, edit rng) }
+    for _ in 0..10 { an_agent_signs_in_and_resets(port) }
   })
 }
