@@ -19,6 +19,7 @@ None.
 13. Changing my limit never cuts off one of my chats, and never shortens my breather.
 14. My `limit` changes nobody's limit but mine.
 15. If my agent's connection dies, I'm back in line within 200 seconds, with my original arrival time.
+16. Every whole line of mine that reached the server counts, even if I close straight after it.
 
 ## Other rules
 - Matches are made, and standings sent, four times a second.
@@ -31,7 +32,7 @@ None.
 - A transfer counts as the agent's own `end` of a chat on the old topic, for the breather and the estimates. Any agent may then get the call, even the same one. No limit on calls refuses a transfer, and nor does having no agent for the new topic.
 - Neither a refused transfer nor getting a history counts as the agent speaking.
 - Only messages and notes count toward a history's 8,192 bytes, without the spaces around them. Names and topics don't, and a transfer with no note is an entry of no bytes.
-- Closing a connection, or just its sending side, is the same as `quit`.
+- Closing a connection, or just its sending side, is the same as `quit`, once every whole line that reached the server has been carried out, in order and under the usual limits. That holds even if no reply can be delivered, and for a connection that dies or blocks a write for a minute. An unfinished line has no effect, and nor has a line from a client who has been told `bye`.
 - A connection that dies silently counts as closed within 200 seconds, whatever is sent to it. Someone who's quiet, or cut off for under 30 seconds, stays. One whose system has had no room for what it's sent for 80 seconds counts as dead, even if no write is blocked.
 - A breather covers the whole agent, and not just the seat that came free. Their other chats go on.
 - If a customer leaves, in any way, before their present agent has had a message passed on since that `connected`, no breather starts and the chat is left out of the estimates. A breather that's already running goes on. The agent still gets `ended`, and the call still counts as answered. An agent's own `end` always gives a breather and always counts.

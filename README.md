@@ -55,7 +55,7 @@ Both sides send UTF-8 lines, so `nc 127.0.0.1 7000` will do as a client. Here `>
 | Agent | `agent TOKEN CHAT_LIMIT NAME=LEVEL…`, with at least one topic and one language | `say TICKET TEXT`, `end TICKET`, `transfer TICKET TOPIC [NOTE]`, `limit CHAT_LIMIT`, `pause` (take no new chats), `resume`, `quit` |
 | Supervisor | `supervisor TOKEN` | `report`, `quit` |
 
-A first line that's refused gets `error REASON`, and the connection closes. Each later line gets `ok` or `error REASON`, except that `quit` gets `bye quit`. After a `say`, `ok` means that the message was accepted, and is in the call's history, but not that it was read. Times are in seconds, or `none`.
+A first line that's refused gets `error REASON`, and the connection closes. Each later line gets `ok` or `error REASON`, except that `quit` gets `bye quit`. After a `say`, `ok` means that the message was accepted, and is in the call's history, but not that it was read. A client needn't wait for replies: every whole line that reaches the server is carried out before a close counts as `quit`. Times are in seconds, or `none`.
 
 A line may have 2,048 bytes, not counting its ending. A longer one gets one `error line_too_long` and has no other effect, unless it's the client's first, which gets `bye line_too_long`.
 
@@ -136,7 +136,7 @@ The proofs take as given what a line was parsed as, and whose connection it came
 **Proved of signing in** (src/access.stet and src/talk.stet): nobody becomes an agent or a supervisor, or gets priority, unless the token or code that they sent was found among that role's. This takes as given how the tokens are read, and the library's check of a token against them. Slowing down guesses is only tested, and applies just to guesses under 16 bytes from a public address.
 
 **Only tested:**
-- Tying each connection to its own client, sending its outbox, noticing that it has closed, and taking a client who is too slow off the desk.
+- Tying each connection to its own client, sending its outbox, noticing that it has closed, carrying out its last lines, and taking a client who is too slow off the desk.
 - That rounds are held four times a second, and that the options, a client's first line, `pause`, `resume`, `end` and `quit` reach the desk.
 - That only `pause` and `resume` change a pause during a sign-in, and that each command gets the right `ok` or `error`.
 - Choosing among the agents who are good enough.
@@ -144,7 +144,7 @@ The proofs take as given what a line was parsed as, and whose connection it came
 - That a waiting customer's `say` is accepted.
 - Positions, statuses, estimates and reports, including how a transfer counts in them, and that no message, note or token reaches the log or a supervisor.
 
-A plain model (src/model.tests) is compared with the desk under drawn policies. In random days of 200 steps, it also gives every line that customers and agents should get, the calls that are refused, the chat lengths that estimates go by, and the supervisor's figures. For an estimate it checks only the rounding and, in most cases, whether there should be one. src/standing.tests compares estimates with the waits that really follow, but only on drawn desks where no chat has started yet, nobody holds out, each chat takes its usual time, and an agent with a breather takes one chat at a time. Other tests run the server on a simulated network, and take the built server through a full line of 5,000 calls with full histories, and through a crowd, a flood and lines of 256 MB on a small machine.
+A plain model (src/model.tests) is compared with the desk under drawn policies. In random days of 200 steps, it also gives every line that customers and agents should get, the calls that are refused, the chat lengths that estimates go by, and the supervisor's figures. For an estimate it checks only the rounding and, in most cases, whether there should be one. src/standing.tests compares estimates with the waits that really follow, but only on drawn desks where no chat has started yet, nobody holds out, each chat takes its usual time, and an agent with a breather takes one chat at a time. Other tests run the server on a simulated network, and take the built server through a full line of 5,000 calls with full histories, through clients who close straight after their last lines, and through a crowd, a flood and lines of 256 MB on a small machine.
 
 Noticing a connection that dies silently is left to the system's TCP timeouts, and is tested only on Linux, by slow/dead_connections.py. That takes seven minutes, so run it by hand. Until the server notices, that agent keeps their chats and gets new ones.
 

@@ -6,10 +6,11 @@ import server/listener { Connection }
 import ./access { Access, verify }
 import ./command { Opening, SupervisorCommand }
 import ./desk { Address, Profile }
+import ./leftovers { Leftovers }
 import ./link
 import ./menu { Menu }
 import ./notice { Farewell, Notice, Refusal }
-import ./outbox { Bell, Client }
+import ./outbox { Bell, Client, Outbox }
 import ./state { Shared, State }
 
 const max_line_size = 2048
@@ -31,7 +32,8 @@ pub fn options(connection_kb: ConnectionKb) -> listener.Options {
 }
 
 pub fn handle_connection(edit connection: Connection, menu: Menu, access: Access) {
-  connection.send(Notice.hello(menu).line())
+  // If `send` failed here, the first line couldn't be read, though it may have arrived.
+  _ = Net.write(connection.socket, Notice.hello(menu).line())
   connection.mark_idle()
   line = connection.read_line(max_line_size)
 
@@ -108,40 +110,65 @@ fn in_own_heap<R: Copy + Owned>(change: concurrent fn() -> R fails Refusal) -> R
 }
 
 fn converse(edit connection: Connection, session: Session, client: Client, menu: Menu) {
-  // A line that's too long is dropped as it arrives. `skip_line` would wait for the end of it, and
-  // the client would be sent nothing meanwhile.
   var is_in_long_line = false
   loop {
-    outbox = shared_state.change(Shared, (state, _) => state.collect_output(client))
-    for piece in outbox.pieces { connection.send(piece.value) }
-    connection.send(outbox.text)
-    if outbox.is_last { return }
-
-    connection.mark_idle()
-    input = connection.read_line_or(
-      max_line_size,
-      session.bell,
-      () => shared_state.read(Shared, state => state.has_output(client)),
-    ) catch :too_long {
-      if not is_in_long_line { connection.send(Notice.error(:line_too_long).line()) }
-      is_in_long_line = true
-      connection.skip(connection.buffered().find_or_end('\n'))
-      continue
+    outbox = collect_output(client)
+    if outbox.is_last { return send_outbox(edit connection, outbox) }
+    line = {
+      send_outbox(edit connection, outbox)
+      read_line(edit connection, edit is_in_long_line, session, client)
+    } catch :aborted {
+      break
     }
 
-    line = input else continue
-    if is_in_long_line {
-      is_in_long_line = false  // That was its last part.
-      continue
-    }
-
-    in_own_heap(
-      () => shared_state.change(
-        Shared,
-        (state, tx) => state.handle_line(edit tx, client, line, menu),
-      )
-    )
+    obey(client, line else continue, menu)
   }
+
+  // No reply can be delivered now, but every whole line that has arrived still counts.
+  var leftovers = Leftovers.new(connection, max_line_size, is_in_long_line)
+  while not collect_output(client).is_last { obey(client, leftovers.next_line(connection), menu) }
+}
+
+fn collect_output(client: Client) -> Outbox {
+  shared_state.change(Shared, (state, _) => state.collect_output(client))
+}
+
+fn send_outbox(edit connection: Connection, outbox: Outbox) {
+  for piece in outbox.pieces { connection.send(piece.value) }
+  connection.send(outbox.text)
+}
+
+// Returns none if there's something to send first, or if what came was part of a line that's too
+// long. That's dropped as it arrives. `skip_line` would wait for the end of it, and the client
+// would be sent nothing meanwhile.
+fn read_line(
+  edit connection: Connection,
+  edit is_in_long_line: Bool,
+  session: Session,
+  client: Client,
+) -> List<u8>? {
+  connection.mark_idle()
+  input = connection.read_line_or(
+    max_line_size,
+    session.bell,
+    () => shared_state.read(Shared, state => state.has_output(client)),
+  ) catch :too_long {
+    if not is_in_long_line { connection.send(Notice.error(:line_too_long).line()) }
+    is_in_long_line = true
+    connection.skip(connection.buffered().find_or_end('\n'))
+    return none
+  }
+
+  line = try input
+  if not is_in_long_line { return line }
+  is_in_long_line = false  // That was its last part.
+  none
+}
+
+fn obey(client: Client, line: [u8], menu: Menu) {
+  in_own_heap(
+    () => shared_state.change(Shared, (state, tx) => state.handle_line(edit tx, client, line, menu))
+  )
 }
 
 // A supervisor is sent only what they ask for, so they need no outbox.
