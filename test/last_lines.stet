@@ -37,7 +37,7 @@ fn a_customer_says_five_things(port: net.Port, ending: Str) {
   agent.expect_news("ended {ticket}")
 }
 
-fn an_agent_ends_twenty_chats(port: net.Port, has_unread_replies: Bool) {
+fn an_agent_ends_twenty_chats(port: net.Port, has_unread_replies: Bool, comes_back: Bool) {
   var agent = sign_in(port)
   var chats = start_chats(port, edit agent, 20)
   if has_unread_replies {
@@ -48,6 +48,7 @@ fn an_agent_ends_twenty_chats(port: net.Port, has_unread_replies: Bool) {
   text = "x".repeat(400)
   lines = chats.map(chat => "say {chat.ticket} {text}\nend {chat.ticket}\n")
   agent.send_and_close(lines.join("") + "quit\n")
+  if comes_back { _ = sign_in(port) }
   for edit chat in chats {
     chat.customer.expect_news("message {text}")
     chat.customer.expect_news("bye chat_ended")
@@ -104,7 +105,9 @@ fn main() {
     for _ in 0..3 {
       for ending in ["quit\n", "", "say six"] { a_customer_says_five_things(port, ending) }
       for has_unread_replies in [false, true] {
-        an_agent_ends_twenty_chats(port, has_unread_replies)
+        for comes_back in [false, true] {
+          an_agent_ends_twenty_chats(port, has_unread_replies, comes_back)
+        }
       }
     }
   })
