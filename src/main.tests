@@ -1191,3 +1191,17 @@ test "what's sent while a write is blocked counts, under the usual limits, befor
     expect chat_lines(receive("ann")) == List<Text>.filled(20, "message 1 Hey") + ["ended 1"]
   })
 }
+
+test "a sign-in isn't held up for long by an earlier one whose write is blocked" {
+  with_server(() => {
+    socket = net.connect("127.0.0.1", 8090)
+    socket.add("agent ann-0123456789abcdef 2 tech=5 en=5\n")
+    for customer in ["a", "b"] { _ = open(customer, "call tech en") }
+    for customer in ["a", "b"] { _ = send(customer, longest_say("say ").repeat(20)) }
+    socket.add("pause\n")
+    heard = sign_in("ann", "1 billing=5 en=5")
+    wait(2s)
+    expect (heard + receive("ann")).starts_with("welcome ann\n")
+    expect receive("a").starts_with("requeued\n")
+  })
+}

@@ -12,6 +12,12 @@ fn sign_in(port: net.Port) -> Peer {
   agent
 }
 
+// Replaces the agent's sign-in with one that suits no call.
+fn come_back(port: net.Port) {
+  var agent = Peer.new(port, "agent {token(0)} 1 tech=5 en=1")
+  agent.expect_line("welcome ", "")
+}
+
 data Chat { customer: Peer, ticket: Text }
 
 // Starts some chats, and reads all that anyone has been sent.
@@ -48,7 +54,7 @@ fn an_agent_ends_twenty_chats(port: net.Port, has_unread_replies: Bool, comes_ba
   text = "x".repeat(400)
   lines = chats.map(chat => "say {chat.ticket} {text}\nend {chat.ticket}\n")
   agent.send_and_close(lines.join("") + "quit\n")
-  if comes_back { _ = sign_in(port) }
+  if comes_back { come_back(port) }
   for edit chat in chats {
     chat.customer.expect_news("message {text}")
     chat.customer.expect_news("bye chat_ended")
@@ -61,6 +67,7 @@ fn draw_lines(edit rng: Rng, say: Str) -> (Text, List<Text>) {
   var lines = "", messages = List<Text>()
   for at in 0..rng.between(1, 20) {
     if lines.size > 32_000 { break }
+    if rng.chance(0.2) { lines += "\n".repeat(500) }
     size = [20, 20, 1000, 2047, 2048, 2049, 2050, 9000][rng.below(8)]
     is_say = rng.chance(0.8)
     line = "{if is_say { say } else { "dance " }}{at}".pad_end(size, 'x')
@@ -75,7 +82,8 @@ fn draw_lines(edit rng: Rng, say: Str) -> (Text, List<Text>) {
 fn either_side_says_anything(port: net.Port, edit rng: Rng) {
   var agent = sign_in(port)
   Chat { customer, ticket } = start_chats(port, edit agent, 1).remove(0)
-  var (sender, hearer, say, message, last_news) = if rng.chance(0.5) {
+  is_agent = rng.chance(0.5)
+  var (sender, hearer, say, message, last_news) = if is_agent {
     (agent, customer, "say {ticket} ", "message ", "requeued")
   } else {
     (customer, agent, "say ", "message {ticket} ", "ended {ticket}")
@@ -84,6 +92,7 @@ fn either_side_says_anything(port: net.Port, edit rng: Rng) {
   (lines, messages) = draw_lines(edit rng, say)
   if rng.chance(0.5) { sender.reset_on_close() }
   sender.send_and_close(lines)
+  if is_agent and rng.chance(0.5) { come_back(port) }
   for text in messages { hearer.expect_news(message + text) }
   hearer.expect_news(last_news)
   hearer.send("quit")
