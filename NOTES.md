@@ -36,7 +36,7 @@ None.
 - A connection that dies silently counts as closed within 200 seconds, whatever is sent to it. Someone who's quiet, or cut off for under 30 seconds, stays. One whose system has had no room for what it's sent for 80 seconds counts as dead, even if no write is blocked.
 - A breather covers the whole agent, and not just the seat that came free. Their other chats go on.
 - If a customer leaves, in any way, before their present agent has had a message passed on since that `connected`, no breather starts and the chat is left out of the estimates. A breather that's already running goes on. The agent still gets `ended`, and the call still counts as answered. An agent's own `end` always gives a breather and always counts.
-- An agent's new sign-in replaces their old one, whose customers go back in line. It keeps the rest of their breather, and ends a pause.
+- An agent's new sign-in replaces their old one, whose customers go back in line. It keeps the rest of their breather, and ends a pause. If the old connection has just closed, or has unread lines, the new one first waits up to 2 seconds for those to be carried out.
 - A call is abandoned if it ends while it's waiting. It's waiting, chatting or abandoned under its present topic. It's answered only once, under the topic of its first chat, so a call that's dropped or transferred and then given up counts as both.
 - An estimate goes by the topic's last 20 finished chats that an agent spoke in, ended or transferred, or the desk's if the topic has had none. It allows for the bar, for breathers and for the calls that are ahead in any line, but never for those behind. It's rounded up to 10 seconds. It's `none` if no agent at work suits the call, or if a chat has to end first and there's none to go by.
 - A message or a note can't be empty, or hold control characters (including tabs) or marks that change the direction of text. Spaces around it are dropped, so a transfer with only spaces after its topic has no note.

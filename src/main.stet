@@ -5,6 +5,7 @@ import tasks
 import server/listener
 import ./access { Access }
 import ./capacity { CallsPerAddress, call_limit, full_line }
+import ./handover { Handover }
 import ./menu { Menu }
 import ./policy { Delay, Level, Policy }
 import ./rounds
@@ -51,7 +52,8 @@ fn main() {
     Log.line("the limits on memory and open files leave room for only {max_calls} calls")
   }
 
-  with Shared = state.new(policy, menu.topics, max_calls, options.calls_per_address) {
+  with Shared = state.new(policy, menu.topics, max_calls, options.calls_per_address),
+      Handover = handover.new() {
     has_listened = listener.serve(
       options.listen.host,
       options.listen.port,

@@ -6,6 +6,7 @@ import server/listener { Connection }
 import ./access { Access, verify }
 import ./command { Opening, SupervisorCommand }
 import ./desk { Address, Profile }
+import ./handover
 import ./leftovers { Leftovers }
 import ./link
 import ./menu { Menu }
@@ -80,6 +81,7 @@ fn serve(edit connection: Connection, opening: Opening, menu: Menu, access: Acce
     }
     :agent(token, limit, skills) => {
       profile = Profile { name: verify(connection.socket, token, access.agents), limit, skills }
+      handover.wait_for_last_lines(profile.name, connection.socket)
       in_own_heap(
         () => shared_state.change(Shared, (state, tx) => state.sign_in(edit tx, bell, profile))
       )
