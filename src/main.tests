@@ -1205,3 +1205,48 @@ test "a sign-in isn't held up for long by an earlier one whose write is blocked"
     expect receive("a").starts_with("requeued\n")
   })
 }
+
+// Calls again and again until then. Each call says a lot once it's connected, or else as it waits.
+fn pester(until: MonotonicTime, speaks_while_waiting: Bool) {
+  (early, late) = if speaks_while_waiting { (4, 0) } else { (0, 20) }
+  while Clock.monotonic() < until {
+    socket = net.connect("127.0.0.1", 8090)
+    var connection = listener.wrap_outgoing(socket.id(), 1m)
+    connection.send("call billing en\n{longest_say("say ").repeat(early)}")
+    while not connection.read_line(100).starts_with("connected ") {}
+    connection.send("{longest_say("say ").repeat(late)}quit\n")
+    while connection.read_line(100) != "bye quit".bytes {}
+  }
+}
+
+// Reads 125 KB a second until then, and returns it all.
+fn read_steadily(socket: net.Conn, until: MonotonicTime) -> Text {
+  var bytes = List<u8>()
+  while Clock.monotonic() < until and tasks.sleep(20ms) is :woke {
+    expect Net.read_some(socket, edit bytes, 2500) is :ok(_)
+  }
+
+  bytes.utf8_lossy()
+}
+
+test "strangers can't throw an agent who keeps reading off the desk, or silence her customer" {
+  set_time_limit(120s)
+  (limit, speak_while_waiting) = each((3, false), (20, false), (3, true), (20, true))
+  with_server(no_delays, () => {
+    ann = net.connect("127.0.0.1", 8090)
+    ann.add("agent ann-0123456789abcdef {limit} billing=5 en=5\n")
+    expect open("a", "call billing en") == "ticket 1\nconnected ann\n"
+    end = Clock.monotonic() + 90s
+    (heard, _, _) = tasks.all(
+      () => read_steadily(ann, end + 15s),
+      () => tasks.map_index(limit - 1, _ => pester(end, speak_while_waiting)),
+      () => for _ in 0..18 {
+        expect send("a", "say still here\n") == "ok\n"
+        wait(4.5s)
+      },
+    )
+
+    expect heard.count("\nmessage 1 still here\n") == 18
+    expect heard.ends_with("status ready chats=1/{limit} waiting=0\n")
+  })
+}
