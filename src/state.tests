@@ -416,6 +416,59 @@ test "histories count toward how far behind an agent is, and each comes whole" {
   expect text.count("\nhistory ") == 4 * text.count("\nchat ")
 }
 
+// Returns whether the message got `ok`.
+fn State.say(edit self, caller: Client, text: Str) -> Bool {
+  var tx = Tx.for_test()
+  _ = @collect_output(caller)
+  @handle_line(edit tx, caller, "say {text}", usual_menu)
+  @collect_text(caller).text == "ok\n"
+}
+
+// Her outbox is emptied whenever she has read all that it last had.
+test "whatever customers do, an agent who reads 125 KB a second stays, and misses nothing" {
+  set_time_limit(120s)
+  var rng = random.new(each(0..24)), state = new_state(5000), tx = Tx.for_test()
+  ann = state.sign_in(edit tx, Bell.new(), profile(level: 5, limit: [2, 5, 20, 20][rng.below(4)]))
+  modest = state.dial(:normal)
+  state.hold_round(edit tx)
+
+  (burst, leaving) = (draw(edit rng, [4, 20, 20]), draw(edit rng, [0.0, 0.2, 1.0]))
+  var strangers = List<Client>(), unread = 0, passed_on = 0, received = 0
+  for round in 0..48 {
+    while strangers.size < 25 { strangers.push(state.dial(:normal)) }
+    for stranger in copy strangers {
+      is_chatting = stranger is :customer(ticket) and state.desk.agent_of(ticket) is not none
+      if not is_chatting and rng.chance(0.8) { continue }
+      for _ in 0..if is_chatting { burst } else { 4 } {
+        if not state.say(stranger, "x".repeat(draw(edit rng, [160, 2044, 2044, 2044]))) { break }
+        if is_chatting { passed_on += 1 }
+      }
+
+      if is_chatting and rng.chance(leaving) {
+        state.handle_line(edit tx, stranger, "quit", usual_menu)
+        strangers.retain(other => other != stranger)
+      }
+    }
+
+    if round % 4 == 0 {
+      expect state.say(modest, "x".repeat(500))
+      passed_on += 1
+    }
+
+    state.hold_round(edit tx)
+    _ = tasks.sleep(250ms)
+    unread -= 125_000 / 4
+    if unread <= 0 or round == 47 {
+      outbox = state.collect_text(ann)
+      expect not outbox.is_last
+      unread = outbox.text.size
+      received += outbox.text.lines().count(line => line.starts_with("message "))
+    }
+  }
+
+  expect received == passed_on
+}
+
 fn State.dial(edit self, priority: Priority) -> Client fails Refusal {
   var tx = Tx.for_test()
   @call(edit tx, Bell.new(), billing, priority, Address(1))
