@@ -20,6 +20,7 @@ None.
 14. My `limit` changes nobody's limit but mine.
 15. If my agent's connection dies, I'm back in line within 200 seconds, with my original arrival time.
 16. Every whole line of mine that reached the server counts, even if I close straight after it.
+17. As an agent who keeps reading at 125 KB a second, I'm never disconnected because of what customers send.
 
 ## Other rules
 - Matches are made, and standings sent, four times a second.
@@ -38,9 +39,9 @@ None.
 - If a customer leaves, in any way, before their present agent has had a message passed on since that `connected`, no breather starts and the chat is left out of the estimates. A breather that's already running goes on. The agent still gets `ended`, and the call still counts as answered. An agent's own `end` always gives a breather and always counts.
 - An agent's new sign-in replaces their old one, whose customers go back in line. It keeps the rest of their breather, and ends a pause. If the old connection has just closed, or has unread lines, the new one first waits up to 2 seconds for those to be carried out.
 - A call is abandoned if it ends while it's waiting. It's waiting, chatting or abandoned under its present topic. It's answered only once, under the topic of its first chat, so a call that's dropped or transferred and then given up counts as both.
-- An estimate goes by the topic's last 20 finished chats that an agent spoke in, ended or transferred, or the desk's if the topic has had none. It allows for the bar, for breathers and for the calls that are ahead in any line, but never for those behind. It's rounded up to 10 seconds. It's `none` if no agent at work suits the call, or if a chat has to end first and there's none to go by.
+- An estimate goes by the topic's last 20 finished chats that an agent spoke in, ended or transferred, or the desk's if the topic has had none. It allows for the bar, for breathers and for the calls that are ahead in any line, but never for those behind. An agent who's behind in reading is taken to catch up in 5 seconds. It's rounded up to 10 seconds. It's `none` if no agent at work suits the call, or if a chat has to end first and there's none to go by.
 - A message or a note can't be empty, or hold control characters (including tabs) or marks that change the direction of text. Spaces around it are dropped, so a transfer with only spaces after its topic has no note.
-- A customer can send 20 messages in a burst, and then two a second. Further ones are refused. It's one allowance for the whole call, waiting or chatting.
+- A customer can send 20 messages in a burst, and then two a second. Further ones are refused. It's one allowance for the whole call, waiting or chatting. README.md has a further limit for when their agent is behind in reading.
 - The desk holds 5,000 calls, waiting or in chats. If the machine has too few connections for that, it holds fewer, and logs how many. It keeps an eighth of the connections spare, and one for each agent and supervisor, up to half of the rest.
 - The last fiftieth of the desk's places, rounded down, is kept for high priority. A normal call gets `line_full` once only those are left. Calls of both priorities count, waiting or chatting.
 - A normal call from an address that's at `--calls-per-address` gets `too_many_calls`, even if the line is also full. A refused call uses no ticket and appears in no report.

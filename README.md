@@ -73,6 +73,15 @@ A line may have 2,048 bytes, not counting its ending. A longer one gets one `err
 
 The errors are `bad_command`, `unknown_topic`, `unknown_language`, `unknown_skill`, `bad_skills`, `bad_limit`, `bad_token`, `try_later`, `line_full`, `too_many_calls`, `bad_message`, `no_such_chat`, `same_topic`, `too_many_chats`, `too_fast` and `line_too_long`. NOTES.md has the limits and the finer rules.
 
+### An agent who is behind in reading
+
+The lines that the server has for a client wait in an *outbox*. It takes them all out and writes them, and those that come during that write wait for the next. An agent is *behind* while their outbox holds 262,144 bytes or more, and then:
+
+- They aren't free, so they get no new chat. Their `status` is `full`, unless they're resting or paused.
+- A `say` from a customer in a chat with them gets `error too_fast` if that customer's `message` lines in the outbox already come to 8,192 bytes or more. It has no effect, and doesn't count toward the customer's pace.
+
+So nothing that customers send can disconnect an agent who reads 125 KB a second, and a message that got `ok` in a chat is still sent to them. An agent who stops reading is disconnected once a write has been blocked for a minute.
+
 ### Changing a chat limit
 
 `limit N` gives an agent a new chat limit from 1 to 20, until their next `limit` or sign-in. It holds at once, and their `status`, matching and estimates follow in the next round. Their chats, pause and breather go on. A refused one changes nothing, and gets `bad_command` unless it has just one word, `bad_limit` if that isn't a number from 1 to 20, or `too_many_chats` if they have more than N chats now. To come down that far, `pause` until enough chats have ended, and then send `limit N` and `resume`.

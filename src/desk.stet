@@ -51,11 +51,12 @@ pub data Agent {
   last_turn: MonotonicTime,  // When they were last given a chat, or else when they signed in.
   rests_until: MonotonicTime,
   is_paused: Bool = false,
+  is_behind: Bool = false,  // Whether they were far behind in reading when this round began.
   chat_count: Int = 0,
 }
 
 pub fn Agent.is_free(self, now: MonotonicTime) -> Bool {
-  @chat_count < @profile.limit and now >= @rests_until and not @is_paused
+  @chat_count < @profile.limit and now >= @rests_until and not @is_paused and not @is_behind
 }
 
 // A call keeps its place in `calls` during its chat, so it's still there if its agent drops.
@@ -333,6 +334,14 @@ pub fn Desk.set_paused(edit self, id: AgentId, is_paused: Bool) {
   @agents[id].is_paused = is_paused
 }
 
+// These agents, and no others, get no new chats until they've caught up with their reading.
+pub fn Desk.set_behind(edit self, behind: Set<AgentId>) {
+  claim @calls == old @calls
+  claim every id, agent in @agents { agent.is_behind == behind.has(id) }
+
+  for id, edit agent in @agents { agent.is_behind = behind.has(id) }
+}
+
 // Returns false if the agent has more chats than that, since none may be cut off to make it fit.
 pub fn Desk.set_limit(edit self, id: AgentId, limit: ChatLimit) -> Bool {
   require @agents.has(id)
@@ -397,6 +406,7 @@ fn can_take(policy: Policy, agent: Agent, call: Call, now: MonotonicTime) -> Boo
     == (agent.chat_count < agent.profile.limit
       and agent.rests_until <= now
       and not agent.is_paused
+      and not agent.is_behind
       and policy.speaks(agent.profile.skills, call.needs)
       and agent.profile.skills.topics.get(call.needs.topic) is some(level)
       and now - call.arrived >= policy.step * (5 - level))

@@ -4,6 +4,9 @@ import ./policy { Level, Policy }
 
 const sample_size = 20
 
+// How long an agent who is behind in reading is taken to need.
+const catch_up_time = 5s
+
 // The lengths of the latest chats, oldest first.
 type Sample { lengths: List<Duration> = [] }
 
@@ -52,7 +55,10 @@ pub fn Forecast.new(
 ) -> Forecast {
   var free_in = agents.map(agent => {
     empty_seats = if agent.is_paused { 0 } else { agent.profile.limit - agent.chat_count }
-    List.filled(empty_seats, max(agent.rests_until - now, 0s))
+    List.filled(
+      empty_seats,
+      max(agent.rests_until - now, if agent.is_behind { catch_up_time } else { 0s }),
+    )
   })
 
   // Nobody knows when one chat will end, so busy seats are taken to come free at an even pace.

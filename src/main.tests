@@ -388,7 +388,8 @@ test "those who stop partway through a long line are still told everything" {
   })
 }
 
-// Has ann's 19 customers send her 1.5 MB that she doesn't read, and returns all that each heard.
+// Has ann's 19 customers send 1.5 MB while she doesn't read. Returns the replies to the second
+// half.
 fn bury_ann() -> List<Text> {
   _ = sign_in("ann", "20 tech=5 en=5")
   for i in 0..19 { _ = open("c{i}", "call tech en") }
@@ -398,21 +399,27 @@ fn bury_ann() -> List<Text> {
   tasks.map_index(19, i => send("c{i}", burst))
 }
 
-test "an agent who is too slow drops at once, and their customers return to their places" {
+test "an agent who is far behind gets no new chat, and little from those who send her a lot" {
   with_server(() => {
-    for i, heard in bury_ann() {
-      expect heard.ends_with("requeued\nwaiting position={i + 1} level=5 estimate=none\n")
+    for heard in bury_ann() { expect heard == "error too_fast\n".repeat(20) }
+    expect open("late", "call tech en") == "ticket 20\nwaiting position=1 level=5 estimate=10\n"
+
+    heard = receive("ann")
+    expect heard.contains("status full chats=19/20 waiting=1\n") and heard.contains("\nchat 20 ")
+    expect receive("late") == "connected ann\n"
+    expect send("c0", longest_say("say ").repeat(20)) == "ok\n".repeat(20)
+  })
+}
+
+test "an agent who is far behind and reads nothing for a minute drops" {
+  with_server(() => {
+    _ = bury_ann()
+    wait(48s)
+    expect receive("c0") == ""
+    wait(1s)
+    for i in 0..19 {
+      expect receive("c{i}").starts_with("requeued\nwaiting position={i + 1} ")
     }
-
-    // Her connection is still open, and she had a seat to spare.
-    expect send("c0", "say Hello?\n") == "ok\n"
-    expect open("late", "call tech en") == "ticket 20\nwaiting position=20 level=5 estimate=none\n"
-    expect sign_in("bob", "1 tech=5 en=5")
-      .contains("chat 1 topic=tech language=en priority=normal waited=21\n")
-
-    // When it does close, that doesn't disturb the new chat.
-    expect receive("ann").ends_with("x\nbye too_slow\n<closed>")
-    expect receive("c0") == "connected bob\n"
   })
 }
 

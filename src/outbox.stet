@@ -7,6 +7,12 @@ import ./notice { Notice }
 
 const max_outbox_size = 1 << 20
 
+// An agent whose outbox has this much is behind. She gets no new chat, and no more from a customer
+// who has their share in it. So customers can't fill it: the most that can follow is one round's 20
+// histories, of about 13 KB each, and 20 shares with one more message each, which is under 500 KB.
+const behind_size = 256 << 10
+const customer_share = 8192
+
 pub type Client = customer(Ticket) | agent(AgentId)
 
 // Each connection has a bell of its own, which is rung when a line is added to its outbox.
@@ -14,7 +20,12 @@ pub type Bell = tasks.Notify
 
 // The pieces are sent first, and then the text. If `is_last` is set, that ends with a `bye`, and
 // the connection closes once it's sent.
-pub data Outbox { pieces: List<Frozen<Text>> = [], text: Text = "", is_last: Bool = false }
+pub data Outbox {
+  pieces: List<Frozen<Text>> = [],
+  text: Text = "",
+  is_last: Bool = false,
+  bytes_from: Map<Ticket, Int> = Map(),  // The size of each customer's `message` lines in it.
+}
 
 pub spec fn Outbox.bytes(self) -> [u8] {
   @pieces.flat_map(piece => piece.value.bytes) + @text.bytes
@@ -29,7 +40,9 @@ fn Outbox.size(self) -> Int {
 // A history is shared and not copied, or a round that starts thousands of chats could need more
 // memory than there is, and then so would every round after it.
 fn Outbox.add(edit self, notice: Notice) {
-  @text.add(notice.line())
+  line = notice.line()
+  @text.add(line)
+  if notice is :from_customer(ticket, _) { @bytes_from.get_or_insert(ticket, 0) += line.size }
   if notice is :chat(_, _, history) {
     @pieces.push(Frozen.of(replace(edit @text, "")))
     @pieces.push(history.lines)
@@ -74,6 +87,16 @@ pub spec fn Outboxes.of(self, client: Client) -> Outbox? { @by_client.get(client
 pub fn Outboxes.has_text(self, client: Client) -> Bool { @by_client.at(client).size() > 0 }
 
 pub fn Outboxes.is_closing(self, client: Client) -> Bool { @by_client.at(client).is_last }
+
+pub fn Outboxes.is_behind(self, id: AgentId) -> Bool {
+  claim @of(:agent(id)) is some(outbox) and result == (outbox.bytes().size >= 262_144)
+
+  @by_client.at(:agent(id)).size() >= behind_size
+}
+
+pub fn Outboxes.has_room_for(self, id: AgentId, sender: Ticket) -> Bool {
+  not @is_behind(id) or (@by_client.at(:agent(id)).bytes_from.get(sender) else 0) < customer_share
+}
 
 pub fn Outboxes.tell(edit self, edit tx: Tx, client: Client, notice: Notice) {
   claim every other: Client { other == client or @of(other) == (old self).of(other) }

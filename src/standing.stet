@@ -45,7 +45,7 @@ fn availability(agent: Agent, now: MonotonicTime) -> Availability {
 
   if agent.is_paused { return :paused }
   if now < agent.rests_until { return :resting }
-  if agent.chat_count < agent.profile.limit { :ready } else { :full }
+  if agent.chat_count < agent.profile.limit and not agent.is_behind { :ready } else { :full }
 }
 
 fn loads_of(desk: Desk, lines: Map<Needs, Line>, now: MonotonicTime) -> Map<AgentId, Load> {

@@ -14,7 +14,7 @@ import ./policy { Needs, Policy }
 import ./report { Tally, TopicReport }
 import ./standing { Standings }
 
-// Without this, anyone could call and flood an agent until the agent's outbox overflowed.
+// This is for each call. It's the agent's outbox that limits what all of her callers send together.
 const customer_pace = BucketLimit { n: 2, per: 1s, burst: 20 }
 
 pub shared port Shared = SharedState<State>
@@ -283,11 +283,13 @@ fn State.obey_customer(edit self, edit tx: Tx, ticket: Ticket, command: Customer
 
   match command {
     :say(message) => {
+      agent = @desk.agent_of(ticket)
+      if agent is some(id) and not @outboxes.has_room_for(id, ticket) { fail Refusal.too_fast }
       pace = @paces.at_to_edit(ticket).try_take(customer_pace, Clock.monotonic())
       if pace is not :allowed { fail Refusal.too_fast }
       @histories.at_to_edit(ticket).add(:customer(message))
-      if @desk.agent_of(ticket) is some(agent) {
-        @outboxes.tell(edit tx, :agent(agent), :from_customer(ticket, message))
+      if agent is some(id) {
+        @outboxes.tell(edit tx, :agent(id), :from_customer(ticket, message))
       }
     }
     :quit => @dismiss(edit tx, :customer(ticket), :quit)
@@ -678,6 +680,8 @@ fn State.start_chats(edit self, edit tx: Tx, now: MonotonicTime) {
     }
   }
 
+  behind = Set.of(@desk.agents.keys().filter(id => @outboxes.is_behind(id)))
+  @desk.edit_value(desk => desk.set_behind(behind))
   connected = @desk.edit_value(desk => desk.connect_waiting(now))
   for at, call in connected {
     invariant every done in connected[..at] { was_introduced(self, done) }

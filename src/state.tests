@@ -412,8 +412,35 @@ test "histories count toward how far behind an agent is, and each comes whole" {
   }
 
   text = state.collect_text(ann).text
-  expect text.ends_with("bye too_slow\n") and 1 << 20 <= text.size < (1 << 20) + 9000
+  expect text.ends_with("status full chats=0/1 waiting=1\n")
+  expect 256 << 10 <= text.size < (256 << 10) + 9000
   expect text.count("\nhistory ") == 4 * text.count("\nchat ")
+}
+
+test "an agent who is too slow drops at once, and their customers return to their places" {
+  var state = new_state(5000), tx = Tx.for_test()
+  bell = Bell.new()
+  ann = state.sign_in(edit tx, bell, profile(level: 5, limit: 3))
+  callers = List.filled_by(2, _ => state.dial(:normal))
+  state.hold_round(edit tx)
+  while not state.outboxes.is_closing(ann) { state.handle_line(edit tx, ann, "", usual_menu) }
+
+  // Her connection is still open, and she had a seat to spare.
+  late = state.dial(:normal)
+  state.hold_round(edit tx)
+  for at, caller in callers {
+    expect state.collect_text(caller).text
+      .ends_with("requeued\nwaiting position={at + 1} level=5 estimate=none\n")
+  }
+
+  expect state.collect_text(late).text == "ticket 3\nwaiting position=3 level=5 estimate=none\n"
+
+  // When it does close, that doesn't disturb the new chat.
+  _ = state.sign_in(edit tx, Bell.new(), profile(level: 5, name: "bob"))
+  state.hold_round(edit tx)
+  expect state.collect_text(ann).text.ends_with("error bad_command\nbye too_slow\n")
+  state.disconnect(edit tx, bell)
+  expect state.collect_text(callers[0]).text == "connected bob\n"
 }
 
 // Returns whether the message got `ok`.
