@@ -22,6 +22,7 @@ pub data Model {
   last_chat_ended: Map<Text, Duration> = Map(),  // This goes by the agent's name.
   spoken_in: Set<(Int, Int)> = Set(),  // Each is a ticket, and a sign-in that said something to it.
   chat_lengths: List<(Text, Duration)> = [],  // The chats that estimates go by, with their topics.
+  behind: Set<Int> = Set(),  // The sign-ins that are far behind in reading.
   last_ticket: Int = 0,
   last_id: Int = 0,
 }
@@ -122,7 +123,7 @@ fn Model.best_agents(self, call: ModelCall, chat_counts: Map<Int, Int>) -> List<
   for agent in @agents {
     chats = chat_counts[agent.id]
     if agent.is_paused or @is_resting(agent) or chats == agent.profile.limit { continue }
-    if not @suits(agent, call.needs) { continue }
+    if @behind.has(agent.id) or not @suits(agent, call.needs) { continue }
     level = agent.profile.skills.topics[call.needs.topic]
     fluency = agent.profile.skills.languages[call.needs.language]
     if level >= @bar(call) {

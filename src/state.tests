@@ -29,6 +29,7 @@ data Peer {
   due: Text = "",
   standing: Text = "",
   is_closing: Bool = false,
+  is_stalled: Bool = false,
 }
 
 // The end of a `history` line, and how many of its bytes count toward the limit.
@@ -135,17 +136,39 @@ fn Day.history(self, ticket: Int) -> List<Text> {
   skipped + all.last_items(kept).map(said => said.words)
 }
 
+fn Day.is_behind(self, id: Int) -> Bool { @peer(agent(id)).due.size >= 262_144 }
+
+fn Day.unread_from(self, ticket: Int, id: Int) -> Int {
+  @peer(agent(id)).due
+    .lines()
+    .filter(line => line.starts_with("message {ticket} "))
+    .sum(line => line.size + 1)
+}
+
+// An agent stops reading, with one long line that puts them close to being behind, or starts again.
+fn Day.toggle_stall(edit self, edit tx: Tx, client: Client, unread: Size) {
+  edit peer = @peer(client)
+  peer.is_stalled = not peer.is_stalled
+  if not peer.is_stalled { return }
+  filler = "x".repeat(unread - "welcome \n".size)
+  @state.outboxes.tell(edit tx, client, :welcome(filler))
+  @owe(client, "welcome {filler}")
+}
+
 // Each of these two returns the reply to a line.
 fn Day.customer_sends(edit self, ticket: Int, line: Str) -> Text {
   match line.cut(' ') {
     ("say", some(text)) => {
+      hearer = @model.calls.first_where(call => call.ticket == ticket)?.agent
+      if hearer is some(id) and @is_behind(id) and @unread_from(ticket, id) >= 8192 {
+        return "error too_fast"
+      }
+
       paid_until = max(@paid_until.get(ticket) else 0s, @model.now) + 500ms
       if paid_until > @model.now + 10s { return "error too_fast" }
       @paid_until[ticket] = paid_until
       @remember(ticket, "customer", text)
-      if @model.calls.first_where(call => call.ticket == ticket)?.agent is some(id) {
-        @owe(agent(id), "message {ticket} {text}")
-      }
+      if hearer is some(id) { @owe(agent(id), "message {ticket} {text}") }
     }
     ("quit", none) => @dismiss(customer(ticket), "quit")
     else => return "error bad_command"
@@ -267,13 +290,15 @@ table status_word(is_paused: Bool, is_resting: Bool, is_full: Bool) -> Str {
 
 fn Day.status(self, helper: ModelAgent) -> Text {
   (chats, limit) = (@model.chat_count(helper.id), helper.profile.limit)
-  word = status_word(helper.is_paused, @model.is_resting(helper), chats == limit)
+  is_full = chats == limit or @model.behind.has(helper.id)
+  word = status_word(helper.is_paused, @model.is_resting(helper), is_full)
   waiting = @model.line().count(call => @model.suits(helper, call.needs))
   "status {word} chats={chats}/{limit} waiting={waiting}"
 }
 
 fn Day.hold_round(edit self, edit tx: Tx) {
   @state.hold_round(edit tx)
+  @model.behind = Set.of(@model.agents.map(helper => helper.id).filter(id => @is_behind(id)))
   chosen = @state.desk.calls.filter_map(call => (Int(call.ticket), Int(try call.chat?.agent)))
   for call in @model.hold_round(Map.of_pairs(chosen)) { @introduce(call) }
 
@@ -303,7 +328,7 @@ fn Day.report_line(self, topic: Str) -> Text {
 // A connection that's closing is left unread until it ends, so that it can still send lines.
 fn Day.compare(edit self) {
   for edit peer in @peers {
-    if peer.is_closing { continue }
+    if peer.is_closing or peer.is_stalled { continue }
     expect @state.has_output(peer.client) == (peer.due != "")
     expect @state.collect_text(peer.client) == Outbox { text: replace(edit peer.due, "") }
   }
@@ -343,7 +368,7 @@ fn Day.draw_line(self, edit rng: Rng) -> Text {
 
 fn Day.take_step(edit self, edit rng: Rng) {
   var tx = Tx.for_test()
-  match rng.below(20) {
+  match rng.below(21) {
     0..=2 => {
       needs = Needs { topic: draw(edit rng, topics), language: draw(edit rng, languages) }
       @call(edit tx, needs, is_urgent: rng.chance(0.3), address: Address(u64(rng.below(3))))
@@ -367,6 +392,10 @@ fn Day.take_step(edit self, edit rng: Rng) {
       pause = draw(edit rng, [250ms, 1s, 5s, 10s, 30s])
       _ = tasks.sleep(pause)
       @model.now += pause
+    }
+    16 => {
+      peer = rng.choice(@peers.filter(other => other.client is :agent(_))) else return
+      @toggle_stall(edit tx, peer.client, draw(edit rng, [250_000, 262_143, 262_144]))
     }
     else => @hold_round(edit tx)
   }
@@ -449,6 +478,27 @@ fn State.say(edit self, caller: Client, text: Str) -> Bool {
   _ = @collect_output(caller)
   @handle_line(edit tx, caller, "say {text}", usual_menu)
   @collect_text(caller).text == "ok\n"
+}
+
+test "a customer is refused just once their agent is behind and has 8,192 bytes of theirs" {
+  (unread, sent) = (each(262_143, 262_144), each(8191, 8192))
+  var state = new_state(5000), tx = Tx.for_test()
+  ann = state.sign_in(edit tx, Bell.new(), profile(level: 5, limit: 2))
+  (caller, other) = (state.dial(:normal), state.dial(:normal))
+  state.hold_round(edit tx)
+  _ = state.collect_output(ann)
+  for size in [2000, 2000, 2000, 2000, sent - 8000] {
+    expect state.say(caller, "x".repeat(size - "message 1 \n".size))
+  }
+
+  state.outboxes.tell(edit tx, ann, :welcome("x".repeat(unread - sent - "welcome \n".size)))
+  expect state.say(caller, "hi") == (unread < 262_144 or sent < 8192)
+  for _ in 0..20 { expect not state.say(caller, "hi") }
+  expect state.say(other, "hi")
+
+  // The refusals used none of their pace.
+  _ = state.collect_output(ann)
+  for _ in 0..14 { expect state.say(caller, "hi") }
 }
 
 // Her outbox is emptied whenever she has read all that it last had.
