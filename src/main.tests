@@ -1257,3 +1257,58 @@ test "strangers can't throw an agent who keeps reading off the desk, or silence 
     expect heard.ends_with("status ready chats=1/{limit} waiting=0\n")
   })
 }
+
+// Has Bob, who has only tech, take 20 calls, and returns their tickets.
+fn give_bob_twenty_chats() -> List<Text> {
+  tasks.map_index(20, i => {
+    heard = open("tech{i}", "call tech en")
+    expect heard.ends_with("connected bob\n")
+    "{heard.lines()[0].trim_prefix("ticket ")}"
+  })
+}
+
+test "a billing customer's estimate doesn't change with the chats of an agent who has only tech" {
+  is_bob_first = each(false, true)
+  with_server(no_delays, () => {
+    _ = sign_in("ann", "1 billing=5 en=5")
+    _ = sign_in("bob", "20 tech=5 en=5")
+    _ = open("a", "call billing en")
+    _ = open("b", "call tech en")
+    wait(4.5s)
+    _ = send("bob", "end 2\n")
+    wait(109s)
+    _ = send("ann", "end 1\n")
+    expect open("c", "call billing en") == "ticket 3\nconnected ann\n"
+
+    var tickets = if is_bob_first { give_bob_twenty_chats() } else { [] }
+    expect open("d", "call billing en").lines()[1..] == ["waiting position=1 level=1 estimate=120"]
+    if not is_bob_first { tickets = give_bob_twenty_chats() }
+    expect receive("d") == ""
+    _ = send("bob", tickets.map(ticket => "end {ticket}\n").join(""))
+    expect receive("d") == ""
+  })
+}
+
+test "agents who suit the same calls share a pace, whatever an agent for another topic does" {
+  names = ["ann", "bob", "cat", "dan", "eve"]
+  five_agents = "AGENT_TOKENS={names.map(name => "{name}:{name}-0123456789abcdef").join(",")}"
+  scenarios.run(main, settings: usual_options + no_delays + tokens[1..] + [five_agents], () => {
+    _ = sign_in("ann", "1 billing=5 en=5")
+    _ = open("first", "call billing en")
+    wait(114.5s)
+    _ = send("ann", "end 1\n")
+    for name in names[2..] { _ = sign_in(name, "1 billing=5 en=5") }
+    for i in 0..4 {
+      expect open("chatting{i}", "call billing en").contains("connected ")
+    }
+
+    for i in 1..=4 {
+      expect open("c{i}", "call billing en")
+        == "ticket {5 + i}\nwaiting position={i} level=1 estimate={30 * i}\n"
+    }
+
+    _ = sign_in("bob", "20 tech=5 en=5")
+    _ = give_bob_twenty_chats()
+    for i in 1..=4 { expect receive("c{i}") == "" }
+  })
+}
