@@ -210,3 +210,50 @@ test "if each chat takes its topic's usual time, everyone waits as long as they 
     .filter_map((ticket, place) => (ticket, try place.estimate))
   expect Map.of_pairs(told) == real_waits(desk, lengths)
 }
+
+// Agents with one or two topics and one or two languages, and more calls than they can take.
+fn draw_busy_desk(edit rng: random.Rng) -> Desk {
+  var desk = Desk.new(Policy { step: 0s, language_level: 3, breather: 15s * rng.below(2) })
+  for number in 0..rng.between(2, 6) {
+    var agent = profile(level: 5, limit: rng.between(1, 5), name: "agent{number}")
+    level: Level = rng.between(1, 5)
+    choices: List<Topics> = [:billing(level), :tech(level), :both(level, level)]
+    agent.skills.topics = Map.of_pairs(levels_in(choices[rng.below(3)]))
+    agent.skills.languages = Map.of_pairs([("en", rng.between(2, 5)), ("es", rng.between(1, 3))])
+    _ = desk.sign_in(agent, at(0s))
+  }
+
+  for second in 0..40 {
+    topic = if rng.chance(0.5) { "billing" } else { "tech" }
+    needs = Needs { topic, language: if rng.chance(0.7) { "en" } else { "es" } }
+    _ = desk.arrive(needs, if rng.chance(0.1) { :high } else { :normal }, at(1s * second))
+    _ = desk.connect_waiting(at(1s * second))
+  }
+
+  desk
+}
+
+test "an agent's chats change no estimate before that of the first call that they suit" (
+  seed: u64,
+) {
+  var rng = random.new(seed), recent = RecentChats.new()
+  for topic in ["billing", "tech"] { recent.add(topic, 1m * rng.between(1, 60)) }
+  desk = draw_busy_desk(edit rng)
+  line = desk.calls.filter(call => call.is_waiting()).sorted_by(call => call.priority is :normal)
+  before = Standings.new(desk, recent, at(1m)).places
+  for id, agent in desk.agents {
+    var changed = copy desk
+    for call in desk.calls {
+      if call.is_with(id) and rng.chance(0.7) {
+        if rng.chance(0.5) { changed.attend(call.ticket) }
+        _ = changed.end_call(call.ticket, at(1m))
+      }
+    }
+
+    after = Standings.new(changed, recent, at(1m)).places
+    for call in line {
+      if desk.policy.accepts(agent.profile.skills, call.needs, 1h) { break }
+      expect after[call.ticket].estimate == before[call.ticket].estimate
+    }
+  }
+}
