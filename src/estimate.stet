@@ -44,6 +44,8 @@ pub data BusySeat { agent: Size, chat_length: Duration }
 pub type Forecast {
   policy: Policy,
   free_in: List<List<Duration>>,  // For each agent, when their seats come free, soonest first.
+  busy: List<BusySeat>,           // The chats of the agents who are at work, oldest first.
+  is_paced: List<Bool>,           // For each agent, whether `free_in` has their busy seats yet.
 }
 
 // `busy` has the oldest chat first.
@@ -53,7 +55,7 @@ pub fn Forecast.new(
   busy: [BusySeat],
   now: MonotonicTime,
 ) -> Forecast {
-  var free_in = agents.map(agent => {
+  free_in = agents.map(agent => {
     empty_seats = if agent.is_paused { 0 } else { agent.profile.limit - agent.chat_count }
     List.filled(
       empty_seats,
@@ -61,16 +63,29 @@ pub fn Forecast.new(
     )
   })
 
-  // Nobody knows when one chat will end, so busy seats are taken to come free at an even pace.
   at_work = busy.filter(seat => not agents[seat.agent].is_paused)
-  for older, seat in at_work {
-    wait = (seat.chat_length + policy.breather) * (older + 1) / at_work.size
-    free_in[seat.agent].push(max(wait, policy.breather))
+  Forecast { policy, free_in, busy: at_work, is_paced: List.filled(agents.size, false) }
+}
+
+// Call this before booking a line's first call. Nobody knows when one chat will end, so the team's
+// busy seats are taken to come free at an even pace. An agent keeps the times that their first line
+// gave them, so no estimate depends on an agent who suits only the calls behind it, or none.
+pub fn Forecast.open_line(edit self, team: [Helper]) {
+  if team.all(helper => @is_paced[helper.agent]) { return }
+  var is_in_team = List.filled(@free_in.size, false)
+  for helper in team { is_in_team[helper.agent] = true }
+
+  seats = @busy.filter(seat => is_in_team[seat.agent])
+  for older, seat in seats {
+    if @is_paced[seat.agent] { continue }
+    wait = (seat.chat_length + @policy.breather) * (older + 1) / seats.size
+    @free_in[seat.agent].push(max(wait, @policy.breather))
   }
 
-  for edit seats in free_in { seats.sort() }
-
-  Forecast { policy, free_in }
+  for helper in team {
+    @free_in[helper.agent].sort()
+    @is_paced[helper.agent] = true
+  }
 }
 
 // Gives a call the first seat that it would accept, and returns the rest of its wait. That's none

@@ -23,7 +23,8 @@ fn outlook(team: [(Agent, Level)], chat_length: Duration?) -> Outlook {
     })
   }
 
-  forecast = Forecast.new(new_desk().policy, team.map(member => member.0), busy, at(0s))
+  var forecast = Forecast.new(new_desk().policy, team.map(member => member.0), busy, at(0s))
+  forecast.open_line(helpers)
   Outlook { forecast, helpers, chat_length }
 }
 

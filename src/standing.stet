@@ -81,6 +81,7 @@ pub fn Standings.new(desk: Desk, recent: RecentChats, now: MonotonicTime) -> Sta
         team: team_for(desk.policy, agents, call.needs),
       })
 
+      if line.size == 0 { forecast.open_line(line.team) }
       line.size += 1
       waited = now - call.arrived
       wait = forecast.book(line.team, waited, recent.typical_length(call.needs.topic))
