@@ -1312,3 +1312,26 @@ test "agents who suit the same calls share a pace, whatever an agent for another
     for i in 1..=4 { expect receive("c{i}") == "" }
   })
 }
+
+test "a tab and the marks in pasted text reach the agent and the history unchanged" {
+  (order, hebrew) = ("Order\t1234", "שלום\u{200f} 123")
+  note = "see\tthe \u{200e}order\u{61c} above"
+  with_server(no_delays, () => {
+    _ = sign_in("ann", "1 billing=5 en=5")
+    _ = open("a", "call billing en")
+    _ = receive("ann")
+    expect send("a", "say {order}\nsay {hebrew}\n") == "ok\nok\n"
+    for unsafe in ["\u{202e}", "\u{2066}", "\u{2028}", "\x1b", "\r"] {
+      expect send("a", "say one{unsafe}two\n") == "error bad_message\n"
+    }
+
+    expect receive("ann") == "message 1 {order}\nmessage 1 {hebrew}\n"
+    expect chat_lines(send("ann", "transfer 1 tech {note}\n")) == ["ended 1", "ok"]
+    expect chat_lines(sign_in("bob", "1 tech=5 en=5")) == [
+      "chat 1",
+      "history 1 customer {order}",
+      "history 1 customer {hebrew}",
+      "history 1 transfer ann billing {note}",
+    ]
+  })
+}
