@@ -44,6 +44,39 @@ test "a message can't be empty, or hold what could forge a line" {
   expect from_agent("say 1 {text}") fails :bad_message
 }
 
+table is_refused(code_point: Int) -> Bool {
+  0x09                  => false  // A tab.
+  0x00..=0x1f           => true   // The other control characters.
+  0x7f..=0x9f           => true
+  0x2028..=0x2029       => true  // The line and paragraph separators.
+  0x202a..=0x202e       => true  // These change the direction of all the text that follows.
+  0x2066..=0x2069       => true
+  0x10_fe80..=0x10_feff => true  // These stand for bytes that aren't UTF-8.
+  else                  => false
+}
+
+test "every character inside a message or a note is kept as it is, unless it could do harm" {
+  set_time_limit(120s)
+  for code_point in 0..=0x10_ffff {
+    text = "a{Char.of(u32(code_point)) else continue}b"
+    if is_refused(code_point) {
+      expect CustomerCommand.parse("say {text}") fails :bad_message
+      expect from_agent("say 1 {text}") fails :bad_message
+      expect from_agent("transfer 1 tech {text}") fails :bad_message
+    } else {
+      expect CustomerCommand.parse("say {text}") == :say(text)
+      expect from_agent("say 1 {text}") == :say(Ticket(1), text)
+      expect from_agent("transfer 1 tech {text}") == :transfer(Ticket(1), "tech", text)
+    }
+  }
+}
+
+test "tabs around a message are dropped, and one can't be all of it or end a command's word" {
+  expect CustomerCommand.parse("say \thi\t") == :say("hi")
+  expect CustomerCommand.parse("say \t") fails :bad_message
+  expect CustomerCommand.parse("say\thi") fails :bad_command
+}
+
 test "an agent has to name one ticket" {
   line = each("end", "end 1 2", "end 99999999999999999999", "say hello")
   expect from_agent(line) fails :bad_command
