@@ -41,7 +41,7 @@ None.
 - A call is abandoned if it ends while it's waiting. It's waiting, chatting or abandoned under its present topic. It's answered only once, under the topic of its first chat, so a call that's dropped or transferred and then given up counts as both.
 - An estimate goes by the topic's last 20 finished chats that an agent spoke in, ended or transferred, or the desk's if the topic has had none. It allows for the bar, for breathers and for the calls that are ahead in any line, but never for those behind. An agent who's behind in reading is taken to catch up in 5 seconds. It's rounded up to 10 seconds. It's `none` if no agent at work suits the call, or if a chat has to end first and there's none to go by.
 - An estimate doesn't change with the chats of an agent who suits neither that call nor any call ahead of it, except through the recent chat lengths. An agent's present chats are taken to end at an even pace, oldest first, with those of everyone else who suits the first waiting call that they do.
-- A message or a note can't be empty, or hold control characters (including tabs) or marks that change the direction of text. Spaces around it are dropped, so a transfer with only spaces after its topic has no note.
+- A message or a note can't be empty, or hold control characters, line separators or marks that change the direction of text. A tab inside it is allowed, as are U+200E, U+200F and U+061C, and they're passed on unchanged. Spaces and tabs around it are dropped, so a transfer with only spaces after its topic has no note.
 - A customer can send 20 messages in a burst, and then two a second. Further ones are refused. It's one allowance for the whole call, waiting or chatting. README.md has a further limit for when their agent is behind in reading.
 - The desk holds 5,000 calls, waiting or in chats. If the machine has too few connections for that, it holds fewer, and logs how many. It keeps an eighth of the connections spare, and one for each agent and supervisor, up to half of the rest.
 - The last fiftieth of the desk's places, rounded down, is kept for high priority. A normal call gets `line_full` once only those are left. Calls of both priorities count, waiting or chatting.

@@ -10,7 +10,13 @@ import ./standing { Load, Place }
 pub type Message = Text where is_message(it)
 
 pub fn is_message(text: Str) -> Bool {
-  not text.is_empty() and not text.chars.any(char => char.is_unsafe_to_print())
+  not text.is_empty() and text.chars.all(char => is_allowed(char))
+}
+
+// Pasted text often has tabs. Hebrew and Arabic often have these three marks, each of which only
+// acts as an invisible letter of one direction.
+fn is_allowed(char: Char) -> Bool {
+  not char.is_unsafe_to_print() or char is '\t' | '\u{200e}' | '\u{200f}' | '\u{61c}'
 }
 
 // Why a line from a client had no effect.
