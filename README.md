@@ -110,7 +110,7 @@ The proofs take as given what a line was parsed as, and whose connection it came
 - An agent's name has one sign-in at a time, and never more chats than their present limit.
 - When an agent is taken off the desk, their customers wait again with the same place and arrival time.
 - A transferred call waits under its new topic with the same place, arrival time, language and priority, so the rules above hold for it there. No other call changes.
-- A chat starts only with an agent who isn't paused, and whose level is enough for that customer's wait. After a round of matching, nobody is waiting while such an agent is free.
+- A chat starts only with an agent who isn't paused or behind in reading, and whose level is enough for that customer's wait. After a round of matching, nobody is waiting while such an agent is free.
 - When a chat ends, its agent gets a whole breather if they spoke in it, ended it or transferred it. Nothing cuts that short, and they get no new chat during it, even if they sign in again. A chat that's cut off because its agent drops, quits or signs in again earns none.
 - If a customer leaves while waiting, or before their present agent has spoken, nobody's breather starts or changes, and the chat lengths that estimates go by stay as they were.
 - Pausing or resuming an agent does so for just that agent.
@@ -118,6 +118,7 @@ The proofs take as given what a line was parsed as, and whose connection it came
 
 **Proved of who is told what** (src/state.stet and src/outbox.stet):
 - Whenever a chat starts, its customer is told `connected` and its agent `chat`. Starting chats tells nobody else anything.
+- An agent counts as behind in a round just if their outbox holds 256 KB or more, and then they get no new chat.
 - Taking an agent off the desk tells just their customers `requeued`, and ending a call tells just its agent `ended`. No chat stops without one or the other.
 - A client whom the server sends away, or whose disconnection it has handled, is off the desk. Every other customer is still there, with the same arrival time.
 - A wait and a breather both start at the clock's time.
@@ -150,10 +151,11 @@ The proofs take as given what a line was parsed as, and whose connection it came
 - That only `pause` and `resume` change a pause during a sign-in, and that each command gets the right `ok` or `error`.
 - Choosing among the agents who are good enough.
 - Parsing, dropping a line that's too long, the wording of lines, and the pace of a customer's messages.
+- Counting a customer's bytes in the outbox of an agent who is behind, and that those limits are enough to keep an agent who reads 125 KB a second connected.
 - That a waiting customer's `say` is accepted.
 - Positions, statuses, estimates and reports, including how a transfer counts in them, and that no message, note or token reaches the log or a supervisor.
 
-A plain model (src/model.tests) is compared with the desk under drawn policies. In random days of 200 steps, it also gives every line that customers and agents should get, the calls that are refused, the chat lengths that estimates go by, and the supervisor's figures. For an estimate it checks only the rounding and, in most cases, whether there should be one. src/standing.tests compares estimates with the waits that really follow, but only on drawn desks where no chat has started yet, nobody holds out, each chat takes its usual time, and an agent with a breather takes one chat at a time. Other tests run the server on a simulated network, and take the built server through a full line of 5,000 calls with full histories, through clients who close straight after their last lines, and through a crowd, a flood and lines of 256 MB on a small machine.
+A plain model (src/model.tests) is compared with the desk under drawn policies. In random days of 200 steps, it also gives every line that customers and agents should get, the calls that are refused, the chat lengths that estimates go by, and the supervisor's figures. For an estimate it checks only the rounding and, in most cases, whether there should be one. src/standing.tests compares estimates with the waits that really follow, but only on drawn desks where no chat has started yet, nobody holds out, each chat takes its usual time, and an agent with a breather takes one chat at a time. On drawn busy desks, it checks that an agent's chats don't change the estimates of calls that they can't affect. Other tests run the server on a simulated network, and take the built server through a full line of 5,000 calls with full histories, through clients who close straight after their last lines, and through a crowd, a flood and lines of 256 MB on a small machine.
 
 Noticing a connection that dies silently is left to the system's TCP timeouts, and is tested only on Linux, by slow/dead_connections.py. That takes seven minutes, so run it by hand. Until the server notices, that agent keeps their chats and gets new ones.
 

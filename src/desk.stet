@@ -453,6 +453,7 @@ spec fn only_connected(was: Desk, desk: Desk, now: MonotonicTime) -> Bool {
         and identical(agent.profile, earlier.profile)
         and agent.rests_until == earlier.rests_until
         and agent.is_paused == earlier.is_paused
+        and agent.is_behind == earlier.is_behind
         and (earlier.is_free(now) or not agent.is_free(now))
     }
 }

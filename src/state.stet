@@ -273,6 +273,13 @@ fn State.obey_customer(edit self, edit tx: Tx, ticket: Ticket, command: Customer
     }
   }
 
+  // Nothing is passed on to an agent who is behind, from a customer who has had their share.
+  claim before Outboxes.tell(_, _, hearer, notice) {
+    if hearer is :agent(id) and notice is :from_customer(sender, _) {
+      (old @outboxes).has_room_for(id, sender)
+    }
+  }
+
   // Waiting or not, a message that's accepted goes into their own call's history. Nothing else
   // does.
   claim if succeeds and command is :say(message) {
@@ -509,6 +516,15 @@ fn State.dismiss(edit self, edit tx: Tx, client: Client, farewell: Farewell) {
   claim not is_at_desk(@desk, client) and keeps_other_calls(client, old @desk, @desk)
   claim stays_in_chats(client, old self, self)
 
+  // If that ends an attended chat, its agent gets a whole breather.
+  claim every call in old @desk.calls {
+    if client == :customer(call.ticket) and call.chat is some(chat) and chat.is_attended {
+      last Clock.monotonic returned now
+        and @desk.agents.get(chat.agent) is some(agent)
+        and agent.rests_until >= now + @desk.policy.breather
+    }
+  }
+
   @leave_desk(edit tx, client)
   @outboxes.tell(edit tx, client, :bye(farewell))
 }
@@ -670,6 +686,14 @@ fn State.start_chats(edit self, edit tx: Tx, now: MonotonicTime) {
     match call.chat {
       some(chat) => (old @desk.calls).has(call) or chat.started == now
       none => @desk.nobody_can_take(call, now)
+    }
+  }
+
+  // Just the agents who are behind in reading count as that, and none of them gets a new chat.
+  claim every id, agent in @desk.agents { agent.is_behind == (old @outboxes).is_behind(id) }
+  claim every call in @desk.calls {
+    if call.chat is some(chat) and not (old @desk.calls).has(call) {
+      not (old @outboxes).is_behind(chat.agent)
     }
   }
 
