@@ -13,6 +13,7 @@ import subprocess
 import sys
 import time
 from concurrent.futures import ThreadPoolExecutor
+from contextlib import suppress
 from itertools import product
 
 SO_ATTACH_FILTER, SO_DETACH_FILTER = 26, 27
@@ -132,6 +133,17 @@ def dies_with_no_room(port):
     assert ann.hears("ended 1\n", customer.unplug() + 200), "Ann wasn't told `ended`"
 
 
+def never_reads(port):
+    """Her last lines are carried out, but she can't put off her drop by always sending more."""
+    ann, customer = start_chat(port)
+    deadline = time.monotonic() + 75
+    ann.socket.settimeout(75)
+    with suppress(OSError):
+        while time.monotonic() < deadline:
+            ann.send("\n" * 65536)
+    assert customer.hears("requeued\n", deadline), "the customer wasn't told `requeued`"
+
+
 def stays(port, side, quiet_for, writes_at):
     cut_off, other, say = start_sides(port, side)
     time.sleep(quiet_for)
@@ -158,6 +170,7 @@ CASES = [
     (long_silence,),
     *product([is_noticed], SIDES, (0, 29), WRITES),
     (dies_with_no_room,),
+    (never_reads,),
     *product([stays], SIDES, (0, 29, 59), (None, 0, 3, 29)),
 ]
 
