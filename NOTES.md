@@ -1,7 +1,7 @@
 # Notes
 
 ## Open questions about the spec
-None.
+Should `--connection-kb` still go below its default? With less, customers who flood, or who stop partway through a line by the thousand, can use up the memory, and then the listener may disconnect anyone, even an agent who keeps reading. That's an exception to rule 17. It stays, since the operator has to choose it and README.md warns of it.
 
 ## Rules that must always hold
 1. I'm never passed over for a later customer with the same topic, language and priority.

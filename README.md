@@ -80,7 +80,7 @@ The lines that the server has for a client wait in an *outbox*. It takes them al
 - They aren't free, so they get no new chat. Their `status` is `full`, unless they're resting or paused.
 - A `say` from a customer in a chat with them gets `error too_fast` if that customer's `message` lines in the outbox already come to 8,192 bytes or more. It has no effect, and doesn't count toward the customer's pace.
 
-So nothing that customers send can disconnect an agent who reads 125 KB a second, and a message that got `ok` in a chat is still sent to them. An agent who stops reading is disconnected once a write has been blocked for a minute.
+So nothing that customers send can disconnect an agent who reads 125 KB a second, unless a lowered `--connection-kb` lets them use up the memory. A message that got `ok` in a chat is still sent to the agent. An agent who stops reading is disconnected once a write has been blocked for a minute.
 
 ### Changing a chat limit
 
