@@ -10,15 +10,20 @@ with scenarios
 
 const hello = "hello topics=billing,tech languages=en,es\n"
 
-const usual_options: List<Str> = [
-  "--listen=127.0.0.1:8090", "--topics=billing,tech", "--languages=en,es",
-]
+// A scene's named connections always go to this port.
+const port_number = 8090
+
+const listen = "--listen=127.0.0.1:{port_number}"
+
+const usual_options: List<Str> = [listen, "--topics=billing,tech", "--languages=en,es"]
 
 const tokens: List<Str> = [
   "AGENT_TOKENS=ann:ann-0123456789abcdef,bob:bob-0123456789abcdef,cat:cat-0123456789abcdef",
   "SUPERVISOR_TOKENS=sue:sue-0123456789abcdef",
   "PRIORITY_CODES=gold:gold-0123456789abcdef",
 ]
+
+const no_delays: List<Str> = ["--step=0s", "--breather=0s"]
 
 fn with_server(options: [Str] = [], scene: fn()) {
   scenarios.run(main, settings: usual_options + tokens + options, scene)
@@ -39,22 +44,57 @@ fn open(connection: Str, line: Str) -> Text {
   reply.strip_prefix(hello) else panic("there was no greeting")
 }
 
+// Signs an agent in, on a connection that has their name.
+fn sign_in(name: Str, limit_and_skills: Str) -> Text {
+  open(name, "agent {name}-0123456789abcdef {limit_and_skills}")
+}
+
+// Opens a connection with its first line. Nothing is read from it unless the test does so, and it
+// closes when it's dropped.
+fn dial(line: Str) -> net.Conn {
+  socket = net.connect("127.0.0.1", port_number)
+  socket.add("{line}\n")
+  socket
+}
+
 // A connection, which stays open as long as this lives, and the line that followed its greeting.
 type Remote { socket: net.Conn, reply: Text }
 
 // The connections that `open` makes all count as 10.0.0.2, so this one dials for itself.
 fn open_from(address: Str, line: Str) -> Remote {
   fake_net.at(address)
-  socket = net.connect("127.0.0.1", 8090)
+  socket = dial(line)
   var connection = listener.wrap_outgoing(socket.id(), 1s)
-  connection.send("{line}\n")
   _ = connection.read_line(100)
   Remote { socket, reply: connection.read_line(100).utf8_lossy() }
 }
 
-// Signs an agent in, on a connection that has their name.
-fn sign_in(name: Str, limit_and_skills: Str) -> Text {
-  open(name, "agent {name}-0123456789abcdef {limit_and_skills}")
+// Has ann chat with customers a and b, and bob with c, and reads all that they've been sent.
+fn start_three_chats() {
+  _ = sign_in("ann", "2 tech=5 en=5")
+  _ = sign_in("bob", "1 billing=5 en=5")
+  _ = open("a", "call tech en")
+  _ = open("b", "call tech en")
+  _ = open("c", "call billing en")
+  for agent in ["ann", "bob"] { _ = receive(agent) }
+}
+
+// A line of just the greatest size, which begins with this prefix.
+fn longest_say(prefix: Str) -> Text { "{prefix.pad_end(2048, 'x')}\n" }
+
+// What an agent heard, without `welcome` and `status`, and with just the ticket of each `chat`.
+fn chat_lines(heard: Str) -> List<Text> {
+  heard.lines()
+    .filter(line => not line.starts_with("welcome ") and not line.starts_with("status "))
+    .map(line => "{line.cut_text(" topic=").0}")
+}
+
+// Each topic's line of a report, without the times.
+fn counts_reported() -> List<Text> {
+  open("sue", "supervisor sue-0123456789abcdef\nreport")
+    .lines()
+    .filter(line => line.starts_with("topic "))
+    .map(line => line.words().filter(word => not word.has('_')).join(" "))
 }
 
 test "a customer gets a ticket, and can hang up" {
@@ -213,16 +253,6 @@ test "both sides of a chat can drop while another agent signs in" {
   })
 }
 
-// Has ann chat with customers a and b, and bob with c, and reads all that they've been sent.
-fn start_three_chats() {
-  _ = sign_in("ann", "2 tech=5 en=5")
-  _ = sign_in("bob", "1 billing=5 en=5")
-  _ = open("a", "call tech en")
-  _ = open("b", "call tech en")
-  _ = open("c", "call billing en")
-  for agent in ["ann", "bob"] { _ = receive(agent) }
-}
-
 test "a message reaches only the other person in the chat" {
   with_server(() => {
     start_three_chats()
@@ -309,8 +339,6 @@ test "a customer can't flood an agent" {
     expect send("a", "say Sorry\n") == "ok\n"
   })
 }
-
-fn longest_say(prefix: Str) -> Text { "{prefix.pad_end(2048, 'x')}\n" }
 
 test "a long paste costs an agent only that line" {
   with_server(() => {
@@ -762,18 +790,9 @@ test "the server doesn't start with a bad option" {
   )
 
   scenarios.run(main, autostart: false, settings: tokens, () => {
-    ending = run_command("--listen=127.0.0.1:8090 --languages=en {options}")
+    ending = run_command("{listen} --languages=en {options}")
     expect ending.exit_code == 2 and ending.stderr.contains(complaint)
   })
-}
-
-const no_delays: List<Str> = ["--step=0s", "--breather=0s"]
-
-// What an agent heard, without `welcome` and `status`, and with just the ticket of each `chat`.
-fn chat_lines(heard: Str) -> List<Text> {
-  heard.lines()
-    .filter(line => not line.starts_with("welcome ") and not line.starts_with("status "))
-    .map(line => "{line.cut_text(" topic=").0}")
 }
 
 test "a history comes straight after its chat line, with what the last agent never read" {
@@ -879,14 +898,6 @@ test "what's said as a chat starts comes once, as history or as a message" {
       "message 1 m{at}"
     })
   })
-}
-
-// Each topic's line of a report, without the times.
-fn counts_reported() -> List<Text> {
-  open("sue", "supervisor sue-0123456789abcdef\nreport")
-    .lines()
-    .filter(line => line.starts_with("topic "))
-    .map(line => line.words().filter(word => not word.has('_')).join(" "))
 }
 
 test "a transferred customer keeps their place, and only their next agent gets the note" {
@@ -1189,8 +1200,7 @@ test "the system is told when to give up on each kind of client" {
 test "what's sent while a write is blocked counts, under the usual limits, before the drop" {
   with_server(() => {
     _ = sign_in("ann", "1 tech=5 en=5")
-    socket = net.connect("127.0.0.1", 8090)
-    socket.add("call tech en\n")
+    socket = dial("call tech en")
     wait(500ms)
     _ = send("ann", longest_say("say 1 ").repeat(100))
     socket.add("say {"x".repeat(2045)}\n" + "say Hey\n".repeat(21) + "say unfinished")
@@ -1201,8 +1211,7 @@ test "what's sent while a write is blocked counts, under the usual limits, befor
 
 test "a sign-in isn't held up for long by an earlier one whose write is blocked" {
   with_server(() => {
-    socket = net.connect("127.0.0.1", 8090)
-    socket.add("agent ann-0123456789abcdef 2 tech=5 en=5\n")
+    socket = dial("agent ann-0123456789abcdef 2 tech=5 en=5")
     for customer in ["a", "b"] { _ = open(customer, "call tech en") }
     for customer in ["a", "b"] { _ = send(customer, longest_say("say ").repeat(20)) }
     socket.add("pause\n")
@@ -1217,9 +1226,9 @@ test "a sign-in isn't held up for long by an earlier one whose write is blocked"
 fn pester(until: MonotonicTime, speaks_while_waiting: Bool) {
   (early, late) = if speaks_while_waiting { (4, 0) } else { (0, 20) }
   while Clock.monotonic() < until {
-    socket = net.connect("127.0.0.1", 8090)
+    socket = dial("call billing en")
     var connection = listener.wrap_outgoing(socket.id(), 1m)
-    connection.send("call billing en\n{longest_say("say ").repeat(early)}")
+    connection.send(longest_say("say ").repeat(early))
     while not connection.read_line(100).starts_with("connected ") {}
     connection.send("{longest_say("say ").repeat(late)}quit\n")
     while connection.read_line(100) != "bye quit".bytes {}
@@ -1240,8 +1249,7 @@ test "strangers can't throw an agent who keeps reading off the desk, or silence 
   set_time_limit(120s)
   (limit, speak_while_waiting) = each((3, false), (20, false), (3, true), (20, true))
   with_server(no_delays, () => {
-    ann = net.connect("127.0.0.1", 8090)
-    ann.add("agent ann-0123456789abcdef {limit} billing=5 en=5\n")
+    ann = dial("agent ann-0123456789abcdef {limit} billing=5 en=5")
     expect open("a", "call billing en") == "ticket 1\nconnected ann\n"
     end = Clock.monotonic() + 90s
     (heard, _, _) = tasks.all(
