@@ -1,4 +1,5 @@
-// These tests run the real main on a simulated network and clock.
+// A scene is a test that runs the real main on a simulated network and clock. This has the helpers
+// that the scenes share, and main's own test. The others are in scenes/, by subject.
 import fake_net
 import net
 import random
@@ -8,7 +9,7 @@ import server/scenarios { checkpoint, close, run_command, send_sigterm, wait, wr
 
 with scenarios
 
-const hello = "hello topics=billing,tech languages=en,es\n"
+pub const hello = "hello topics=billing,tech languages=en,es\n"
 
 // A scene's named connections always go to this port.
 const port_number = 8090
@@ -17,51 +18,51 @@ const listen = "--listen=127.0.0.1:{port_number}"
 
 const usual_options: List<Str> = [listen, "--topics=billing,tech", "--languages=en,es"]
 
-const tokens: List<Str> = [
+pub const usual_tokens: List<Str> = [
   "AGENT_TOKENS=ann:ann-0123456789abcdef,bob:bob-0123456789abcdef,cat:cat-0123456789abcdef",
   "SUPERVISOR_TOKENS=sue:sue-0123456789abcdef",
   "PRIORITY_CODES=gold:gold-0123456789abcdef",
 ]
 
-const no_delays: List<Str> = ["--step=0s", "--breather=0s"]
+pub const no_delays: List<Str> = ["--step=0s", "--breather=0s"]
 
-fn with_server(options: [Str] = [], scene: fn()) {
+pub fn with_server(options: [Str] = [], tokens: [Str] = usual_tokens, scene: fn()) {
   scenarios.run(main, settings: usual_options + tokens + options, scene)
 }
 
 // Sends bytes on the named connection, and returns what arrives in the next half second. That ends
 // with "<closed>" if the server closed the connection.
-fn send(connection: Str, bytes: [u8]) -> Text {
+pub fn send(connection: Str, bytes: [u8]) -> Text {
   reply = write_bytes_until(connection, bytes, 500ms, _ => false)
   reply.bytes().utf8_lossy() + if reply.is_closed() { "<closed>" } else { "" }
 }
 
-fn receive(connection: Str) -> Text { send(connection, "") }
+pub fn receive(connection: Str) -> Text { send(connection, "") }
 
 // Opens a connection with its first line, and returns what follows the greeting.
-fn open(connection: Str, line: Str) -> Text {
+pub fn open(connection: Str, line: Str) -> Text {
   reply = send(connection, "{line}\n")
   reply.strip_prefix(hello) else panic("there was no greeting")
 }
 
 // Signs an agent in, on a connection that has their name.
-fn sign_in(name: Str, limit_and_skills: Str) -> Text {
+pub fn sign_in(name: Str, limit_and_skills: Str) -> Text {
   open(name, "agent {name}-0123456789abcdef {limit_and_skills}")
 }
 
 // Opens a connection with its first line. Nothing is read from it unless the test does so, and it
 // closes when it's dropped.
-fn dial(line: Str) -> net.Conn {
+pub fn dial(line: Str) -> net.Conn {
   socket = net.connect("127.0.0.1", port_number)
   socket.add("{line}\n")
   socket
 }
 
 // A connection, which stays open as long as this lives, and the line that followed its greeting.
-type Remote { socket: net.Conn, reply: Text }
+pub type Remote { socket: net.Conn, pub reply: Text }
 
 // The connections that `open` makes all count as 10.0.0.2, so this one dials for itself.
-fn open_from(address: Str, line: Str) -> Remote {
+pub fn open_from(address: Str, line: Str) -> Remote {
   fake_net.at(address)
   socket = dial(line)
   var connection = listener.wrap_outgoing(socket.id(), 1s)
@@ -70,7 +71,7 @@ fn open_from(address: Str, line: Str) -> Remote {
 }
 
 // Has ann chat with customers a and b, and bob with c, and reads all that they've been sent.
-fn start_three_chats() {
+pub fn start_three_chats() {
   _ = sign_in("ann", "2 tech=5 en=5")
   _ = sign_in("bob", "1 billing=5 en=5")
   _ = open("a", "call tech en")
@@ -80,17 +81,17 @@ fn start_three_chats() {
 }
 
 // A line of just the greatest size, which begins with this prefix.
-fn longest_say(prefix: Str) -> Text { "{prefix.pad_end(2048, 'x')}\n" }
+pub fn longest_say(prefix: Str) -> Text { "{prefix.pad_end(2048, 'x')}\n" }
 
 // What an agent heard, without `welcome` and `status`, and with just the ticket of each `chat`.
-fn chat_lines(heard: Str) -> List<Text> {
+pub fn chat_lines(heard: Str) -> List<Text> {
   heard.lines()
     .filter(line => not line.starts_with("welcome ") and not line.starts_with("status "))
     .map(line => "{line.cut_text(" topic=").0}")
 }
 
 // Each topic's line of a report, without the times.
-fn counts_reported() -> List<Text> {
+pub fn counts_reported() -> List<Text> {
   open("sue", "supervisor sue-0123456789abcdef\nreport")
     .lines()
     .filter(line => line.starts_with("topic "))
@@ -199,7 +200,7 @@ test "only a real code puts a customer first" {
 }
 
 test "a desk that has handed out no codes accepts none" {
-  scenarios.run(main, settings: usual_options + tokens[..2], () => {
+  with_server(tokens: usual_tokens[..2], () => {
     expect open("a", "call tech en gold-0123456789abcdef") == "error bad_token\n<closed>"
     expect open("b", "call tech en").starts_with("ticket 1\n")
   })
@@ -475,72 +476,6 @@ test "an agent who reads nothing for a minute drops" {
   })
 }
 
-test "an agent gets a breather, whoever ended the chat" {
-  (ender, line) = each(("ann", "end 1\n"), ("a", "quit\n"))
-  with_server(() => {
-    _ = sign_in("ann", "1 tech=5 en=5")
-    _ = open("a", "call tech en")
-    _ = open("b", "call tech en")
-    _ = send("ann", "say 1 Hi\n")
-    _ = send(ender, line)
-    wait(13.5s)
-    expect not receive("b").contains("connected")
-    wait(1s)
-    expect receive("b").ends_with("connected ann\n")
-  })
-}
-
-test "an agent rests after a chat that they spoke in or ended, and not after a hang-up" {
-  with_server(() => {
-    _ = sign_in("ann", "1 billing=5 en=5")
-    for customer in ["a", "b", "c", "d"] { _ = open(customer, "call billing en") }
-    _ = send("a", "say hello\n")
-    _ = receive("ann")
-    close("a")
-    expect receive("ann").starts_with("ended 1\nchat 2 ")
-
-    _ = send("ann", "say 2 hi\n")
-    for (ender, line, next) in [("b", "quit\n", 3), ("ann", "end 3\n", 4)] {
-      // A send returns early if its connection closes, so the wait runs beside it.
-      (reply, _) = tasks.all(() => send(ender, line), () => tasks.sleep(14.4s))
-      heard = reply + receive("ann")
-      expect heard.ends_with("status resting chats=0/1 waiting={5 - next}\n")
-      expect receive("ann").starts_with("chat {next} ")
-    }
-
-    report = open("sue", "supervisor sue-0123456789abcdef\nreport")
-    expect ["answered=4 ", "abandoned=0 "].all(figure => report.lines()[1].contains(figure))
-  })
-}
-
-test "a hang-up neither lengthens nor shortens a breather that's running" {
-  with_server(() => {
-    _ = sign_in("ann", "2 billing=5 en=5")
-    for customer in ["a", "b", "c"] { _ = open(customer, "call billing en") }
-    _ = send("ann", "end 1\n")
-    wait(4.5s)
-    close("b")
-    wait(9.4s)
-    expect receive("ann") == "ended 2\nstatus resting chats=0/2 waiting=1\n"
-    expect receive("ann").starts_with("chat 3 ")
-  })
-}
-
-test "an agent who reconnects still gets the rest of their breather" {
-  with_server(() => {
-    _ = sign_in("ann", "1 tech=5 en=5")
-    _ = open("a", "call tech en")
-    _ = open("b", "call tech en")
-    _ = send("ann", "end 1\n")
-    close("ann")
-    expect sign_in("ann", "1 tech=5 en=5") == "welcome ann\nstatus resting chats=0/1 waiting=1\n"
-    wait(13s)
-    expect not receive("b").contains("connected")
-    wait(1s)
-    expect receive("b").ends_with("connected ann\n")
-  })
-}
-
 test "a paused agent keeps their chats, and gets no more until they resume" {
   with_server(() => {
     _ = sign_in("ann", "2 tech=5 en=5")
@@ -577,40 +512,6 @@ test "an agent is told their load, and how many are waiting for them" {
     expect sign_in("ann", "1 tech=5 en=5").ends_with("status full chats=1/1 waiting=1\n")
     expect send("ann", "end 1\n") == "ended 1\nok\nstatus resting chats=0/1 waiting=1\n"
     expect send("ann", "pause\n") == "ok\nstatus paused chats=0/1 waiting=1\n"
-  })
-}
-
-test "estimates come from chats that were finished, and not from those that were cut off" {
-  with_server(() => {
-    _ = sign_in("bob", "1 tech=5 en=5")
-    _ = open("a", "call tech en")
-    wait(30s)
-    close("bob")
-    _ = sign_in("ann", "1 tech=5 en=5")
-    _ = send("ann", "say 1 Hi\n")
-    wait(39.5s)
-    close("a")
-
-    // The first has only the breather to wait for. Each of the others adds a chat and a breather.
-    expect open("b", "call tech en") == "ticket 2\nwaiting position=1 level=5 estimate=20\n"
-    expect open("c", "call tech en") == "ticket 3\nwaiting position=2 level=5 estimate=70\n"
-    expect open("d", "call tech en") == "ticket 4\nwaiting position=3 level=5 estimate=130\n"
-  })
-}
-
-test "customers who hang up before the agent speaks don't shorten the estimates" {
-  with_server(["--step=0s", "--breather=0s"], () => {
-    _ = sign_in("ann", "1 billing=5 en=5")
-    _ = open("a", "call billing en")
-    wait(24.5s)
-    _ = send("ann", "end 1\n")
-    for _ in 0..20 {
-      expect open("hasty", "call billing en").ends_with("connected ann\n")
-      close("hasty")
-    }
-
-    expect open("b", "call billing en") == "ticket 22\nconnected ann\n"
-    expect open("c", "call billing en") == "ticket 23\nwaiting position=1 level=1 estimate=30\n"
   })
 }
 
@@ -699,20 +600,6 @@ test "--language-level sets the level that no wait lowers" {
   })
 }
 
-test "--breather sets how long an agent rests" {
-  breather = each(2s, 40s)
-  with_server(["--breather={breather}"], () => {
-    _ = sign_in("ann", "1 tech=5 en=5")
-    _ = open("a", "call tech en")
-    _ = open("b", "call tech en")
-    _ = send("ann", "end 1\n")
-    wait(breather - 1.5s)
-    expect not receive("b").contains("connected")
-    wait(1s)
-    expect receive("b").ends_with("connected ann\n")
-  })
-}
-
 test "with no step and no breather, a novice takes one call after another" {
   with_server(["--step=0s", "--breather=0s"], () => {
     _ = sign_in("ann", "1 tech=1 en=5")
@@ -789,7 +676,7 @@ test "the server doesn't start with a bad option" {
     ("--topics=en", "its own name"),
   )
 
-  scenarios.run(main, autostart: false, settings: tokens, () => {
+  scenarios.run(main, autostart: false, settings: usual_tokens, () => {
     ending = run_command("{listen} --languages=en {options}")
     expect ending.exit_code == 2 and ending.stderr.contains(complaint)
   })
@@ -970,22 +857,6 @@ test "a transferred call's bar goes by its first arrival, and its old agent rest
   })
 }
 
-test "each part of a transferred call counts toward its own topic's estimates" {
-  (topic, agent, estimate) = each(("billing", "ann", 30), ("tech", "bob", 10))
-  with_server(no_delays, () => {
-    _ = sign_in("ann", "1 billing=5 en=5")
-    _ = sign_in("bob", "1 tech=5 en=5")
-    _ = open("a", "call billing en")
-    wait(24.5s)
-    _ = send("ann", "transfer 1 tech\n")
-    wait(4.5s)
-    _ = send("bob", "end 1\n")
-    expect open("b", "call {topic} en") == "ticket 2\nconnected {agent}\n"
-    expect open("c", "call {topic} en")
-      == "ticket 3\nwaiting position=1 level=1 estimate={estimate}\n"
-  })
-}
-
 test "a transfer gets the first error that applies, ignores the limits, and can be undone" {
   with_server(no_delays + ["--calls-per-address=2"], () => {
     for (agent, customer) in [("ann", "a"), ("cat", "b")] {
@@ -1012,16 +883,6 @@ test "a transfer gets the first error that applies, ignores the limits, and can 
       "topic billing waiting=0 chatting=2 answered=2 abandoned=0 transferred=1",
       "topic tech waiting=0 chatting=0 answered=0 abandoned=0 transferred=1",
     ]
-  })
-}
-
-test "neither a history nor a refused transfer counts as the agent speaking" {
-  with_server(() => {
-    _ = open("a", "call billing en\nsay Hello?")
-    expect sign_in("ann", "1 billing=5 en=5").contains("history 1 ")
-    expect send("ann", "transfer 1 billing\n") == "error same_topic\n"
-    close("a")
-    expect receive("ann") == "ended 1\nstatus ready chats=0/1 waiting=0\n"
   })
 }
 
@@ -1099,19 +960,6 @@ test "only an agent can send `limit`, with one number from 1 to 20" {
   })
 }
 
-test "a higher limit doesn't shorten a breather" {
-  with_server(["--step=0s", "--breather=15s"], () => {
-    _ = sign_in("ann", "1 billing=5 en=5")
-    for customer in ["a", "b", "c"] { _ = open(customer, "call billing en") }
-    _ = send("ann", "end 1\n")
-    wait(4.5s)
-    expect send("ann", "limit 2\n") == "ok\nstatus resting chats=0/2 waiting=2\n"
-    wait(8.9s)
-    expect receive("ann") == ""  // Until 14.9 s.
-    expect chat_lines(receive("ann")) == ["chat 2", "chat 3"]
-  })
-}
-
 test "a `limit` neither ends a pause nor counts as speaking" {
   with_server(["--step=0s", "--breather=15s"], () => {
     _ = sign_in("ann", "1 billing=5 en=5")
@@ -1141,21 +989,6 @@ test "a `limit` changes neither another agent's limit nor whose turn it is" {
     }
 
     expect open("d", "call billing en") == "ticket 4\nwaiting position=1 level=1 estimate=none\n"
-  })
-}
-
-test "estimates go by the new limit" {
-  with_server(no_delays, () => {
-    _ = sign_in("ann", "1 billing=5 en=5")
-    _ = open("a", "call billing en")
-    wait(23.5s)
-    _ = send("ann", "end 1\n")
-    expect open("b", "call billing en") == "ticket 2\nconnected ann\n"
-    expect open("c", "call billing en") == "ticket 3\nwaiting position=1 level=1 estimate=30\n"
-    expect open("d", "call billing en") == "ticket 4\nwaiting position=2 level=1 estimate=50\n"
-    _ = send("ann", "limit 2\n")
-    expect receive("c") == "connected ann\n"
-    expect receive("d") == "waiting position=1 level=1 estimate=20\n"
   })
 }
 
@@ -1263,61 +1096,6 @@ test "strangers can't throw an agent who keeps reading off the desk, or silence 
 
     expect heard.count("\nmessage 1 still here\n") == 18
     expect heard.ends_with("status ready chats=1/{limit} waiting=0\n")
-  })
-}
-
-// Has Bob, who has only tech, take 20 calls, and returns their tickets.
-fn give_bob_twenty_chats() -> List<Text> {
-  tasks.map_index(20, i => {
-    heard = open("tech{i}", "call tech en")
-    expect heard.ends_with("connected bob\n")
-    "{heard.lines()[0].trim_prefix("ticket ")}"
-  })
-}
-
-test "a billing customer's estimate doesn't change with the chats of an agent who has only tech" {
-  is_bob_first = each(false, true)
-  with_server(no_delays, () => {
-    _ = sign_in("ann", "1 billing=5 en=5")
-    _ = sign_in("bob", "20 tech=5 en=5")
-    _ = open("a", "call billing en")
-    _ = open("b", "call tech en")
-    wait(4.5s)
-    _ = send("bob", "end 2\n")
-    wait(109s)
-    _ = send("ann", "end 1\n")
-    expect open("c", "call billing en") == "ticket 3\nconnected ann\n"
-
-    var tickets = if is_bob_first { give_bob_twenty_chats() } else { [] }
-    expect open("d", "call billing en").lines()[1..] == ["waiting position=1 level=1 estimate=120"]
-    if not is_bob_first { tickets = give_bob_twenty_chats() }
-    expect receive("d") == ""
-    _ = send("bob", tickets.map(ticket => "end {ticket}\n").join(""))
-    expect receive("d") == ""
-  })
-}
-
-test "agents who suit the same calls share a pace, whatever an agent for another topic does" {
-  names = ["ann", "bob", "cat", "dan", "eve"]
-  five_agents = "AGENT_TOKENS={names.map(name => "{name}:{name}-0123456789abcdef").join(",")}"
-  scenarios.run(main, settings: usual_options + no_delays + tokens[1..] + [five_agents], () => {
-    _ = sign_in("ann", "1 billing=5 en=5")
-    _ = open("first", "call billing en")
-    wait(114.5s)
-    _ = send("ann", "end 1\n")
-    for name in names[2..] { _ = sign_in(name, "1 billing=5 en=5") }
-    for i in 0..4 {
-      expect open("chatting{i}", "call billing en").contains("connected ")
-    }
-
-    for i in 1..=4 {
-      expect open("c{i}", "call billing en")
-        == "ticket {5 + i}\nwaiting position={i} level=1 estimate={30 * i}\n"
-    }
-
-    _ = sign_in("bob", "20 tech=5 en=5")
-    _ = give_bob_twenty_chats()
-    for i in 1..=4 { expect receive("c{i}") == "" }
   })
 }
 
