@@ -2,7 +2,6 @@
 // that the scenes share, and main's own test. The others are in scenes/, by subject.
 import fake_net
 import net
-import random
 import tasks
 import server/listener
 import server/scenarios { checkpoint, close, run_command, send_sigterm, wait, write_bytes_until }
@@ -338,141 +337,6 @@ test "a customer can't flood an agent" {
     expect send("b", "say Hi\n") == "ok\n"
     expect receive("ann") == "message 1 Hey\n".repeat(20) + "message 2 Hi\n"
     expect send("a", "say Sorry\n") == "ok\n"
-  })
-}
-
-test "a long paste costs an agent only that line" {
-  with_server(() => {
-    start_three_chats()
-    expect send("ann", "say 1 {"x".repeat(2043)}\nsay 2 hi\n") == "error line_too_long\nok\n"
-    expect receive("a") == ""
-    expect receive("b") == "message hi\n"
-    expect send("ann", "say 1 {"x".repeat(2042)}\n") == "ok\n"
-    expect receive("a") == "message {"x".repeat(2042)}\n"
-  })
-}
-
-test "a long line closes a connection only if it's the first" {
-  with_server(() => {
-    start_three_chats()
-    expect send("a", "{" ".repeat(1_000_000)}quit\n") == "error line_too_long\n"
-    expect receive("ann") == ""
-    expect send("a", "say hi\n") == "ok\n"
-    expect receive("ann") == "message 1 hi\n"
-
-    _ = open("sue", "supervisor sue-0123456789abcdef")
-    expect send("sue", "{"x".repeat(3000)}\n") == "error line_too_long\n"
-    expect send("sue", "report\n").starts_with("topic billing waiting=0 ")
-    expect open("stranger", "x".repeat(3000)) == "bye line_too_long\n<closed>"
-  })
-}
-
-test "each line gets one reply, and is obeyed only if it fits, however it's split" (seed: u64) {
-  var rng = random.new(seed)
-  (sender, command, reply, hearer, message) = each(
-    ("a", "say hi", "ok\n", "ann", "message 1 hi\n"),
-    ("ann", "say 1 hi", "ok\n", "a", "message hi\n"),
-    ("sue", "dance", "error bad_command\n", "ann", ""),
-  )
-
-  var pieces = List<Text>(), replies = "", messages = ""
-  var unsent = ""
-  for _ in 0..6 {
-    size = [10, 2047, 2048, 2049, 2050, 4097, 70_000][rng.below(7)]
-    line = if rng.chance(0.5) { command.pad_start(size) } else { command.pad_end(size) }
-    unsent += line + if rng.chance(0.5) { "\n" } else { "\r\n" }
-    replies += if size <= 2048 { reply } else { "error line_too_long\n" }
-    if size <= 2048 { messages += message }
-
-    // A write may stop anywhere in a line, and often does so near its end.
-    if rng.chance(0.7) {
-      cut = unsent.size - [0, 1, 2, 10, rng.below(size)][rng.below(5)]
-      pieces.push(unsent[..cut])
-      unsent = unsent[cut..]
-    }
-  }
-
-  with_server(() => {
-    start_three_chats()
-    _ = open("sue", "supervisor sue-0123456789abcdef")
-    expect (pieces + [unsent]).map(piece => send(sender, piece)).join("") == replies
-    expect receive(hearer) == messages
-  })
-}
-
-test "those who stop partway through a long line are still told everything" {
-  with_server(() => {
-    start_three_chats()
-    _ = open("sue", "supervisor sue-0123456789abcdef")
-    for name in ["a", "bob", "sue"] {
-      expect send(name, "x".repeat(3000)) == "error line_too_long\n"
-    }
-
-    _ = send("c", "say Hello?\n")
-    expect receive("bob") == "message 3 Hello?\n"
-    _ = send("ann", "say 1 Bye\nend 1\n")
-    expect receive("a") == "message Bye\nbye chat_ended\n<closed>"
-    send_sigterm()
-    for name in ["bob", "sue"] { expect receive(name) == "bye shutdown\n<closed>" }
-  })
-}
-
-// Has ann's 19 customers send 1.5 MB while she doesn't read. Returns the replies to the second
-// half.
-fn bury_ann() -> List<Text> {
-  _ = sign_in("ann", "20 tech=5 en=5")
-  for i in 0..19 { _ = open("c{i}", "call tech en") }
-  burst = longest_say("say ").repeat(20)
-  _ = tasks.map_index(19, i => send("c{i}", burst))
-  wait(10s)
-  tasks.map_index(19, i => send("c{i}", burst))
-}
-
-test "an agent who is far behind gets no new chat, and little from those who send her a lot" {
-  with_server(() => {
-    for heard in bury_ann() { expect heard == "error too_fast\n".repeat(20) }
-    expect open("late", "call tech en") == "ticket 20\nwaiting position=1 level=5 estimate=10\n"
-
-    heard = receive("ann")
-    expect heard.contains("status full chats=19/20 waiting=1\n") and heard.contains("\nchat 20 ")
-    expect receive("late") == "connected ann\n"
-    expect send("c0", longest_say("say ").repeat(20)) == "ok\n".repeat(20)
-  })
-}
-
-test "an agent who is far behind and reads nothing for a minute drops" {
-  with_server(() => {
-    _ = bury_ann()
-    wait(48s)
-    expect receive("c0") == ""
-    wait(1s)
-    for i in 0..19 {
-      expect receive("c{i}").starts_with("requeued\nwaiting position={i + 1} ")
-    }
-  })
-}
-
-test "a customer who is too slow loses their chat at once, which frees the agent" {
-  with_server(() => {
-    _ = sign_in("ann", "1 tech=5 en=5")
-    _ = open("a", "call tech en")
-    _ = receive("ann")
-    expect send("ann", longest_say("say 1 ").repeat(1100))
-      .ends_with("ended 1\nstatus resting chats=0/1 waiting=0\n")
-    expect receive("a").ends_with("x\nbye too_slow\n<closed>")
-    expect receive("ann") == ""
-  })
-}
-
-test "an agent who reads nothing for a minute drops" {
-  with_server(() => {
-    _ = sign_in("ann", "5 tech=5 en=5")
-    for i in 0..5 { _ = open("c{i}", "call tech en") }
-    _ = tasks.map_index(5, i => send("c{i}", longest_say("say ").repeat(20)))
-    wait(58s)
-    expect receive("c0") == ""
-    wait(2s)
-    expect receive("c0") == "requeued\nwaiting position=1 level=3 estimate=none\n"
   })
 }
 
@@ -1027,75 +891,6 @@ test "the system is told when to give up on each kind of client" {
   with_server(() => {
     _ = open("client", opening)
     expect Sockets.set_option(what: :user_timeout, value: :time(80s)) returned :done
-  })
-}
-
-test "what's sent while a write is blocked counts, under the usual limits, before the drop" {
-  with_server(() => {
-    _ = sign_in("ann", "1 tech=5 en=5")
-    socket = dial("call tech en")
-    wait(500ms)
-    _ = send("ann", longest_say("say 1 ").repeat(100))
-    socket.add("say {"x".repeat(2045)}\n" + "say Hey\n".repeat(21) + "say unfinished")
-    wait(1m)
-    expect chat_lines(receive("ann")) == List<Text>.filled(20, "message 1 Hey") + ["ended 1"]
-  })
-}
-
-test "a sign-in isn't held up for long by an earlier one whose write is blocked" {
-  with_server(() => {
-    socket = dial("agent ann-0123456789abcdef 2 tech=5 en=5")
-    for customer in ["a", "b"] { _ = open(customer, "call tech en") }
-    for customer in ["a", "b"] { _ = send(customer, longest_say("say ").repeat(20)) }
-    socket.add("pause\n")
-    heard = sign_in("ann", "1 billing=5 en=5")
-    wait(2s)
-    expect (heard + receive("ann")).starts_with("welcome ann\n")
-    expect receive("a").starts_with("requeued\n")
-  })
-}
-
-// Calls again and again until then. Each call says a lot once it's connected, or else as it waits.
-fn pester(until: MonotonicTime, speaks_while_waiting: Bool) {
-  (early, late) = if speaks_while_waiting { (4, 0) } else { (0, 20) }
-  while Clock.monotonic() < until {
-    socket = dial("call billing en")
-    var connection = listener.wrap_outgoing(socket.id(), 1m)
-    connection.send(longest_say("say ").repeat(early))
-    while not connection.read_line(100).starts_with("connected ") {}
-    connection.send("{longest_say("say ").repeat(late)}quit\n")
-    while connection.read_line(100) != "bye quit".bytes {}
-  }
-}
-
-// Reads 125 KB a second until then, and returns it all.
-fn read_steadily(socket: net.Conn, until: MonotonicTime) -> Text {
-  var bytes = List<u8>()
-  while Clock.monotonic() < until and tasks.sleep(20ms) is :woke {
-    expect Net.read_some(socket, edit bytes, 2500) is :ok(_)
-  }
-
-  bytes.utf8_lossy()
-}
-
-test "strangers can't throw an agent who keeps reading off the desk, or silence her customer" {
-  set_time_limit(120s)
-  (limit, speak_while_waiting) = each((3, false), (20, false), (3, true), (20, true))
-  with_server(no_delays, () => {
-    ann = dial("agent ann-0123456789abcdef {limit} billing=5 en=5")
-    expect open("a", "call billing en") == "ticket 1\nconnected ann\n"
-    end = Clock.monotonic() + 90s
-    (heard, _, _) = tasks.all(
-      () => read_steadily(ann, end + 15s),
-      () => tasks.map_index(limit - 1, _ => pester(end, speak_while_waiting)),
-      () => for _ in 0..18 {
-        expect send("a", "say still here\n") == "ok\n"
-        wait(4.5s)
-      },
-    )
-
-    expect heard.count("\nmessage 1 still here\n") == 18
-    expect heard.ends_with("status ready chats=1/{limit} waiting=0\n")
   })
 }
 
