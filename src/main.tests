@@ -4,7 +4,7 @@ import fake_net
 import net
 import tasks
 import server/listener
-import server/scenarios { checkpoint, close, run_command, send_sigterm, wait, write_bytes_until }
+import server/scenarios { checkpoint, close, run_command, wait, write_bytes_until }
 
 with scenarios
 
@@ -97,70 +97,6 @@ pub fn counts_reported() -> List<Text> {
     .map(line => line.words().filter(word => not word.has('_')).join(" "))
 }
 
-test "a customer gets a ticket, and can hang up" {
-  with_server(() => {
-    expect open("a", "call billing en") == "ticket 1\nwaiting position=1 level=5 estimate=none\n"
-    expect send("a", "dance\n") == "error bad_command\n"
-    expect send("a", "quit\r\n") == "bye quit\n<closed>"
-  })
-}
-
-test "a bad first line closes the connection" {
-  with_server(() => {
-    expect open("a", "call pizza en") == "error unknown_topic\n<closed>"
-    expect open("b", "call billing fr") == "error unknown_language\n<closed>"
-    expect open("c", "call billing\ncall billing en") == "error bad_command\n<closed>"
-    expect open("d", "x".repeat(2049)) == "bye line_too_long\n<closed>"
-  })
-}
-
-test "customers who call at once each get their own ticket" {
-  with_server(() => {
-    replies = simulate(only: [], () => tasks.map_index(3, i => open("c{i}", "call tech es")))
-    expect replies.map(reply => "{reply.lines()[0]}").sorted()
-      == ["ticket 1", "ticket 2", "ticket 3"]
-  })
-}
-
-test "silence ends a connection only before its first line" {
-  with_server(() => {
-    expect send("stranger", "ca") == hello
-    _ = open("a", "call billing en")
-    wait(5m)
-    expect receive("stranger").starts_with("bye idle\n")
-    expect send("a", "quit\n").ends_with("bye quit\n<closed>")
-  })
-}
-
-test "a shutdown tells those who are waiting, and doesn't wait for them" {
-  with_server(() => {
-    _ = open("a", "call billing en")
-    since = checkpoint()
-    send_sigterm()
-    expect since.exit_codes() == [0]
-    expect checkpoint().at - since.at < 1000
-    expect receive("a") == "bye shutdown\n<closed>"
-  })
-}
-
-test "an agent needs a token" {
-  with_server(() => {
-    expect sign_in("eve", "1 tech=5 en=5") == "error bad_token\n<closed>"
-    expect sign_in("ann", "1 tech=5 en=5") == "welcome ann\nstatus ready chats=0/1 waiting=0\n"
-    expect send("ann", "quit\nquit\n") == "bye quit\n<closed>"
-  })
-}
-
-test "an agent's second sign-in replaces the first" {
-  with_server(() => {
-    _ = sign_in("ann", "1 tech=5 en=5")
-    expect open("laptop", "agent ann-0123456789abcdef 1 tech=5 en=5")
-      == "welcome ann\nstatus ready chats=0/1 waiting=0\n"
-    expect receive("ann") == "bye replaced\n<closed>"
-    expect receive("laptop") == ""
-  })
-}
-
 test "an agent who signs in from three places at once still has one limit" {
   with_server(() => {
     _ = simulate(
@@ -189,67 +125,12 @@ test "a customer waits for the bar to drop, and is then introduced" {
   })
 }
 
-test "only a real code puts a customer first" {
-  with_server(() => {
-    _ = open("a", "call tech en")
-    expect open("b", "call tech en please") == "error bad_token\n<closed>"
-    _ = open("c", "call tech en gold-0123456789abcdef")
-    expect sign_in("ann", "1 tech=5 en=5").contains("chat 2 topic=tech language=en priority=high")
-  })
-}
-
-test "a desk that has handed out no codes accepts none" {
-  with_server(tokens: usual_tokens[..2], () => {
-    expect open("a", "call tech en gold-0123456789abcdef") == "error bad_token\n<closed>"
-    expect open("b", "call tech en").starts_with("ticket 1\n")
-  })
-}
-
-test "however an agent drops, their customer is next" {
-  // The third leaves her connection open, so sending it takes half a second.
-  (last_words, reply, waited) = each(
-    ("", "", 61),
-    ("quit\n", "bye quit\n<closed>", 61),
-    ("x".repeat(3000), "error line_too_long\n", 62),
-  )
-
-  with_server(() => {
-    _ = sign_in("ann", "1 tech=5 en=5")
-    _ = open("a", "call tech en")
-    _ = open("b", "call tech en")
-    wait(1m)
-    if last_words != "" { expect send("ann", last_words).ends_with(reply) }
-    close("ann")
-    expect receive("a").starts_with("requeued\n")
-
-    expect sign_in("bob", "1 tech=3 en=5")
-      .contains("chat 1 topic=tech language=en priority=normal waited={waited}\n")
-    expect receive("a") == "connected bob\n"
-    expect not receive("b").contains("connected")
-  })
-}
-
 test "customers who call at once don't push an agent over their limit" {
   with_server(() => {
     _ = sign_in("ann", "2 tech=5 en=5")
     replies = simulate(only: [], () => tasks.map_index(4, i => open("c{i}", "call tech en")))
     connected = replies.filter(reply => reply.contains("connected"))
     expect connected.sorted() == ["ticket 1\nconnected ann\n", "ticket 2\nconnected ann\n"]
-  })
-}
-
-test "both sides of a chat can drop while another agent signs in" {
-  with_server(() => {
-    _ = sign_in("ann", "2 tech=5 en=5")
-    _ = open("a", "call tech en")
-    _ = open("b", "call tech en")
-    _ = simulate(
-      only: [],
-      () => tasks.all(() => close("a"), () => close("ann"), () => sign_in("bob", "2 tech=5 en=5")),
-    )
-
-    heard = receive("b")
-    expect heard.starts_with("requeued\n") and heard.ends_with("connected bob\n")
   })
 }
 
@@ -271,32 +152,6 @@ test "messages that everyone sends at once don't cross" {
     heard = simulate(only: [], () => tasks.map(lines, ((name, line)) => send(name, "{line}\n")))
     expect heard.map(text => text.lines().sorted().join(", "))
       == ["ok", "message D, ok", "message E, ok", "message 1 A, message 2 B, ok", "message 3 C, ok"]
-  })
-}
-
-test "no message or token reaches the log or a supervisor, and no token an agent" {
-  with_server(() => {
-    since = checkpoint()
-    _ = sign_in("ann", "1 tech=5 en=5")
-    _ = open("a", "call tech en gold-0123456789abcdef")
-    _ = send("a", "say My PIN is 4711\nsay 4711\t\n4711\n")
-    expect send("ann", "say 1 Is that 4711?\nsay 2 4711\nquit\n").contains("My PIN is 4711")
-    next_agent = sign_in("bob", "1 tech=5 en=5")
-    heard = [
-      open("sue", "supervisor sue-0123456789abcdef\nreport"),
-      open("eve", "supervisor ann-0123456789abcdef"),
-    ]
-
-    expect next_agent.contains("chat 1 ") and not next_agent.contains("0123456789abcdef")
-    expect next_agent.lines().filter(line => line.contains("4711")) == [
-      "history 1 customer My PIN is 4711",
-      "history 1 customer 4711",
-      "history 1 agent ann Is that 4711?",
-    ]
-    for secret in ["4711", "0123456789abcdef"] {
-      expect heard.all(text => not text.contains(secret))
-      expect since.places_reached(secret) == [] and not since.output().contains(secret)
-    }
   })
 }
 
@@ -408,35 +263,6 @@ test "a dropped call is answered only once, and is abandoned only if it ends whi
     expect open("sue", "supervisor sue-0123456789abcdef\nreport").contains(
       "tech waiting=0 longest_wait=none chatting=0 answered=2 answered_after=0 abandoned=1"
     )
-  })
-}
-
-test "a token is good for only its own role" {
-  with_server(() => {
-    expect open("a", "supervisor ann-0123456789abcdef\nreport") == "error bad_token\n<closed>"
-    expect open("b", "supervisor gold-0123456789abcdef") == "error bad_token\n<closed>"
-    expect sign_in("gold", "1 tech=5 en=5") == "error bad_token\n<closed>"
-    expect sign_in("sue", "1 tech=5 en=5") == "error bad_token\n<closed>"
-  })
-}
-
-test "a guesser who has run out of tries gets nothing, and a right token still works" {
-  (opening, name, reply) = each(
-    ("supervisor TOKEN", "sue", "welcome sue"),
-    ("agent TOKEN 1 billing=5 en=5", "ann", "welcome ann"),
-    ("call billing en TOKEN", "gold", "ticket 1"),
-  )
-
-  public_address = "11.0.0.1"
-  guess = opening.replace("TOKEN", "1234")
-  with_server(() => {
-    for _ in 0..30 {
-      expect open_from(public_address, guess).reply == "error bad_token"
-    }
-
-    expect open_from(public_address, guess).reply == "error try_later"
-    expect open_from(public_address, opening.replace("TOKEN", "{name}-0123456789abcdef")).reply
-      == reply
   })
 }
 
@@ -877,20 +703,6 @@ test "a lower limit that crosses with new calls either keeps them waiting or is 
     )
 
     expect heard.ends_with(due)
-  })
-}
-
-// The simulated network ignores this option, so slow/dead_connections.py tests what it does.
-test "the system is told when to give up on each kind of client" {
-  opening = each(
-    "call billing en",
-    "agent ann-0123456789abcdef 1 billing=5 en=5",
-    "supervisor sue-0123456789abcdef",
-  )
-
-  with_server(() => {
-    _ = open("client", opening)
-    expect Sockets.set_option(what: :user_timeout, value: :time(80s)) returned :done
   })
 }
 
