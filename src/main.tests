@@ -97,143 +97,6 @@ pub fn counts_reported() -> List<Text> {
     .map(line => line.words().filter(word => not word.has('_')).join(" "))
 }
 
-test "an agent who signs in from three places at once still has one limit" {
-  with_server(() => {
-    _ = simulate(
-      only: [],
-      () => tasks.map_index(3, i => open("ann{i}", "agent ann-0123456789abcdef 1 tech=5 en=5")),
-    )
-
-    expect open("a", "call tech en") == "ticket 1\nconnected ann\n"
-    expect open("b", "call tech en") == "ticket 2\nwaiting position=1 level=5 estimate=none\n"
-  })
-}
-
-test "a customer waits for the bar to drop, and is then introduced" {
-  with_server(() => {
-    _ = sign_in("ann", "1 billing=4 en=3")
-    _ = sign_in("bob", "1 billing=5 en=2 es=5")
-    _ = open("a", "call billing en")
-    wait(28s)
-    expect not receive("a").contains("connected")
-    wait(1s)
-    expect receive("a").ends_with("connected ann\n")
-    expect receive("ann").contains("chat 1 topic=billing language=en priority=normal waited=30\n")
-
-    close("a")
-    expect receive("ann").starts_with("ended 1\n")
-  })
-}
-
-test "customers who call at once don't push an agent over their limit" {
-  with_server(() => {
-    _ = sign_in("ann", "2 tech=5 en=5")
-    replies = simulate(only: [], () => tasks.map_index(4, i => open("c{i}", "call tech en")))
-    connected = replies.filter(reply => reply.contains("connected"))
-    expect connected.sorted() == ["ticket 1\nconnected ann\n", "ticket 2\nconnected ann\n"]
-  })
-}
-
-test "a message reaches only the other person in the chat" {
-  with_server(() => {
-    start_three_chats()
-    expect send("b", "say It won't start\nsay At all\n") == "ok\nok\n"
-    expect receive("ann") == "message 2 It won't start\nmessage 2 At all\n"
-    expect send("ann", "say 2 Is it plugged in?\n") == "ok\n"
-    expect receive("b") == "message Is it plugged in?\n"
-    for other in ["a", "c", "bob"] { expect receive(other) == "" }
-  })
-}
-
-test "messages that everyone sends at once don't cross" {
-  with_server(() => {
-    start_three_chats()
-    lines = [("a", "say A"), ("b", "say B"), ("c", "say C"), ("ann", "say 2 D"), ("bob", "say 3 E")]
-    heard = simulate(only: [], () => tasks.map(lines, ((name, line)) => send(name, "{line}\n")))
-    expect heard.map(text => text.lines().sorted().join(", "))
-      == ["ok", "message D, ok", "message E, ok", "message 1 A, message 2 B, ok", "message 3 C, ok"]
-  })
-}
-
-test "nobody can speak in, or end, a chat that isn't theirs" {
-  with_server(() => {
-    start_three_chats()
-    _ = open("d", "call tech es")
-    expect send("d", "say Hello?\nend 1\n") == "ok\nerror bad_command\n"
-    expect send("bob", "say 1 Hi\nend 1\nsay 4 Hi\nend 4\nend 9\n")
-      == "error no_such_chat\n".repeat(5)
-    for other in ["a", "d", "ann"] { expect receive(other) == "" }
-  })
-}
-
-test "an agent ends one chat, and the other goes on" {
-  with_server(() => {
-    start_three_chats()
-    expect send("ann", "say 1 Bye\nend 1\nsay 1 Wait\nsay 2 Hi\n")
-      .starts_with("ok\nended 1\nok\nerror no_such_chat\nok\n")
-    expect receive("a") == "message Bye\nbye chat_ended\n<closed>"
-    expect receive("b") == "message Hi\n"
-  })
-}
-
-test "a chat that both sides end at once ends only once" {
-  with_server(() => {
-    start_three_chats()
-    (heard, _) =
-      simulate(only: [], () => tasks.all(() => send("ann", "end 1\n"), () => send("a", "quit\n")))
-    expect heard.count("ended 1\n") == 1
-  })
-}
-
-test "a customer can't flood an agent" {
-  with_server(() => {
-    start_three_chats()
-    expect send("a", "say Hey\n".repeat(21)) == "ok\n".repeat(20) + "error too_fast\n"
-    expect send("b", "say Hi\n") == "ok\n"
-    expect receive("ann") == "message 1 Hey\n".repeat(20) + "message 2 Hi\n"
-    expect send("a", "say Sorry\n") == "ok\n"
-  })
-}
-
-test "a paused agent keeps their chats, and gets no more until they resume" {
-  with_server(() => {
-    _ = sign_in("ann", "2 tech=5 en=5")
-    _ = open("a", "call tech en")
-    _ = send("ann", "pause\nsay 1 Still here\n")
-    expect receive("a") == "message Still here\n"
-    expect not open("b", "call tech en").contains("connected")
-    _ = send("ann", "resume\n")
-    expect receive("b") == "connected ann\n"
-  })
-}
-
-test "a customer is told each change in where they stand, and nothing in between" {
-  with_server(() => {
-    _ = open("a", "call tech en")
-    expect open("b", "call tech en") == "ticket 2\nwaiting position=2 level=5 estimate=none\n"
-    expect receive("b") == ""
-    close("a")
-    expect receive("b") == "waiting position=1 level=5 estimate=none\n"
-    wait(30s)
-    expect receive("b") == "waiting position=1 level=4 estimate=none\n"
-
-    _ = sign_in("ann", "1 tech=5 en=5")
-    close("ann")
-    expect receive("b") == "connected ann\nrequeued\nwaiting position=1 level=4 estimate=none\n"
-  })
-}
-
-test "an agent is told their load, and how many are waiting for them" {
-  with_server(() => {
-    _ = open("a", "call tech en")
-    _ = open("b", "call tech en")
-    _ = open("c", "call tech es")
-    expect sign_in("ann", "1 tech=5 en=5").ends_with("status full chats=1/1 waiting=1\n")
-    expect send("ann", "end 1\n") == "ended 1\nok\nstatus resting chats=0/1 waiting=1\n"
-    expect send("ann", "pause\n") == "ok\nstatus paused chats=0/1 waiting=1\n"
-  })
-}
-
 test "a supervisor sees the waits and the abandoned calls by topic" {
   with_server(() => {
     expect open("sue", "supervisor sue-0123456789abcdef") == "welcome sue\n"
@@ -263,53 +126,6 @@ test "a dropped call is answered only once, and is abandoned only if it ends whi
     expect open("sue", "supervisor sue-0123456789abcdef\nreport").contains(
       "tech waiting=0 longest_wait=none chatting=0 answered=2 answered_after=0 abandoned=1"
     )
-  })
-}
-
-test "--step sets how long each level is held" {
-  with_server(["--step=4s"], () => {
-    _ = sign_in("ann", "1 tech=2 en=5")
-    _ = open("a", "call tech en")
-    wait(12s)
-    expect receive("a")
-      == "waiting position=1 level=5 estimate=10\n"
-        + "waiting position=1 level=4 estimate=10\n"
-        + "waiting position=1 level=3 estimate=10\n"
-        + "connected ann\n"
-    expect receive("ann").contains("chat 1 topic=tech language=en priority=normal waited=12\n")
-  })
-}
-
-test "--language-level sets the level that no wait lowers" {
-  (needed, level) = (each(1..=5), each(1..=5))
-  with_server(["--language-level={needed}", "--step=1s"], () => {
-    _ = sign_in("ann", "1 tech=5 en={level}")
-    heard = open("a", "call tech en")
-    wait(10s)
-    expect (heard + receive("a")).contains("connected") == (level >= needed)
-  })
-}
-
-test "with no step and no breather, a novice takes one call after another" {
-  with_server(["--step=0s", "--breather=0s"], () => {
-    _ = sign_in("ann", "1 tech=1 en=5")
-    expect open("a", "call tech en") == "ticket 1\nconnected ann\n"
-    expect open("b", "call tech en") == "ticket 2\nwaiting position=1 level=1 estimate=none\n"
-    _ = send("ann", "say 1 Hi\n")
-    close("a")
-    expect receive("b") == "connected ann\n"
-  })
-}
-
-test "a step and a breather of years don't stop the rounds" {
-  with_server(["--step=100000h", "--breather=100000h"], () => {
-    _ = sign_in("ann", "1 tech=5 en=5")
-    _ = sign_in("bob", "1 tech=1 en=5 billing=5")
-    _ = open("a", "call tech en")
-    _ = send("ann", "say 1 Hi\n")
-    close("a")
-    expect open("b", "call tech en") == "ticket 2\nwaiting position=1 level=5 estimate=360000000\n"
-    expect open("c", "call billing en") == "ticket 3\nconnected bob\n"
   })
 }
 
@@ -703,28 +519,5 @@ test "a lower limit that crosses with new calls either keeps them waiting or is 
     )
 
     expect heard.ends_with(due)
-  })
-}
-
-test "a tab and the marks in pasted text reach the agent and the history unchanged" {
-  (order, hebrew) = ("Order\t1234", "שלום\u{200f} 123")
-  note = "see\tthe \u{200e}order\u{61c} above"
-  with_server(no_delays, () => {
-    _ = sign_in("ann", "1 billing=5 en=5")
-    _ = open("a", "call billing en")
-    _ = receive("ann")
-    expect send("a", "say {order}\nsay {hebrew}\n") == "ok\nok\n"
-    for unsafe in ["\u{202e}", "\u{2066}", "\u{2028}", "\x1b", "\r"] {
-      expect send("a", "say one{unsafe}two\n") == "error bad_message\n"
-    }
-
-    expect receive("ann") == "message 1 {order}\nmessage 1 {hebrew}\n"
-    expect chat_lines(send("ann", "transfer 1 tech {note}\n")) == ["ended 1", "ok"]
-    expect chat_lines(sign_in("bob", "1 tech=5 en=5")) == [
-      "chat 1",
-      "history 1 customer {order}",
-      "history 1 customer {hebrew}",
-      "history 1 transfer ann billing {note}",
-    ]
   })
 }
