@@ -43,6 +43,17 @@ fn a_customer_says_five_things(port: net.Port, ending: Str) {
   agent.expect_news("ended {ticket}")
 }
 
+fn a_customer_finishes_a_long_line(port: net.Port, resets: Bool) {
+  var agent = sign_in(port)
+  var Chat { customer, ticket } = start_chats(port, edit agent, 1).remove(0)
+  customer.connection.send("x".repeat(3000))
+  customer.expect_news("error line_too_long")
+  if resets { customer.reset_on_close() }
+  customer.send_and_close("say no\nsay yes\nsay unfinished")
+  agent.expect_news("message {ticket} yes")
+  agent.expect_news("ended {ticket}")
+}
+
 fn an_agent_ends_twenty_chats(port: net.Port, has_unread_replies: Bool, comes_back: Bool) {
   var agent = sign_in(port)
   var chats = start_chats(port, edit agent, 20)
@@ -113,6 +124,7 @@ fn main() {
   with_server(setup, port => {
     for _ in 0..3 {
       for ending in ["quit\n", "", "say six"] { a_customer_says_five_things(port, ending) }
+      for resets in [false, true] { a_customer_finishes_a_long_line(port, resets) }
       for has_unread_replies in [false, true] {
         for comes_back in [false, true] {
           an_agent_ends_twenty_chats(port, has_unread_replies, comes_back)

@@ -107,3 +107,20 @@ test "a higher limit doesn't shorten a breather" {
     expect chat_lines(receive("ann")) == ["chat 2", "chat 3"]
   })
 }
+
+test "a pause during a breather takes the estimate away, and leaves the breather as it was" {
+  with_server(["--step=0s", "--breather=15s"], () => {
+    _ = sign_in("ann", "1 billing=5 en=5")
+    _ = open("a", "call billing en")
+    _ = send("ann", "end 1\n")
+    expect open("b", "call billing en") == "ticket 2\nwaiting position=1 level=1 estimate=20\n"
+    _ = receive("ann")
+    expect send("ann", "pause\n") == "ok\nstatus paused chats=0/1 waiting=1\n"
+    expect receive("b") == "waiting position=1 level=1 estimate=none\n"
+    expect send("ann", "resume\n") == "ok\nstatus resting chats=0/1 waiting=1\n"
+    expect receive("b") == "waiting position=1 level=1 estimate=20\n"
+    wait(10.9s)
+    expect receive("b") == "waiting position=1 level=1 estimate=10\n"  // Until 14.9 s.
+    expect receive("b") == "connected ann\n"
+  })
+}

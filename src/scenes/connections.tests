@@ -1,7 +1,9 @@
 // How a connection opens and ends, and what becomes of a dropped agent's customers.
 import tasks
 import server/scenarios { checkpoint, close, send_sigterm, wait }
-import /src/main { hello, open, receive, send, sign_in, with_server }
+import /src/main {
+  chat_lines, counts_reported, hello, no_delays, open, receive, send, sign_in, with_server,
+}
 
 with scenarios
 
@@ -111,5 +113,19 @@ test "both sides of a chat can drop while another agent signs in" {
 
     heard = receive("b")
     expect heard.starts_with("requeued\n") and heard.ends_with("connected bob\n")
+  })
+}
+
+test "an agent who signs in again during a chat gets it back, with its history" {
+  with_server(no_delays, () => {
+    _ = sign_in("ann", "1 billing=5 en=5")
+    _ = open("a", "call billing en")
+    _ = send("ann", "say 1 hi\n")
+    expect chat_lines(open("laptop", "agent ann-0123456789abcdef 1 billing=5 en=5"))
+      == ["chat 1", "history 1 agent ann hi"]
+    expect receive("ann") == "bye replaced\n<closed>"
+    expect receive("a") == "message hi\nrequeued\nconnected ann\n"
+    expect counts_reported()[0]
+      == "topic billing waiting=0 chatting=1 answered=1 abandoned=0 transferred=0"
   })
 }

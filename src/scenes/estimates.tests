@@ -124,3 +124,21 @@ test "agents who suit the same calls share a pace, whatever an agent for another
     for i in 1..=4 { expect receive("c{i}") == "" }
   })
 }
+
+test "an agent's chats are paced with the team of the first waiting call that they suit" {
+  (first, first_estimate, second, second_estimate) =
+    each(("billing", 40, "tech", 40), ("tech", 20, "billing", 60))
+  with_server(no_delays, () => {
+    _ = sign_in("ann", "1 billing=5 tech=5 en=5")
+    _ = open("a", "call billing en")
+    wait(37.5s)
+    _ = send("ann", "end 1\n")
+    expect open("b", "call billing en") == "ticket 2\nconnected ann\n"
+    _ = sign_in("bob", "1 tech=5 en=5")
+    expect open("c", "call tech en") == "ticket 3\nconnected bob\n"
+    expect open("d", "call {first} en")
+      == "ticket 4\nwaiting position=1 level=1 estimate={first_estimate}\n"
+    expect open("e", "call {second} en")
+      == "ticket 5\nwaiting position=1 level=1 estimate={second_estimate}\n"
+  })
+}

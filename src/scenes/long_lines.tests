@@ -1,7 +1,10 @@
 // Lines that are over 2,048 bytes.
 import random
-import server/scenarios { send_sigterm }
-import /src/main { open, receive, send, start_three_chats, with_server }
+import server/scenarios { close, send_sigterm, wait, write_bytes_until }
+import /src/main {
+  chat_lines, dial, longest_say, no_delays, open, receive, send, sign_in, start_three_chats,
+  with_server,
+}
 
 with scenarios
 
@@ -78,5 +81,50 @@ test "those who stop partway through a long line are still told everything" {
     expect receive("a") == "message Bye\nbye chat_ended\n<closed>"
     send_sigterm()
     for name in ["bob", "sue"] { expect receive(name) == "bye shutdown\n<closed>" }
+  })
+}
+
+test "the end of a long line isn't a line of its own, even just before a close" {
+  with_server(no_delays, () => {
+    _ = sign_in("ann", "1 billing=5 en=5")
+    _ = open("a", "call billing en")
+    _ = receive("ann")
+    expect send("a", "x".repeat(3000)) == "error line_too_long\n"
+    _ = write_bytes_until("a", "say no\nsay yes\nsay unfinished", 0s, _ => true)
+    close("a")
+    expect chat_lines(receive("ann")) == ["message 1 yes", "ended 1"]
+  })
+}
+
+test "a long line that spans a blocked write is dropped whole, and the later lines count" {
+  rest = each("", "say no", "x".repeat(9000))
+  with_server(no_delays, () => {
+    _ = sign_in("ann", "1 billing=5 en=5")
+    socket = dial("call billing en")
+    socket.add("x".repeat(3000))
+    wait(500ms)
+    _ = send("ann", longest_say("say 1 ").repeat(100))
+    socket.add("{rest}\n{"say fits".pad_end(2048)}\r\n{"say over".pad_end(2049)}\nsay yes\nsay")
+    wait(1m)
+    expect chat_lines(receive("ann")) == ["message 1 fits", "message 1 yes", "ended 1"]
+  })
+}
+
+test "a supervisor's lines in one write each get their reply, up to the `quit`" {
+  lines = ["report billing", "", "report".pad_end(2049), "report".pad_end(2048), "quit", "report"]
+  nothing_yet = "waiting=0 longest_wait=none chatting=0"
+    + " answered=0 answered_after=none abandoned=0 abandoned_after=none transferred=0"
+  with_server(no_delays, () => {
+    _ = open("sue", "supervisor sue-0123456789abcdef")
+    expect send("sue", "{lines.join("\n")}\n").lines() == [
+      "error bad_command",
+      "error bad_command",
+      "error line_too_long",
+      "topic billing {nothing_yet}",
+      "topic tech {nothing_yet}",
+      "ok",
+      "bye quit",
+      "<closed>",
+    ]
   })
 }

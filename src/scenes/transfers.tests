@@ -123,3 +123,25 @@ test "a message that crosses with a transfer still reaches the next agent, once"
       == ["chat 1", "history 1 customer Wait", "history 1 transfer ann tech"]
   })
 }
+
+test "a priority call that's transferred, dropped and given up counts under both topics" {
+  with_server(no_delays, () => {
+    _ = sign_in("ann", "1 billing=5 en=5")
+    _ = open("a", "call tech en")
+    _ = open("b", "call billing en gold-0123456789abcdef")
+    _ = send("ann", "transfer 2 tech\n")
+    expect receive("b") == "transferred tech\nwaiting position=1 level=1 estimate=none\n"
+    expect receive("a") == "waiting position=2 level=1 estimate=none\n"
+
+    heard = sign_in("bob", "1 tech=5 en=5")
+    expect heard.contains("chat 2 topic=tech language=en priority=high ")
+    expect chat_lines(heard) == ["chat 2", "history 2 transfer ann billing"]
+    close("bob")
+    expect receive("b").starts_with("connected bob\nrequeued\n")
+    _ = send("b", "quit\n")
+    expect counts_reported() == [
+      "topic billing waiting=0 chatting=0 answered=1 abandoned=0 transferred=1",
+      "topic tech waiting=1 chatting=0 answered=0 abandoned=1 transferred=0",
+    ]
+  })
+}
