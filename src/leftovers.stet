@@ -1,54 +1,54 @@
-// The lines that had reached the server when a connection broke. A listener's Connection gives no
-// more once a write has failed, but its buffer and the system still hold them.
+// The input that had reached the server when a connection broke. A listener's Connection gives no
+// more once a write has failed, but its buffer and the system still hold it. It's read here with
+// methods that behave as a Connection's do.
 import sockets
-import streams { LineReader, LineTooLong }
 import tasks
 import server/listener { Connection, EndReason }
 
 const chunk_size = 4096
 
-pub type Leftovers { source: Source, lines: LineReader, max_line_size: Size, starts_midline: Bool }
-
 // A client who has only stopped reading can go on sending for ever. So no more is taken from the
 // system than it can have been holding, which is `allowance`.
-data Source { buffered: List<u8>?, allowance: Int }
+pub type Leftovers { buffer: List<u8>, consumed: Size = 0, allowance: Int }
 
-// If the input starts in the middle of a line, the rest of that line is left out.
-pub fn Leftovers.new(
-  connection: Connection,
-  max_line_size: Size,
-  starts_midline: Bool,
-) -> Leftovers {
+pub fn Leftovers.new(connection: Connection) -> Leftovers {
   allowance = match Sockets.get_option(connection.socket, :receive_buffer) {
     :ok(:number(bytes)) => bytes
     else => 0  // The socket has been closed on this side.
   }
 
-  Leftovers {
-    source: Source { buffered: copy connection.buffered(), allowance },
-    lines: LineReader.new(max_line_size + "\r\n".size),
-    max_line_size,
-    starts_midline,
-  }
+  Leftovers { buffer: copy connection.buffered(), allowance }
 }
 
-// Returns the next whole line that isn't too long, and fails once there are no more.
-pub fn Leftovers.next_line(edit self, connection: Connection) -> List<u8> fails EndReason {
+pub fn Leftovers.buffered(self) -> [u8] { @buffer[@consumed..] }
+
+pub fn Leftovers.skip(edit self, size: Size) { @consumed += size }
+
+// Returns the next whole line, and fails with `:aborted` once there are no more. A line that's too
+// long fails with `:too_long`, and isn't consumed.
+pub fn Leftovers.read_line(edit self, connection: Connection, max_size: Size) -> List<u8>
+    fails EndReason {
   while tasks.yield_now() {
-    _ = @lines.next(() => @source.next_chunk(connection)) catch LineTooLong(_) { continue }
-    is_whole = @lines.number > 1 or not @starts_midline
-    if is_whole and @lines.line().size <= @max_line_size { return copy @lines.line() }
+    (start, rest) = @buffered().cut('\n')
+    line = start.strip_suffix("\r") else start
+    if line.size > max_size { fail EndReason.too_long }
+    if rest is not none {
+      whole_line = copy line
+      @skip(start.size + 1)
+      return whole_line
+    }
+
+    @fill_buffer(connection)
   }
 
   fail EndReason.aborted
 }
 
-// This fails at the end of the input, since a reader takes none to finish the last line.
-fn Source.next_chunk(edit self, connection: Connection) -> List<u8>? fails EndReason {
-  if @buffered.take() is some(bytes) { return bytes }
+fn Leftovers.fill_buffer(edit self, connection: Connection) fails EndReason {
   var chunk = List<u8>()
   _ = Net.read_some(connection.socket, edit chunk, min(@allowance, chunk_size))
   if chunk.is_empty() { fail EndReason.aborted }
   @allowance -= chunk.size
-  chunk
+  @buffer = concat([@buffered(), chunk])
+  @consumed = 0
 }

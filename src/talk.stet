@@ -7,14 +7,12 @@ import ./access { Access, verify }
 import ./command { Opening, SupervisorCommand }
 import ./desk { Address, Profile }
 import ./handover
-import ./leftovers { Leftovers }
 import ./link
 import ./menu { Menu }
 import ./notice { Farewell, Notice, Refusal }
-import ./outbox { Bell, Client, Outbox }
+import ./outbox { Bell, Client }
 import ./state { Shared, State }
-
-const max_line_size = 2048
+import ./wire { Wire, max_line_size }
 
 // No connection can use more than this, which includes the draft of the desk that a change makes.
 const max_connection_kb = 32 << 10
@@ -111,60 +109,22 @@ fn in_own_heap<R: Copy + Owned>(change: concurrent fn() -> R fails Refusal) -> R
   }
 }
 
+// If the connection breaks, this goes on until every whole line that had arrived is carried out.
 fn converse(edit connection: Connection, session: Session, client: Client, menu: Menu) {
-  var is_in_long_line = false
+  var wire = Wire.new()
   loop {
-    outbox = collect_output(client)
-    if outbox.is_last { return send_outbox(edit connection, outbox) }
-    line = {
-      send_outbox(edit connection, outbox)
-      read_line(edit connection, edit is_in_long_line, session, client)
-    } catch :aborted {
-      break
-    }
+    outbox = shared_state.change(Shared, (state, _) => state.collect_output(client))
+    for piece in outbox.pieces { wire.send(edit connection, piece.value) }
+    wire.send(edit connection, outbox.text)
+    if outbox.is_last { return }
 
-    obey(client, line else continue, menu)
+    line = wire.read_line_or(
+      edit connection,
+      session.bell,
+      () => shared_state.read(Shared, state => state.has_output(client)),
+    ) else continue
+    obey(client, line, menu)
   }
-
-  // No reply can be delivered now, but every whole line that has arrived still counts.
-  var leftovers = Leftovers.new(connection, max_line_size, is_in_long_line)
-  while not collect_output(client).is_last { obey(client, leftovers.next_line(connection), menu) }
-}
-
-fn collect_output(client: Client) -> Outbox {
-  shared_state.change(Shared, (state, _) => state.collect_output(client))
-}
-
-fn send_outbox(edit connection: Connection, outbox: Outbox) {
-  for piece in outbox.pieces { connection.send(piece.value) }
-  connection.send(outbox.text)
-}
-
-// Returns none if there's something to send first, or if what came was part of a line that's too
-// long. That's dropped as it arrives. `skip_line` would wait for the end of it, and the client
-// would be sent nothing meanwhile.
-fn read_line(
-  edit connection: Connection,
-  edit is_in_long_line: Bool,
-  session: Session,
-  client: Client,
-) -> List<u8>? {
-  connection.mark_idle()
-  input = connection.read_line_or(
-    max_line_size,
-    session.bell,
-    () => shared_state.read(Shared, state => state.has_output(client)),
-  ) catch :too_long {
-    if not is_in_long_line { connection.send(Notice.error(:line_too_long).line()) }
-    is_in_long_line = true
-    connection.skip(connection.buffered().find_or_end('\n'))
-    return none
-  }
-
-  line = try input
-  if not is_in_long_line { return line }
-  is_in_long_line = false  // That was its last part.
-  none
 }
 
 fn obey(client: Client, line: [u8], menu: Menu) {
@@ -173,19 +133,13 @@ fn obey(client: Client, line: [u8], menu: Menu) {
   )
 }
 
-// A supervisor is sent only what they ask for, so they need no outbox.
+// A supervisor is sent only what they ask for, so they need no outbox. Their lines change
+// nothing, so a reply that can't be sent ends the session.
 fn supervise(edit connection: Connection, name: Str) {
   connection.send(Notice.welcome(name).line())
+  var wire = Wire.new()
   loop {
-    connection.mark_idle()
-    line = connection.read_line(max_line_size) catch :too_long {
-      connection.send(Notice.error(:line_too_long).line())
-      connection.mark_idle()
-      connection.skip_line()
-      continue
-    }
-
-    match SupervisorCommand.parse(line) {
+    match SupervisorCommand.parse(wire.read_line(edit connection)) {
       some(:report) => {
         reports = shared_state.read(Shared, state => state.report())
         for topic, report in reports { connection.send(Notice.topic(topic, report).line()) }
