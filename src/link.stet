@@ -1,6 +1,7 @@
-// What the system is asked to do for a client's TCP connection.
+// How long a client's TCP connection may be silent.
 import net
 import sockets { OptionValue, SocketOption }
+import server/listener { Connection }
 
 // The system drops a connection whose other end hasn't answered for this long. It starts counting
 // again when it's first given something to send, so a dead one can last twice as long. It also
@@ -11,12 +12,14 @@ const answer_timeout = 80s
 const probe_after = 30s
 const probe_interval = 5s
 
-// Has a connection that dies silently end within 200 seconds. Keepalive alone isn't enough, since
-// it stops while anything that was sent is unanswered.
-pub fn notice_if_dead(socket: net.Conn) {
-  set(socket, :keepalive_idle, :time(probe_after))
-  set(socket, :keepalive_interval, :time(probe_interval))
-  set(socket, :user_timeout, :time(answer_timeout))
+// Lets a client sit in silence for as long as they like, but has a connection that dies silently
+// end within 200 seconds. Keepalive alone isn't enough for that, since it stops while anything that
+// was sent is unanswered.
+pub fn keep_while_alive(edit connection: Connection) {
+  connection.idle_timeout = forever
+  set(connection.socket, :keepalive_idle, :time(probe_after))
+  set(connection.socket, :keepalive_interval, :time(probe_interval))
+  set(connection.socket, :user_timeout, :time(answer_timeout))
 }
 
 fn set(socket: net.Conn, option: SocketOption, value: OptionValue) {

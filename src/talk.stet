@@ -1,16 +1,18 @@
 // Handles one connection, from its greeting to its last line.
+import clock
 import net
-import shared_state
+import shared_state { Tx }
 import tasks
 import server/listener { Connection }
 import ./access { Access, verify }
 import ./command { Opening, SupervisorCommand }
-import ./desk { Address, Profile }
+import ./desk { Address, Priority, Profile }
 import ./handover
 import ./link
 import ./menu { Menu }
 import ./notice { Farewell, Notice, Refusal }
 import ./outbox { Bell, Client }
+import ./policy { Needs }
 import ./state { Shared, State }
 import ./wire { Wire, max_line_size }
 
@@ -37,11 +39,16 @@ pub fn handle_connection(edit connection: Connection, menu: Menu, access: Access
   line = connection.read_line(max_line_size)
 
   // A refused first line closes the connection, since the client may speak some other protocol.
-  serve(edit connection, Opening.parse(line, menu), menu, access) catch Refusal(refusal) {
+  {
+    opening = Opening.parse(line, menu)
+    link.keep_while_alive(edit connection)
+    serve(edit connection, opening, menu, access)
+  } catch Refusal(refusal) {
     connection.send(Notice.error(refusal).line())
   }
 }
 
+// Checks the token or code, if any, and serves the client in that role.
 fn serve(edit connection: Connection, opening: Opening, menu: Menu, access: Access) {
   // Nobody signs in, or gets priority, unless what they sent was verified for that role.
   claim before State.sign_in(_, _, _, profile) {
@@ -59,41 +66,36 @@ fn serve(edit connection: Connection, opening: Opening, menu: Menu, access: Acce
         and verify(token: given, tokens: access.priority_codes) returned _)
   }
 
-  // People may sit in silence for as long as they like, if their connection is alive.
-  connection.idle_timeout = forever
-  link.notice_if_dead(connection.socket)
+  match opening {
+    :call(needs, code) =>
+      serve_customer(edit connection, needs, access.priority_of(connection.socket, code), menu)
+    :agent(token, limit, skills) => {
+      name = verify(connection.socket, token, access.agents)
+      serve_agent(edit connection, Profile { name, limit, skills }, menu)
+    }
+    :supervisor(token) =>
+      supervise(edit connection, verify(connection.socket, token, access.supervisors))
+  }
+}
 
-  // This comes first, since the task can be stopped between a change and the line after it.
+fn serve_customer(edit connection: Connection, needs: Needs, priority: Priority, menu: Menu) {
+  address = Address(connection.source())
   session = Session { bell: Bell.new() }
   bell = session.bell
-  client = match opening {
-    :call(needs, code) => {
-      priority = access.priority_of(connection.socket, code)
-      address = Address(connection.source())
-      in_own_heap(
-        () => shared_state.change(
-          Shared,
-          (state, tx) => state.call(edit tx, bell, needs, priority, address),
-        )
-      )
-    }
-    :agent(token, limit, skills) => {
-      profile = Profile { name: verify(connection.socket, token, access.agents), limit, skills }
-      handover.wait_for_last_lines(profile.name, connection.socket)
-      in_own_heap(
-        () => shared_state.change(Shared, (state, tx) => state.sign_in(edit tx, bell, profile))
-      )
-    }
-    :supervisor(token) => {
-      name = verify(connection.socket, token, access.supervisors)
-      return supervise(edit connection, name)
-    }
-  }
-
+  client = change_in_own_heap((state, tx) => state.call(edit tx, bell, needs, priority, address))
   converse(edit connection, session, client, menu)
 }
 
-// However a connection ends, even in a panic, its client leaves the desk.
+fn serve_agent(edit connection: Connection, profile: Profile, menu: Menu) {
+  handover.wait_for_last_lines(profile.name, connection.socket)
+  session = Session { bell: Bell.new() }
+  bell = session.bell
+  client = change_in_own_heap((state, tx) => state.sign_in(edit tx, bell, profile))
+  converse(edit connection, session, client, menu)
+}
+
+// However a connection ends, even in a panic, its client leaves the desk. Make this before the
+// change that admits them, since the task can be stopped between a change and the line after it.
 unique type Session { bell: Bell } cleanup disconnect(bell)
 
 fn disconnect(bell: Bell) {
@@ -102,8 +104,10 @@ fn disconnect(bell: Bell) {
 
 // Runs a change that may copy the desk, in a task with a heap of its own. A connection's heap would
 // hold on to that much memory for a while, and a burst of callers would use up the server's.
-fn in_own_heap<R: Copy + Owned>(change: concurrent fn() -> R fails Refusal) -> R {
-  tasks.isolated(change) catch tasks.StopReport(why) {
+fn change_in_own_heap<R: Copy + Owned>(
+  change: pure fn(edit State, edit Tx) -> R fails Refusal allowing clock.Rerunnable,
+) -> R {
+  tasks.isolated(() => shared_state.change(Shared, change)) catch tasks.StopReport(why) {
     Log.line("a change was stopped: {why}")
     fail listener.EndReason.aborted
   }
@@ -123,14 +127,8 @@ fn converse(edit connection: Connection, session: Session, client: Client, menu:
       session.bell,
       () => shared_state.read(Shared, state => state.has_output(client)),
     ) else continue
-    obey(client, line, menu)
+    change_in_own_heap((state, tx) => state.handle_line(edit tx, client, line, menu))
   }
-}
-
-fn obey(client: Client, line: [u8], menu: Menu) {
-  in_own_heap(
-    () => shared_state.change(Shared, (state, tx) => state.handle_line(edit tx, client, line, menu))
-  )
 }
 
 // A supervisor is sent only what they ask for, so they need no outbox. Their lines change
