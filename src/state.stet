@@ -48,7 +48,7 @@ pub type State {
     }
   }
   // Only a client's line changes a history, and it begins empty.
-  claim every method except [handle_line, obey_customer, obey_agent, transfer] {
+  claim every method except [handle_line, obey_customer, obey_agent, obey_transfer] {
     adds_no_entry(old self, self)
   }
   // A history is sent only as a chat starts, so start_chats's claims say who gets it.
@@ -74,11 +74,11 @@ pub type State {
     before Desk.transfer(_, _, _, time) { last Clock.monotonic returned time }
   }
   // Only an agent's command transfers a call.
-  claim every method except [handle_line, obey_agent, transfer] { Desk.transfer never called }
+  claim every method except [handle_line, obey_agent, obey_transfer] { Desk.transfer never called }
   // Only an agent's command changes a limit.
-  claim every method except [handle_line, obey_agent, set_limit] { Desk.set_limit never called }
+  claim every method except [handle_line, obey_agent, obey_limit] { Desk.set_limit never called }
   // Only an agent's command makes a chat attended.
-  claim every method except [handle_line, obey_agent, end_chat, attend] { Desk.attend never called }
+  claim every method except [handle_line, obey_agent, obey_end, attend] { Desk.attend never called }
   // Only a client's line leads to a message, so handle_line's claims cover every one.
   claim every method except [handle_line, obey_customer, obey_agent] {
     before Outboxes.tell(_, _, _, notice) { notice is not (:from_customer(_, _) | :from_agent(_)) }
@@ -152,7 +152,7 @@ fn State.is_at_limit(self, address: Address) -> Bool {
 // knowing it yet. That also keeps one person from having two limits.
 pub fn State.sign_in(edit self, edit tx: Tx, bell: Bell, profile: Profile) -> Client {
   if @desk.agent_named(profile.name) is some(earlier) {
-    @dismiss(edit tx, :agent(earlier), :replaced)
+    @send_away(edit tx, :agent(earlier), :replaced)
   }
 
   now = Clock.monotonic()
@@ -299,7 +299,7 @@ fn State.obey_customer(edit self, edit tx: Tx, ticket: Ticket, command: Customer
         @outboxes.tell(edit tx, :agent(id), :from_customer(ticket, message))
       }
     }
-    :quit => @dismiss(edit tx, :customer(ticket), :quit)
+    :quit => @send_away(edit tx, :customer(ticket), :quit)
   }
 }
 
@@ -351,15 +351,15 @@ fn State.obey_agent(edit self, edit tx: Tx, id: AgentId, command: AgentCommand) 
 
   // A transfer is carried out as it was sent, and no other command makes one.
   claim if command is :transfer(ticket, topic, note) {
-    State.transfer(_, _, id, ticket, topic, note) called
+    State.obey_transfer(_, _, id, ticket, topic, note) called
   }
 
-  claim before State.transfer(_, _, sender, ticket, topic, note) {
+  claim before State.obey_transfer(_, _, sender, ticket, topic, note) {
     sender == id and command == :transfer(ticket, topic, note)
   }
 
   // A `limit` is carried out as it was sent, and no other command changes one.
-  claim if command is :limit(limit) { State.set_limit(_, id, limit) called }
+  claim if command is :limit(limit) { State.obey_limit(_, id, limit) called }
   claim before Desk.set_limit(_, sender, limit) { sender == id and command == :limit(limit) }
 
   // A `limit` cuts off no chat, changes no breather, and changes nobody's limit but its sender's.
@@ -384,16 +384,16 @@ fn State.obey_agent(edit self, edit tx: Tx, id: AgentId, command: AgentCommand) 
       @histories.at_to_edit(ticket).add(:agent(@desk.agents[id].profile.name, message))
       @outboxes.tell(edit tx, :customer(ticket), :from_agent(message))
     }
-    :end(ticket) => @end_chat(edit tx, id, ticket)
-    :transfer(ticket, topic, note) => @transfer(edit tx, id, ticket, topic, note)
-    :limit(limit) => @set_limit(id, limit)
+    :end(ticket) => @obey_end(edit tx, id, ticket)
+    :transfer(ticket, topic, note) => @obey_transfer(edit tx, id, ticket, topic, note)
+    :limit(limit) => @obey_limit(id, limit)
     :pause => @desk.edit_value(desk => desk.set_paused(id, true))
     :resume => @desk.edit_value(desk => desk.set_paused(id, false))
-    :quit => @dismiss(edit tx, :agent(id), :quit)
+    :quit => @send_away(edit tx, :agent(id), :quit)
   }
 }
 
-fn State.end_chat(edit self, edit tx: Tx, id: AgentId, ticket: Ticket) fails Refusal {
+fn State.obey_end(edit self, edit tx: Tx, id: AgentId, ticket: Ticket) fails Refusal {
   claim stays_in_chats(:agent(id), old self, self)
 
   // Ending a chat starts a whole breather.
@@ -404,10 +404,10 @@ fn State.end_chat(edit self, edit tx: Tx, id: AgentId, ticket: Ticket) fails Ref
   }
 
   @attend(id, ticket)
-  @dismiss(edit tx, :customer(ticket), :chat_ended)
+  @send_away(edit tx, :customer(ticket), :chat_ended)
 }
 
-fn State.set_limit(edit self, id: AgentId, limit: ChatLimit) fails Refusal {
+fn State.obey_limit(edit self, id: AgentId, limit: ChatLimit) fails Refusal {
   // It's refused just if they have more chats than that, and then the desk stays as it was.
   claim if (old @desk.calls).count(call => call.is_with(id)) > limit {
     fails Refusal.too_many_chats and identical(@desk.value, old @desk.value)
@@ -443,8 +443,14 @@ spec fn adds_transfer(
   }
 }
 
-fn State.transfer(edit self, edit tx: Tx, id: AgentId, ticket: Ticket, topic: Text, note: Message?)
-    fails Refusal {
+fn State.obey_transfer(
+  edit self,
+  edit tx: Tx,
+  id: AgentId,
+  ticket: Ticket,
+  topic: Text,
+  note: Message?,
+) fails Refusal {
   claim stays_in_chats(:agent(id), old self, self)
 
   // It's refused just if the chat isn't theirs or already has that topic, and then nothing changes.
@@ -511,8 +517,8 @@ spec fn keeps_other_calls(client: Client, was: Desk, desk: Desk) -> Bool {
   }
 }
 
-// Takes a client off the desk at once, and has their connection close.
-fn State.dismiss(edit self, edit tx: Tx, client: Client, farewell: Farewell) {
+// Takes a client off the desk at once, and tells them `bye`, which has their connection close.
+fn State.send_away(edit self, edit tx: Tx, client: Client, farewell: Farewell) {
   claim not is_at_desk(@desk, client) and keeps_other_calls(client, old @desk, @desk)
   claim stays_in_chats(client, old self, self)
 
@@ -525,7 +531,7 @@ fn State.dismiss(edit self, edit tx: Tx, client: Client, farewell: Farewell) {
     }
   }
 
-  @leave_desk(edit tx, client)
+  @take_off_desk(edit tx, client)
   @outboxes.tell(edit tx, client, :bye(farewell))
 }
 
@@ -536,11 +542,12 @@ pub fn State.disconnect(edit self, edit tx: Tx, bell: Bell) {
   }
 
   client = @outboxes.client_with(bell) else return
-  @leave_desk(edit tx, client)
+  @take_off_desk(edit tx, client)
   @outboxes.remove(client)
 }
 
-fn State.leave_desk(edit self, edit tx: Tx, client: Client) {
+// Tells whoever was chatting with them, but not the client. It's safe to repeat.
+fn State.take_off_desk(edit self, edit tx: Tx, client: Client) {
   claim not is_at_desk(@desk, client) and keeps_other_calls(client, old @desk, @desk)
   claim stays_in_chats(client, old self, self)
 
@@ -551,12 +558,12 @@ fn State.leave_desk(edit self, edit tx: Tx, client: Client) {
   }
 
   match client {
-    :customer(ticket) => @end_call(edit tx, ticket)
-    :agent(id) => @sign_out(edit tx, id)
+    :customer(ticket) => @take_call_off_desk(edit tx, ticket)
+    :agent(id) => @take_agent_off_desk(edit tx, id)
   }
 }
 
-fn State.end_call(edit self, edit tx: Tx, ticket: Ticket) {
+fn State.take_call_off_desk(edit self, edit tx: Tx, ticket: Ticket) {
   // The call leaves the desk, and its agent, if any, is told so. Nobody else is told anything.
   claim every call in @desk.calls { call.ticket != ticket }
   claim every id: AgentId {
@@ -591,7 +598,7 @@ fn State.end_call(edit self, edit tx: Tx, ticket: Ticket) {
   }
 }
 
-fn State.sign_out(edit self, edit tx: Tx, id: AgentId) {
+fn State.take_agent_off_desk(edit self, edit tx: Tx, id: AgentId) {
   claim stays_in_chats(:agent(id), old self, self)
 
   // The agent leaves the desk, and each of their customers is told so. Nobody else is told
@@ -627,7 +634,7 @@ pub fn State.hold_round(edit self, edit tx: Tx) {
   // Only starting a chat sends a history.
   claim never uses Outboxes.tell except [
     State.start_chats,
-    State.leave_desk,
+    State.take_off_desk,
     Outboxes.tell_standing,
   ]
   claim before Outboxes.tell_standing(_, _, _, standing) { standing is (:waiting(_) | :status(_)) }
@@ -643,7 +650,7 @@ pub fn State.hold_round(edit self, edit tx: Tx) {
       }
     }
 
-    @leave_desk(edit tx, client)
+    @take_off_desk(edit tx, client)
   }
 
   now = Clock.monotonic()
