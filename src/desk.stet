@@ -209,15 +209,11 @@ pub spec fn Desk.has_chat(self, ticket: Ticket, id: AgentId) -> Bool {
   @calls.any(call => call.ticket == ticket and call.is_with(id))
 }
 
-pub fn Desk.chat_of(self, ticket: Ticket) -> Chat? {
-  @calls.first_where(call => call.ticket == ticket)?.chat
-}
-
 // The agent that this customer is chatting with, if any.
 pub fn Desk.agent_of(self, ticket: Ticket) -> AgentId? {
   claim every id: AgentId { (result == id) == @has_chat(ticket, id) }
 
-  @chat_of(ticket)?.agent
+  @calls.first_where(call => call.ticket == ticket)?.chat?.agent
 }
 
 pub spec fn Desk.is_attended(self, ticket: Ticket) -> Bool {

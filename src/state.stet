@@ -380,7 +380,7 @@ fn State.obey_agent(edit self, edit tx: Tx, id: AgentId, command: AgentCommand) 
 
   match command {
     :say(ticket, message) => {
-      @attend(id, ticket)
+      @attend(@own_call(id, ticket))
       @histories.at_to_edit(ticket).add(:agent(@desk.agents[id].profile.name, message))
       @outboxes.tell(edit tx, :customer(ticket), :from_agent(message))
     }
@@ -403,7 +403,7 @@ fn State.obey_end(edit self, edit tx: Tx, id: AgentId, ticket: Ticket) fails Ref
       and agent.rests_until >= now + @desk.policy.breather
   }
 
-  @attend(id, ticket)
+  @attend(@own_call(id, ticket))
   @send_away(edit tx, :customer(ticket), :chat_ended)
 }
 
@@ -421,12 +421,15 @@ fn State.obey_limit(edit self, id: AgentId, limit: ChatLimit) fails Refusal {
   if not @desk.edit_value(desk => desk.set_limit(id, limit)) { fail Refusal.too_many_chats }
 }
 
-fn State.attend(edit self, id: AgentId, ticket: Ticket) fails Refusal {
-  chat = @desk.chat_of(ticket) else fail Refusal.no_such_chat
-  if chat.agent != id { fail Refusal.no_such_chat }
+// An agent's command may name a call only while they're in a chat with it.
+fn State.own_call(self, id: AgentId, ticket: Ticket) -> read Call fails Refusal {
+  @desk.calls.first_where(call => call.ticket == ticket and call.is_with(id))
+    else fail Refusal.no_such_chat
+}
 
+fn State.attend(edit self, call: Call) {
   // An edit copies the desk, which is too slow to do for every message.
-  if not chat.is_attended { @desk.edit_value(desk => desk.attend(ticket)) }
+  if not call.is_attended() { @desk.edit_value(desk => desk.attend(call.ticket)) }
 }
 
 spec fn adds_transfer(
@@ -476,8 +479,7 @@ fn State.obey_transfer(
       or (hearer == :customer(ticket) and notice == :transferred(topic))
   }
 
-  call = @desk.calls.first_where(other => other.ticket == ticket and other.is_with(id))
-    else fail Refusal.no_such_chat
+  call = @own_call(id, ticket)
   chat = call.chat else panic("a call that's with an agent has a chat")
   old_topic = call.needs.topic
   if topic == old_topic { fail Refusal.same_topic }
