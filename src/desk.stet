@@ -237,6 +237,15 @@ pub fn Desk.attend(edit self, ticket: Ticket) {
   chat.is_attended = true
 }
 
+// This agent rests for a whole breather from now, even if they sign in again. They rest for longer
+// only if they already had to.
+spec fn gives_breather(was: Desk, desk: Desk, id: AgentId, now: MonotonicTime) -> Bool {
+  was.agents.get(id) is some(earlier)
+    and desk.agents.get(id)?.rests_until == max(now + desk.policy.breather, earlier.rests_until)
+    and desk.breather_ends.get(earlier.profile.name) is some(end)
+    and end >= now + desk.policy.breather
+}
+
 // Removes a call and returns it, or returns none if it has already ended.
 pub fn Desk.end_call(edit self, ticket: Ticket, now: MonotonicTime) -> Call? {
   // The other calls stay as they were.
@@ -246,10 +255,7 @@ pub fn Desk.end_call(edit self, ticket: Ticket, now: MonotonicTime) -> Call? {
   // If it was an attended chat, its agent gets a whole breather.
   claim every call in old @calls {
     if call.ticket == ticket and call.chat is some(chat) and chat.is_attended {
-      @agents.get(chat.agent)?.rests_until
-          == max(now + @policy.breather, (old @agents)[chat.agent].rests_until)
-        and @breather_ends.get((old @agents)[chat.agent].profile.name) is some(end)
-        and end >= now + @policy.breather
+      gives_breather(old self, self, chat.agent, now)
     }
   }
 
@@ -284,10 +290,7 @@ pub fn Desk.transfer(edit self, ticket: Ticket, topic: Text, now: MonotonicTime)
   // Its agent gets a whole breather, whether or not they spoke.
   claim every call in old @calls {
     if call.ticket == ticket and call.chat is some(chat) {
-      @agents.get(chat.agent)?.rests_until
-          == max(now + @policy.breather, (old @agents)[chat.agent].rests_until)
-        and @breather_ends.get((old @agents)[chat.agent].profile.name) is some(end)
-        and end >= now + @policy.breather
+      gives_breather(old self, self, chat.agent, now)
     }
   }
 

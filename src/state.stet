@@ -344,9 +344,7 @@ fn State.obey_agent(edit self, edit tx: Tx, id: AgentId, command: AgentCommand) 
   }
 
   claim if command is :end(ticket) and (old @desk).has_chat(ticket, id) {
-    last Clock.monotonic returned now
-      and @desk.agents.get(id) is some(agent)
-      and agent.rests_until >= now + @desk.policy.breather
+    has_whole_breather(@desk, id)
   }
 
   // A transfer is carried out as it was sent, and no other command makes one.
@@ -393,15 +391,18 @@ fn State.obey_agent(edit self, edit tx: Tx, id: AgentId, command: AgentCommand) 
   }
 }
 
+// This agent has a whole breather ahead of them, by the latest reading of the clock.
+spec fn has_whole_breather(desk: Desk, id: AgentId) -> Bool {
+  last Clock.monotonic returned now
+    and desk.agents.get(id) is some(agent)
+    and agent.rests_until >= now + desk.policy.breather
+}
+
 fn State.obey_end(edit self, edit tx: Tx, id: AgentId, ticket: Ticket) fails Refusal {
   claim stays_in_chats(:agent(id), old self, self)
 
   // Ending a chat starts a whole breather.
-  claim if (old @desk).has_chat(ticket, id) {
-    last Clock.monotonic returned now
-      and @desk.agents.get(id) is some(agent)
-      and agent.rests_until >= now + @desk.policy.breather
-  }
+  claim if (old @desk).has_chat(ticket, id) { has_whole_breather(@desk, id) }
 
   @attend(@own_call(id, ticket))
   @send_away(edit tx, :customer(ticket), :chat_ended)
@@ -527,9 +528,7 @@ fn State.send_away(edit self, edit tx: Tx, client: Client, farewell: Farewell) {
   // If that ends an attended chat, its agent gets a whole breather.
   claim every call in old @desk.calls {
     if client == :customer(call.ticket) and call.chat is some(chat) and chat.is_attended {
-      last Clock.monotonic returned now
-        and @desk.agents.get(chat.agent) is some(agent)
-        and agent.rests_until >= now + @desk.policy.breather
+      has_whole_breather(@desk, chat.agent)
     }
   }
 
