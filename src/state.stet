@@ -14,6 +14,8 @@ import ./policy { Needs, Policy }
 import ./report { Tally, TopicReport }
 import ./standing { Standings }
 
+part state/terms
+
 // This is for each call. It's the agent's outbox that limits what all of her callers send together.
 const customer_pace = BucketLimit { n: 2, per: 1s, burst: 20 }
 
@@ -160,44 +162,6 @@ pub fn State.sign_in(edit self, edit tx: Tx, bell: Bell, profile: Profile) -> Cl
   @outboxes.open(:agent(id), bell)
   @outboxes.tell(edit tx, :agent(id), :welcome(profile.name))
   :agent(id)
-}
-
-spec fn are_chatting(desk: Desk, one: Client, other: Client) -> Bool {
-  match (one, other) {
-    (:customer(ticket), :agent(id)) | (:agent(id), :customer(ticket)) => desk.has_chat(ticket, id)
-    else => false
-  }
-}
-
-// No outbox has changed, apart from this client's and those of the people they were chatting with.
-spec fn stays_in_chats(client: Client, was: State, state: State) -> Bool {
-  every other: Client {
-    other == client
-      or are_chatting(was.desk, client, other)
-      or state.outboxes.of(other) == was.outboxes.of(other)
-  }
-}
-
-spec fn adds_no_entry(was: State, state: State) -> Bool {
-  every ticket: Ticket {
-    if state.histories.get(ticket) is some(history) {
-      if was.histories.get(ticket) is some(earlier) {
-        history.added == earlier.added
-      } else {
-        history.added.is_empty()
-      }
-    }
-  }
-}
-
-// This entry is now at the end of this call's history, and no other history has changed.
-spec fn adds_entry(was: State, state: State, ticket: Ticket, entry: Entry) -> Bool {
-  was.histories.get(ticket) is some(earlier)
-    and state.histories.get(ticket) is some(history)
-    and history.added == earlier.added + [entry]
-    and every other: Ticket {
-      other == ticket or identical(state.histories.get(other), was.histories.get(other))
-    }
 }
 
 // Carries out a line from a client, and answers with `ok` or an error.
@@ -391,13 +355,6 @@ fn State.obey_agent(edit self, edit tx: Tx, id: AgentId, command: AgentCommand) 
   }
 }
 
-// This agent has a whole breather ahead of them, by the latest reading of the clock.
-spec fn has_whole_breather(desk: Desk, id: AgentId) -> Bool {
-  last Clock.monotonic returned now
-    and desk.agents.get(id) is some(agent)
-    and agent.rests_until >= now + desk.policy.breather
-}
-
 fn State.obey_end(edit self, edit tx: Tx, id: AgentId, ticket: Ticket) fails Refusal {
   claim stays_in_chats(:agent(id), old self, self)
 
@@ -431,20 +388,6 @@ fn State.own_call(self, id: AgentId, ticket: Ticket) -> read Call fails Refusal 
 fn State.attend(edit self, call: Call) {
   // An edit copies the desk, which is too slow to do for every message.
   if not call.is_attended() { @desk.edit_value(desk => desk.attend(call.ticket)) }
-}
-
-spec fn adds_transfer(
-  was: State,
-  state: State,
-  id: AgentId,
-  ticket: Ticket,
-  note: Message?,
-) -> Bool {
-  was.desk.agents.get(id) is some(agent) and any call in was.desk.calls {
-    call.ticket == ticket
-      and call.is_with(id)
-      and adds_entry(was, state, ticket, :transfer(agent.profile.name, call.needs.topic, note))
-  }
 }
 
 fn State.obey_transfer(
@@ -493,31 +436,6 @@ fn State.obey_transfer(
   @outboxes.tell(edit tx, :agent(id), :ended(ticket))
   @outboxes.tell(edit tx, :customer(ticket), :transferred(topic))
   @outboxes.forget_standing(:customer(ticket))
-}
-
-spec fn is_at_desk(desk: Desk, client: Client) -> Bool {
-  match client {
-    :customer(ticket) => desk.calls.any(call => call.ticket == ticket)
-    :agent(id) => desk.agents.has(id)
-  }
-}
-
-spec fn no_chat_stopped_silently(was: Desk, desk: Desk) -> Bool {
-  every call in was.calls {
-    if call.chat is some(chat) {
-      call.has_same_chat_in(desk.calls)
-        or Outboxes.tell(client: :customer(call.ticket), notice: :requeued) called
-        or Outboxes.tell(client: :agent(chat.agent), notice: :ended(call.ticket)) called
-    }
-  }
-}
-
-// Every customer but this client is still at the desk, with their original arrival time.
-spec fn keeps_other_calls(client: Client, was: Desk, desk: Desk) -> Bool {
-  every earlier in was.calls {
-    client == :customer(earlier.ticket)
-      or desk.calls.any(call => call.ticket == earlier.ticket and call.arrived == earlier.arrived)
-  }
 }
 
 // Takes a client off the desk at once, and tells them `bye`, which has their connection close.
@@ -663,29 +581,6 @@ pub fn State.hold_round(edit self, edit tx: Tx) {
   }
 
   for id, load in loads { @outboxes.tell_standing(edit tx, :agent(id), :status(load)) }
-}
-
-spec fn was_introduced(state: State, call: Call) -> Bool {
-  call.chat is some(chat)
-    and state.desk.agents.get(chat.agent) is some(agent)
-    and state.histories.get(call.ticket) is some(history)
-    and Outboxes.tell(client: :customer(call.ticket), notice: :connected(agent.profile.name)) called
-    and Outboxes.tell(
-      client: :agent(chat.agent),
-      notice: :chat(call, chat.started - call.arrived, history.kept),
-    ) called
-}
-
-// This tells one of the two people in this call's chat of it. The agent gets that call's history.
-spec fn introduces(state: State, call: Call, hearer: Client, notice: Notice) -> Bool {
-  call.chat is some(chat) and match notice {
-    :connected(name) =>
-      hearer == :customer(call.ticket) and state.desk.agents.get(chat.agent)?.profile.name == name
-    :chat(told, _, history) => hearer == :agent(chat.agent)
-      and told == call
-      and state.histories.get(call.ticket)?.kept == history
-    else => false
-  }
 }
 
 fn State.start_chats(edit self, edit tx: Tx, now: MonotonicTime) {
