@@ -80,7 +80,7 @@ The lines that the server has for a client wait in an *outbox*. It takes them al
 - They aren't free, so they get no new chat. Their `status` is `full`, unless they're resting or paused.
 - A `say` from a customer in a chat with them gets `error too_fast` if that customer's `message` lines in the outbox already come to 8,192 bytes or more. It has no effect, and doesn't count toward the customer's pace.
 
-So nothing that customers send can disconnect an agent who reads 125 KB a second, unless a lowered `--connection-kb` lets them use up the memory. A message that got `ok` in a chat is still sent to the agent. An agent who stops reading is disconnected once a write has been blocked for a minute.
+So nothing that customers send can disconnect an agent who reads 125 KB a second, unless a lowered `--connection-kb` lets them use up the memory. A message that got `ok` in a chat is still sent to the agent. Anyone who stops reading is disconnected once a write has been blocked for a minute. Anyone whose outbox reaches 1 MB is *too slow*, and gets `bye too_slow`.
 
 ### Changing a chat limit
 
@@ -101,7 +101,7 @@ A call keeps as many of its newest entries as fit in 50 entries and 8,192 bytes 
 
 ## What's proved and what's tested
 
-The proofs take as given what a line was parsed as, and whose connection it came from. They stop at your outbox, which holds the lines that you have yet to be sent. To be "told" something is to have its line added to the end of it, which happens unless you've been told `bye` or are 1 MB behind.
+The proofs take as given what a line was parsed as, and whose connection it came from. They stop at your outbox, which holds the lines that you have yet to be sent. To be "told" something is to have its line added to the end of it, which happens unless you've been told `bye` or are too slow.
 
 **Proved of the desk** (src/desk.stet), which decides who is connected to whom:
 - No chat starts while an earlier customer with the same topic, language and priority is left waiting.

@@ -25,7 +25,7 @@ pub data Call {
   arrived: MonotonicTime,
   address: Address,
   chat: Chat? = none,
-  was_requeued: Bool = false,
+  was_answered_before: Bool = false,  // Whether an earlier chat of it was cut off or transferred.
 }
 
 pub fn Call.is_waiting(self) -> Bool { @chat is none }
@@ -51,7 +51,7 @@ pub data Agent {
   last_turn: MonotonicTime,  // When they were last given a chat, or else when they signed in.
   rests_until: MonotonicTime,
   is_paused: Bool = false,
-  is_behind: Bool = false,  // Whether they were far behind in reading when this round began.
+  is_behind: Bool = false,  // Whether they were behind in reading when this round began.
   chat_count: Int = 0,
 }
 
@@ -281,7 +281,7 @@ pub fn Desk.transfer(edit self, ticket: Ticket, topic: Text, now: MonotonicTime)
   claim @calls.size == old @calls.size and every i, was in old @calls {
     @calls[i]
       == if was.ticket == ticket {
-        Call { ..was, needs: Needs { ..was.needs, topic }, chat: none, was_requeued: true }
+        Call { ..was, needs: Needs { ..was.needs, topic }, chat: none, was_answered_before: true }
       } else {
         was
       }
@@ -298,7 +298,7 @@ pub fn Desk.transfer(edit self, ticket: Ticket, topic: Text, now: MonotonicTime)
   edit call = @calls[at]
   chat = call.chat.take() else panic("only a chat can be transferred")
   call.needs.topic = topic
-  call.was_requeued = true
+  call.was_answered_before = true
   @agents[chat.agent].chat_count -= 1
   @start_breather(chat.agent, now)
 }
@@ -384,14 +384,15 @@ pub fn Desk.sign_out(edit self, id: AgentId) -> List<Ticket> {
 
   // Their customers wait again, with the same place and arrival time. No other call changes.
   claim @calls.size == old @calls.size and every i, was in old @calls {
-    @calls[i] == if was.is_with(id) { Call { ..was, chat: none, was_requeued: true } } else { was }
+    @calls[i]
+      == if was.is_with(id) { Call { ..was, chat: none, was_answered_before: true } } else { was }
   }
 
   tickets = @calls.filter(call => call.is_with(id)).map(call => call.ticket)
   for edit call in @calls {
     if call.is_with(id) {
       call.chat = none
-      call.was_requeued = true
+      call.was_answered_before = true
     }
   }
 
@@ -522,7 +523,8 @@ fn Desk.try_to_connect(edit self, at: Size, now: MonotonicTime) -> Bool {
   true
 }
 
-fn Desk.connect_priority(edit self, priority: Priority, now: MonotonicTime) -> List<Call> {
+// Starts every chat that can start now for the calls that have this priority, and returns those.
+fn Desk.connect_calls_with(edit self, priority: Priority, now: MonotonicTime) -> List<Call> {
   proved require priority is :high or every call in @calls {
     if call.priority is :high and call.is_waiting() { @nobody_can_take(call, now) }
   }
@@ -591,6 +593,6 @@ pub fn Desk.connect_waiting(edit self, now: MonotonicTime) -> List<Call> {
   // It returns each call that it connected once, and no others.
   claim lists_changes(result, old @calls, @calls)
 
-  urgent = @connect_priority(:high, now)
-  urgent + @connect_priority(:normal, now)
+  urgent = @connect_calls_with(:high, now)
+  urgent + @connect_calls_with(:normal, now)
 }

@@ -22,7 +22,7 @@ pub data Model {
   last_chat_ended: Map<Text, Duration> = Map(),  // This goes by the agent's name.
   spoken_in: Set<(Int, Int)> = Set(),  // Each is a ticket, and a sign-in that said something to it.
   chat_lengths: List<(Text, Duration)> = [],  // The chats that estimates go by, with their topics.
-  behind: Set<Int> = Set(),  // The sign-ins that are far behind in reading.
+  behind: Set<Int> = Set(),  // The sign-ins that are behind in reading.
   last_ticket: Int = 0,
   last_id: Int = 0,
 }

@@ -5,6 +5,7 @@ import tasks
 import ./desk { AgentId, Ticket }
 import ./notice { Notice }
 
+// A client whose outbox has this much is too slow, and is told `bye`.
 const max_outbox_size = 1 << 20
 
 // An agent whose outbox has this much is behind. She gets no new chat, and no more from a customer
@@ -84,7 +85,7 @@ pub fn Outboxes.remove(edit self, client: Client) {
 
 pub spec fn Outboxes.of(self, client: Client) -> Outbox? { @by_client.get(client) }
 
-pub fn Outboxes.has_text(self, client: Client) -> Bool { @by_client.at(client).size() > 0 }
+pub fn Outboxes.has_output(self, client: Client) -> Bool { @by_client.at(client).size() > 0 }
 
 pub fn Outboxes.is_closing(self, client: Client) -> Bool { @by_client.at(client).is_last }
 
@@ -140,7 +141,7 @@ pub fn Outboxes.collect(edit self, client: Client) -> Outbox {
   replace(edit @by_client.at_to_edit(client), Outbox {})
 }
 
-test "a client that falls far behind is told so, and then nothing more" {
+test "a client who is too slow is told so, and then nothing more" {
   var outboxes = Outboxes.new(), tx = Tx.for_test()
   client = Client.agent(AgentId(1))
   outboxes.open(client, Bell.new())

@@ -15,7 +15,7 @@ pub type Delay = Duration where it >= 0s
 pub data Policy {
   step: Delay,            // The bar for a topic drops by one level each time that this passes.
   language_level: Level,  // The bar for a language, which never drops.
-  breather: Delay,        // How long an agent rests, after a chat that they spoke in or ended.
+  breather: Delay,        // The rest after a chat that an agent spoke in, ended or transferred.
 }
 
 // How long a customer holds out before accepting an agent with this level in their topic.

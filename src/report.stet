@@ -30,7 +30,7 @@ pub fn Tally.new(topics: [Text]) -> Tally {
 
 // A call counts as answered only once, however many of its agents drop or transfer it.
 pub fn Tally.add_answered(edit self, call: Call, now: MonotonicTime) {
-  if not call.was_requeued { @by_topic[call.needs.topic].answered.add(now - call.arrived) }
+  if not call.was_answered_before { @by_topic[call.needs.topic].answered.add(now - call.arrived) }
 }
 
 pub fn Tally.add_abandoned(edit self, call: Call, now: MonotonicTime) {

@@ -110,6 +110,6 @@ pub fn State.report(self) -> Map<Text, TopicReport> {
   @tally.report(@desk.calls, Clock.monotonic())
 }
 
-pub fn State.has_output(self, client: Client) -> Bool { @outboxes.has_text(client) }
+pub fn State.has_output(self, client: Client) -> Bool { @outboxes.has_output(client) }
 
 pub fn State.collect_output(edit self, client: Client) -> Outbox { @outboxes.collect(client) }

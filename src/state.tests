@@ -427,7 +427,7 @@ test "everyone is sent just the lines that a plain model says" (seed: u64) {
   expect day.state.paces.is_empty() and day.state.histories.is_empty()
 }
 
-test "histories count toward how far behind an agent is, and each comes whole" {
+test "histories can put an agent behind, and each comes whole" {
   var state = new_state(5000), tx = Tx.for_test()
   ann = state.sign_in(edit tx, Bell.new(), profile(level: 5))
   for _ in 0..140 {
