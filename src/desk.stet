@@ -11,9 +11,6 @@ pub type Priority = high | normal  // These are in the order that they're served
 // Stands for where a call came from, which is one IPv4 address or one IPv6 /48.
 pub type Address = distinct u64
 
-// The listener gives this to all the callers whom it can't tell apart.
-const unknown_address = Address(0)
-
 // A chat is attended once its agent speaks in it or ends it. Only then, or if it's transferred,
 // does it earn a breather or count toward the estimates.
 pub data Chat { agent: AgentId, started: MonotonicTime, is_attended: Bool = false }
@@ -192,7 +189,7 @@ pub fn Desk.arrive(
   needs: Needs,
   priority: Priority,
   now: MonotonicTime,
-  address: Address = unknown_address,
+  address: Address,
 ) -> Ticket {
   require if @calls.last() is some(latest) { latest.arrived <= now }
 

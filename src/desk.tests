@@ -1,6 +1,6 @@
 import ./model { Model }
 import ./policy { Level }
-import ./samples { at, billing, new_desk, profile, tech }
+import ./samples { at, billing, home, new_desk, profile, tech }
 
 fn Desk.connect(edit self, elapsed: Duration) -> List<(Ticket, AgentId)> {
   @connect_waiting(at(elapsed)).map(call => (call.ticket, call.chat?.agent else panic("no chat")))
@@ -9,16 +9,16 @@ fn Desk.connect(edit self, elapsed: Duration) -> List<(Ticket, AgentId)> {
 test "a customer holds out for an expert, and then settles" {
   var desk = new_desk()
   agent = desk.sign_in(profile(level: 3), at(0s))
-  ticket = desk.arrive(billing, :normal, at(0s))
+  ticket = desk.arrive(billing, :normal, at(0s), home)
   expect desk.connect(59s) == []
   expect desk.connect(60s) == [(ticket, agent)]
 }
 
 test "calls go by priority and then by arrival, even in a tie, up to the agent's limit" {
   var desk = new_desk()
-  first = desk.arrive(tech, :normal, at(0s))
-  _ = desk.arrive(billing, :normal, at(0s))
-  urgent = desk.arrive(billing, :high, at(1s))
+  first = desk.arrive(tech, :normal, at(0s), home)
+  _ = desk.arrive(billing, :normal, at(0s), home)
+  urgent = desk.arrive(billing, :high, at(1s), home)
   agent = desk.sign_in(profile(level: 5, limit: 2), at(1s))
   expect desk.connect(1s) == [(urgent, agent), (first, agent)]
   expect desk.connect(1000h) == []
@@ -26,19 +26,19 @@ test "calls go by priority and then by arrival, even in a tie, up to the agent's
 
 test "a high-priority call that's holding out doesn't keep a lesser agent from an earlier one" {
   var desk = new_desk()
-  earlier = desk.arrive(billing, :normal, at(0s))
-  urgent = desk.arrive(billing, :high, at(30s))
+  earlier = desk.arrive(billing, :normal, at(0s), home)
+  urgent = desk.arrive(billing, :high, at(30s), home)
   agent = desk.sign_in(profile(level: 4, limit: 2), at(30s))
   expect desk.connect(30s) == [(earlier, agent)]
-  _ = desk.arrive(billing, :normal, at(30s))
+  _ = desk.arrive(billing, :normal, at(30s), home)
   expect desk.connect(60s) == [(urgent, agent)]
 }
 
 test "a call in a language that nobody speaks waits without holding up the others" {
   var desk = new_desk()
   agent = desk.sign_in(profile(level: 5, limit: 2), at(0s))
-  _ = desk.arrive(Needs { ..billing, language: "es" }, :high, at(0s))
-  ticket = desk.arrive(billing, :normal, at(1s))
+  _ = desk.arrive(Needs { ..billing, language: "es" }, :high, at(0s), home)
+  ticket = desk.arrive(billing, :normal, at(1s), home)
   expect desk.connect(1000h) == [(ticket, agent)]
 }
 
@@ -49,7 +49,7 @@ test "the best agent has the topic, then the language, then fewer chats, then th
   late = desk.sign_in(profile(level: 5, limit: 2, name: "late"), at(2s))
   fluent = desk.sign_in(profile(level: 5, limit: 2, english: 4, name: "fluent"), at(3s))
   for turn, agent in [fluent, fluent, early, late, early, late, weak] {
-    ticket = desk.arrive(billing, :normal, at(1m * (turn + 1)))
+    ticket = desk.arrive(billing, :normal, at(1m * (turn + 1)), home)
     expect desk.connect(1m * (turn + 1) + 30s) == [(ticket, agent)]
   }
 }
@@ -57,8 +57,8 @@ test "the best agent has the topic, then the language, then fewer chats, then th
 test "a call ends only once, and frees its seat" {
   var desk = new_desk()
   agent = desk.sign_in(profile(level: 5), at(0s))
-  first = desk.arrive(billing, :normal, at(0s))
-  second = desk.arrive(billing, :normal, at(0s))
+  first = desk.arrive(billing, :normal, at(0s), home)
+  second = desk.arrive(billing, :normal, at(0s), home)
   expect desk.connect(0s) == [(first, agent)]
   expect desk.end_call(first, at(1m))?.ticket == first
   expect desk.end_call(first, at(1m)) is none
@@ -68,8 +68,8 @@ test "a call ends only once, and frees its seat" {
 test "a dropped customer is ahead of later ones, and doesn't hold out all over again" {
   var desk = new_desk()
   expert = desk.sign_in(profile(level: 5), at(0s))
-  first = desk.arrive(billing, :normal, at(0s))
-  _ = desk.arrive(billing, :normal, at(10s))
+  first = desk.arrive(billing, :normal, at(0s), home)
+  _ = desk.arrive(billing, :normal, at(10s), home)
   expect desk.connect(10s) == [(first, expert)]
 
   expect desk.sign_out(expert) == [first]
@@ -83,11 +83,11 @@ test "a dropped customer is ahead of later ones, and doesn't hold out all over a
 test "a breather covers all of an agent's seats, and starts again after each chat" {
   var desk = new_desk()
   agent = desk.sign_in(profile(level: 5, limit: 3), at(0s))
-  first = desk.arrive(billing, :normal, at(0s))
-  second = desk.arrive(billing, :normal, at(0s))
+  first = desk.arrive(billing, :normal, at(0s), home)
+  second = desk.arrive(billing, :normal, at(0s), home)
   for (ticket, _) in desk.connect(0s) { desk.attend(ticket) }
   _ = desk.end_call(first, at(10s))
-  third = desk.arrive(billing, :normal, at(10s))
+  third = desk.arrive(billing, :normal, at(10s), home)
   expect desk.connect(10s) == []
 
   _ = desk.end_call(second, at(20s))
@@ -98,7 +98,7 @@ test "a breather covers all of an agent's seats, and starts again after each cha
 test "neither a pause nor a chat that ends out of order cuts a breather short" {
   var desk = new_desk()
   agent = desk.sign_in(profile(level: 5, limit: 2), at(0s))
-  tickets = List.filled_by(3, _ => desk.arrive(billing, :normal, at(0s)))
+  tickets = List.filled_by(3, _ => desk.arrive(billing, :normal, at(0s), home))
   for (ticket, _) in desk.connect(0s) { desk.attend(ticket) }
   _ = desk.end_call(tickets[0], at(20s))
   _ = desk.end_call(tickets[1], at(10s))
@@ -111,7 +111,7 @@ test "a transferred customer is behind earlier ones in the new line, and ahead o
   var desk = new_desk(), biller = profile(level: 5)
   biller.skills.topics.swap_remove("tech")
   ann = desk.sign_in(biller, at(0s))
-  tickets = [tech, billing, tech].map(needs => desk.arrive(needs, :normal, at(0s)))
+  tickets = [tech, billing, tech].map(needs => desk.arrive(needs, :normal, at(0s), home))
   expect desk.connect(0s) == [(tickets[1], ann)]
 
   desk.transfer(tickets[1], "tech", at(30s))
@@ -122,7 +122,7 @@ test "a transferred customer is behind earlier ones in the new line, and ahead o
 test "an agent rests after a transfer, even without speaking, and can then get the same call" {
   var desk = new_desk()
   agent = desk.sign_in(profile(level: 5), at(0s))
-  ticket = desk.arrive(billing, :normal, at(0s))
+  ticket = desk.arrive(billing, :normal, at(0s), home)
   _ = desk.connect(0s)
   desk.transfer(ticket, "tech", at(12s))
   expect desk.connect(27s - 1us) == []
@@ -132,13 +132,13 @@ test "an agent rests after a transfer, even without speaking, and can then get t
 test "a limit can come down to the chats that an agent has, and no further" {
   var desk = new_desk()
   agent = desk.sign_in(profile(level: 5, limit: 4), at(0s))
-  for _ in 0..2 { _ = desk.arrive(billing, :normal, at(0s)) }
+  for _ in 0..2 { _ = desk.arrive(billing, :normal, at(0s), home) }
   _ = desk.connect(0s)
   expect not desk.set_limit(agent, 1)
   expect desk.agents[agent].profile.limit == 4
 
   expect desk.set_limit(agent, 2)
-  tickets = List.filled_by(2, _ => desk.arrive(billing, :normal, at(0s)))
+  tickets = List.filled_by(2, _ => desk.arrive(billing, :normal, at(0s), home))
   expect desk.connect(1h) == []
   expect desk.set_limit(agent, 3)
   expect desk.connect(1h) == [(tickets[0], agent)]
@@ -180,7 +180,7 @@ fn take_step(edit desk: Desk, edit model: Model, step: Step) {
     :arrive(is_tech, is_spanish, priority, callers) => for _ in 0..callers {
       topic = if is_tech { "tech" } else { "billing" }
       needs = Needs { topic, language: if is_spanish { "es" } else { "en" } }
-      expect Int(desk.arrive(needs, priority, now)) == model.arrive(needs, priority is :high)
+      expect Int(desk.arrive(needs, priority, now, home)) == model.arrive(needs, priority is :high)
     }
     :sign_in(limit, topics, languages) => {
       skills = Skills {

@@ -1,11 +1,14 @@
 // Values that several modules' tests share.
-import ./desk { ChatLimit, Desk, Profile }
+import ./desk { Address, ChatLimit, Desk, Profile }
 import ./menu { Menu }
 import ./policy { Level, Needs, Policy, Skills }
 
 pub const usual_menu = Menu.parse("billing,tech", "en,es") else panic("that's a menu")
 pub const billing = Needs { topic: "billing", language: "en" }
 pub const tech = Needs { topic: "tech", language: "en" }
+
+// Where a call comes from, when that doesn't matter.
+pub const home = Address(0)
 
 pub fn new_desk() -> Desk {
   Desk.new(Policy { step: 30s, language_level: 3, breather: 15s })

@@ -1,18 +1,18 @@
 import random
 import ./policy { Level, Policy }
-import ./samples { at, billing, new_desk, profile, tech }
+import ./samples { at, billing, home, new_desk, profile, tech }
 
 test "a position counts only the waiting calls with the same needs, and high priority is first" {
   var desk = new_desk()
   agent = desk.sign_in(profile(level: 5), at(0s))
-  _ = desk.arrive(billing, :normal, at(0s))
+  _ = desk.arrive(billing, :normal, at(0s), home)
   _ = desk.connect_waiting(at(0s))
   tickets = [
-    desk.arrive(billing, :normal, at(0s)),
-    desk.arrive(tech, :normal, at(10s)),
-    desk.arrive(Needs { ..billing, language: "es" }, :normal, at(20s)),
-    desk.arrive(billing, :normal, at(30s)),
-    desk.arrive(billing, :high, at(40s)),
+    desk.arrive(billing, :normal, at(0s), home),
+    desk.arrive(tech, :normal, at(10s), home),
+    desk.arrive(Needs { ..billing, language: "es" }, :normal, at(20s), home),
+    desk.arrive(billing, :normal, at(30s), home),
+    desk.arrive(billing, :high, at(40s), home),
   ]
 
   Standings { places, loads } = Standings.new(desk, RecentChats.new(), at(60s))
@@ -26,10 +26,10 @@ test "an estimate allows for the other lines that an agent serves" {
   var desk = new_desk(), recent = RecentChats.new()
   recent.add("billing", 44s)
   _ = desk.sign_in(profile(level: 5), at(0s))
-  _ = desk.arrive(billing, :normal, at(0s))
+  _ = desk.arrive(billing, :normal, at(0s), home)
   _ = desk.connect_waiting(at(0s))
-  other = desk.arrive(tech, :normal, at(0s))
-  ticket = desk.arrive(billing, :normal, at(0s))
+  other = desk.arrive(tech, :normal, at(0s), home)
+  ticket = desk.arrive(billing, :normal, at(0s), home)
   expect Standings.new(desk, recent, at(0s)).places[ticket].estimate == 2m
 
   _ = desk.end_call(other, at(0s))
@@ -41,25 +41,25 @@ fn busy_desk() -> (Desk, RecentChats) {
   var desk = new_desk(), recent = RecentChats.new()
   recent.add("billing", 45s)
   _ = desk.sign_in(profile(level: 5), at(0s))
-  _ = desk.arrive(billing, :normal, at(0s))
+  _ = desk.arrive(billing, :normal, at(0s), home)
   _ = desk.connect_waiting(at(0s))
   (desk, recent)
 }
 
 test "a customer who is next isn't told to wait for the fifty behind them in another line" {
   var (desk, recent) = busy_desk()
-  first = desk.arrive(billing, :normal, at(0s))
-  for _ in 0..50 { _ = desk.arrive(tech, :normal, at(0s)) }
+  first = desk.arrive(billing, :normal, at(0s), home)
+  for _ in 0..50 { _ = desk.arrive(tech, :normal, at(0s), home) }
   expect Standings.new(desk, recent, at(0s)).places[first].estimate == 1m
 
-  urgent = desk.arrive(billing, :high, at(0s))
+  urgent = desk.arrive(billing, :high, at(0s), home)
   expect Standings.new(desk, recent, at(0s)).places[urgent].estimate == 1m
 }
 
 test "a customer isn't promised the seat that fifty in another line are ahead of them for" {
   var (desk, recent) = busy_desk()
-  for _ in 0..50 { _ = desk.arrive(tech, :normal, at(0s)) }
-  last = desk.arrive(billing, :normal, at(0s))
+  for _ in 0..50 { _ = desk.arrive(tech, :normal, at(0s), home) }
+  last = desk.arrive(billing, :normal, at(0s), home)
   desk.attend(Ticket(1))
   _ = desk.end_call(Ticket(1), at(0s))
 
@@ -75,11 +75,11 @@ test "those ahead in another line are shared among all of that line's agents" {
     _ = desk.sign_in(agent, at(0s))
   }
 
-  for _ in 0..49 + 50 { _ = desk.arrive(tech, :normal, at(0s)) }
+  for _ in 0..49 + 50 { _ = desk.arrive(tech, :normal, at(0s), home) }
   _ = desk.connect_waiting(at(0s))
 
   // Ann's chat is the oldest of fifty, so she's about to rest. Then she takes one of those ahead.
-  last = desk.arrive(billing, :normal, at(0s))
+  last = desk.arrive(billing, :normal, at(0s), home)
   expect Standings.new(desk, recent, at(0s)).places[last].estimate == 80s
 }
 
@@ -107,7 +107,7 @@ fn desk_after(events: [Event]) -> (Desk, MonotonicTime) {
   for number, event in events {
     match event {
       :arrive(is_tech, priority, callers) => for _ in 0..callers {
-        _ = desk.arrive(if is_tech { tech } else { billing }, priority, now)
+        _ = desk.arrive(if is_tech { tech } else { billing }, priority, now, home)
       }
       :sign_in(topics, extra_seats) => {
         var agent = profile(level: 5, limit: 1 + extra_seats, name: "agent{number}")
@@ -203,7 +203,7 @@ test "if each chat takes its topic's usual time, everyone waits as long as they 
 
   for _ in 0..30 {
     needs = if rng.chance(0.3) { billing } else { tech }
-    _ = desk.arrive(needs, if rng.chance(0.2) { :high } else { :normal }, at(0s))
+    _ = desk.arrive(needs, if rng.chance(0.2) { :high } else { :normal }, at(0s), home)
   }
 
   told = Standings.new(desk, recent, at(0s)).places
@@ -226,7 +226,7 @@ fn draw_busy_desk(edit rng: random.Rng) -> Desk {
   for second in 0..40 {
     topic = if rng.chance(0.5) { "billing" } else { "tech" }
     needs = Needs { topic, language: if rng.chance(0.7) { "en" } else { "es" } }
-    _ = desk.arrive(needs, if rng.chance(0.1) { :high } else { :normal }, at(1s * second))
+    _ = desk.arrive(needs, if rng.chance(0.1) { :high } else { :normal }, at(1s * second), home)
     _ = desk.connect_waiting(at(1s * second))
   }
 

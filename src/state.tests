@@ -4,7 +4,7 @@ import random { Rng }
 import tasks
 import ./model { Model, ModelAgent, ModelCall }
 import ./policy { Level, Skills }
-import ./samples { billing, new_desk, profile, usual_menu }
+import ./samples { billing, home, new_desk, profile, usual_menu }
 
 const topics: List<Text> = ["billing", "tech"]
 const languages: List<Text> = ["en", "es"]
@@ -548,7 +548,7 @@ test "whatever customers do, an agent who reads 125 KB a second stays, and misse
 
 fn State.dial(edit self, priority: Priority) -> Client fails Refusal {
   var tx = Tx.for_test()
-  @call(edit tx, Bell.new(), billing, priority, Address(1))
+  @call(edit tx, Bell.new(), billing, priority, home)
 }
 
 test "a line that's full of normal calls still has places for priority" {
