@@ -4,8 +4,15 @@ import ./policy { Level, Policy }
 
 const sample_size = 20
 
-// How long an agent who is behind in reading is taken to need.
+// An agent who is behind in reading has caught up once her present write is done. That holds about
+// as much as her outbox, which is 256 to 750 KB, and so takes 2 to 6 seconds at 125 KB a second.
+// Her real speed isn't known, but with no time at all, a customer would be told `estimate=0`.
 const catch_up_time = 5s
+
+// How long it is until an agent who is at work could use an empty seat.
+pub fn time_until_ready(agent: Agent, now: MonotonicTime) -> Duration {
+  max(agent.rests_until - now, if agent.is_behind { catch_up_time } else { 0s })
+}
 
 // The lengths of the latest chats, oldest first.
 type Sample { lengths: List<Duration> = [] }
@@ -57,10 +64,7 @@ pub fn Forecast.new(
 ) -> Forecast {
   free_in = agents.map(agent => {
     empty_seats = if agent.is_paused { 0 } else { agent.profile.limit - agent.chat_count }
-    List.filled(
-      empty_seats,
-      max(agent.rests_until - now, if agent.is_behind { catch_up_time } else { 0s }),
-    )
+    List.filled(empty_seats, time_until_ready(agent, now))
   })
 
   at_work = busy.filter(seat => not agents[seat.agent].is_paused)

@@ -64,6 +64,12 @@ test "an empty seat comes free when its agent's breather is over" {
   expect outlook([(resting, 5)], 1m).estimate(1, 0s) == 11s
 }
 
+test "an agent who is behind is taken to catch up in 5 seconds, or during a longer breather" {
+  (rest, wait) = each((0s, 5s), (4s, 5s), (11s, 11s))
+  behind = Agent { ..busy_agent(), chat_count: 0, rests_until: at(rest), is_behind: true }
+  expect outlook([(behind, 5)], 1m).estimate(1, 0s) == wait
+}
+
 test "there's no estimate without an agent at work, or a chat to go by" {
   paused = Agent { ..busy_agent(), chat_count: 0, is_paused: true }
   expect outlook([], 1m).estimate(1, 1h) is none

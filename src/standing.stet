@@ -1,6 +1,6 @@
 // Where everyone stands: each waiting customer's place in line, and each agent's load.
 import ./desk { Agent, AgentId, Desk, Priority, Ticket }
-import ./estimate { BusySeat, Forecast, Helper, RecentChats }
+import ./estimate { BusySeat, Forecast, Helper, RecentChats, time_until_ready }
 import ./policy { Level, Needs, Policy }
 
 // Estimates are rounded up to this, so that one that's counting down isn't news in every round.
@@ -45,7 +45,8 @@ fn availability(agent: Agent, now: MonotonicTime) -> Availability {
 
   if agent.is_paused { return :paused }
   if now < agent.rests_until { return :resting }
-  if agent.chat_count < agent.profile.limit and not agent.is_behind { :ready } else { :full }
+  has_empty_seat = agent.chat_count < agent.profile.limit
+  if has_empty_seat and time_until_ready(agent, now) == 0s { :ready } else { :full }
 }
 
 fn loads_of(desk: Desk, lines: Map<Needs, Line>, now: MonotonicTime) -> Map<AgentId, Load> {
