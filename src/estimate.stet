@@ -1,6 +1,6 @@
 // Estimates a wait from the length of recent chats, and from the agents who are at work.
-import ./desk { Agent }
-import ./policy { Level, Policy }
+import ./desk { Agent, Profile }
+import ./policy { Level, Needs, Policy }
 
 const sample_size = 20
 
@@ -40,83 +40,137 @@ pub fn RecentChats.typical_length(self, topic: Str) -> Duration? {
   if @by_topic.get(topic) is some(sample) { sample.mean() } else { @overall.mean() }
 }
 
-// An agent who suits a line of customers. `agent` is their index among the forecast's agents.
-pub data Helper { agent: Size, level: Level }
-
-// A chat that's going on, and how long one on its topic usually takes.
-pub data BusySeat { agent: Size, chat_length: Duration }
-
-// Plays out the rest of the wait, by booking a seat for each call in turn. A seat is room for one
-// chat. All lines book from the same seats, since an agent may suit several.
-pub type Forecast {
-  policy: Policy,
-  free_in: List<List<Duration>>,  // For each agent, when their seats come free, soonest first.
-  busy: List<BusySeat>,           // The chats of the agents who are at work, oldest first.
-  is_paced: List<Bool>,           // For each agent, whether `free_in` has their busy seats yet.
+// A chat that's going on.
+pub data BusySeat {
+  agent: Size,            // Its agent's index among the forecast's agents.
+  chat_length: Duration,  // How long a chat on its topic usually takes.
+  older_chats: Size,      // How many at the desk are older.
 }
 
-// `busy` has the oldest chat first.
+// A call's place among those with the same needs, and the rest of its wait. That's none if no agent
+// at work suits it, or if it needs a chat to end and none ever has.
+pub data Booking { position: Int, wait: Duration? }
+
+// One agent's seats. A seat is room for one chat.
+data Schedule {
+  profile: Frozen<Profile>,
+  free_in: List<Duration>,  // When their seats come free, soonest first.
+  busy: List<BusySeat> = [],
+  is_paced: Bool = false,  // Whether `free_in` has their busy seats yet.
+}
+
+// An agent who suits a line, and their level in its topic.
+data Helper { agent: Size, level: Level }
+
+// The calls with the same needs: who suits them, how long one takes, and how many are booked.
+data Line { team: List<Helper>, chat_length: Duration?, size: Int = 0 }
+
+// Plays out the rest of the wait, by booking a seat for each call in turn. All lines book from the
+// same seats, since an agent may suit several.
+pub type Forecast {
+  policy: Policy,
+  recent: RecentChats,
+  schedules: List<Schedule>,
+  lines: Map<Needs, Line> = Map(),
+}
+
 pub fn Forecast.new(
   policy: Policy,
+  recent: RecentChats,
   agents: [Agent],
   busy: [BusySeat],
   now: MonotonicTime,
 ) -> Forecast {
-  free_in = agents.map(agent => {
+  var schedules = agents.map(agent => {
     empty_seats = if agent.is_paused { 0 } else { agent.profile.limit - agent.chat_count }
-    List.filled(empty_seats, time_until_ready(agent, now))
+    free_in = List.filled(empty_seats, time_until_ready(agent, now))
+    Schedule { profile: agent.profile, free_in }
   })
 
-  at_work = busy.filter(seat => not agents[seat.agent].is_paused)
-  Forecast { policy, free_in, busy: at_work, is_paced: List.filled(agents.size, false) }
-}
-
-// Call this before booking a line's first call. Nobody knows when one chat will end, so the team's
-// busy seats are taken to come free at an even pace. An agent keeps the times that their first line
-// gave them, so no estimate depends on an agent who suits only the calls behind it, or none.
-pub fn Forecast.open_line(edit self, team: [Helper]) {
-  if team.all(helper => @is_paced[helper.agent]) { return }
-  var is_in_team = List.filled(@free_in.size, false)
-  for helper in team { is_in_team[helper.agent] = true }
-
-  seats = @busy.filter(seat => is_in_team[seat.agent])
-  for older, seat in seats {
-    if @is_paced[seat.agent] { continue }
-    wait = (seat.chat_length + @policy.breather) * (older + 1) / seats.size
-    @free_in[seat.agent].push(max(wait, @policy.breather))
+  for seat in busy {
+    if not agents[seat.agent].is_paused { schedules[seat.agent].busy.push(seat) }
   }
 
-  for helper in team {
-    @free_in[helper.agent].sort()
-    @is_paced[helper.agent] = true
-  }
+  Forecast { policy, recent, schedules }
 }
 
-// Gives a call the first seat that it would accept, and returns the rest of its wait. That's none
-// if no agent at work suits it, or if it needs a chat to end and none ever has.
-pub fn Forecast.book(
-  edit self,
-  team: [Helper],
-  waited: Duration,
-  chat_length: Duration?,
-) -> Duration? {
-  (helper, wait) = try @first_seat(team, waited)
-  edit seats = @free_in[helper.agent]
+// Gives a call the first seat that it would accept, of those that earlier bookings have left.
+pub fn Forecast.book(edit self, needs: Needs, waited: Duration) -> Booking {
+  // A line opens only at its first call, so no estimate depends on an agent who suits only later
+  // calls, or none.
+  edit line = @lines.get_or_insert_by(needs, () => {
+    team = team_for(@schedules, @policy, needs)
+    pace_busy_seats(edit @schedules, team, @policy.breather)
+    Line { team, chat_length: @recent.typical_length(needs.topic) }
+  })
+
+  line.size += 1
+  (helper, wait) = first_seat(@schedules, @policy, line.team, waited)
+    else return Booking { position: line.size, wait: none }
+
+  edit seats = @schedules[helper.agent].free_in
   _ = seats.remove(0)
-  if chat_length is some(length) {
+  if line.chat_length is some(length) {
     seats.push(wait + length + @policy.breather)
     seats.sort()
   }
 
-  wait
+  Booking { position: line.size, wait }
+}
+
+// For each agent, how many of the booked calls they suit.
+pub fn Forecast.calls_suited(self) -> List<Int> {
+  var counts = List<Int>.filled(@schedules.size, 0)
+  for _, line in @lines {
+    for helper in line.team { counts[helper.agent] += line.size }
+  }
+
+  counts
+}
+
+fn team_for(schedules: [Schedule], policy: Policy, needs: Needs) -> List<Helper> {
+  var team = List<Helper>()
+  for agent, schedule in schedules {
+    level = policy.topic_level(schedule.profile.skills, needs) else continue
+    team.push(Helper { agent, level })
+  }
+
+  team
+}
+
+// Nobody knows when one chat will end, so the team's busy seats are taken to come free at an even
+// pace, oldest first. An agent keeps the times that their first line gave them.
+fn pace_busy_seats(edit schedules: [Schedule], team: [Helper], breather: Duration) {
+  if team.all(helper => schedules[helper.agent].is_paced) { return }
+  var seats = List<BusySeat>()
+  for helper in team { seats.extend(schedules[helper.agent].busy) }
+  seats.sort_by_int(seat => seat.older_chats)
+
+  for turn, seat in seats {
+    edit schedule = schedules[seat.agent]
+    if schedule.is_paced { continue }
+    wait = (seat.chat_length + breather) * (turn + 1) / seats.size
+    schedule.free_in.push(max(wait, breather))
+  }
+
+  for helper in team {
+    schedules[helper.agent].free_in.sort()
+    schedules[helper.agent].is_paced = true
+  }
 }
 
 // Who could take a call soonest, and when. In a tie it's the more expert.
-fn Forecast.first_seat(self, team: [Helper], waited: Duration) -> (Helper, Duration)? {
+fn first_seat(
+  schedules: [Schedule],
+  policy: Policy,
+  team: [Helper],
+  waited: Duration,
+) -> (Helper, Duration)? {
   var best: (Helper, Duration)? = none
   for helper in team {
-    free_in = @free_in[helper.agent].first() else continue
-    wait = max(free_in, @policy.hold_time(helper.level) - waited)
+    free_in = schedules[helper.agent].free_in.first() else continue
+    if best is some((_, soonest)) and soonest < free_in { continue }
+    wait = max(free_in, policy.hold_time(helper.level) - waited)
     if best is some((other, soonest)) and (soonest, -other.level) <= (wait, -helper.level) {
       continue
     }

@@ -1,5 +1,5 @@
 import ./desk { ChatLimit }
-import ./samples { at, new_desk, profile }
+import ./samples { at, billing, new_desk, profile }
 
 fn busy_agent(limit: ChatLimit = 1) -> Agent {
   Agent {
@@ -10,28 +10,26 @@ fn busy_agent(limit: ChatLimit = 1) -> Agent {
   }
 }
 
-// One line of customers, which has these agents to itself.
-data Outlook { forecast: Forecast, helpers: List<Helper>, chat_length: Duration? }
-
-fn outlook(team: [(Agent, Level)], chat_length: Duration?) -> Outlook {
-  var helpers = List<Helper>(), busy = List<BusySeat>()
+// A forecast for billing calls, which have these agents to themselves.
+fn outlook(team: [(Agent, Level)], chat_length: Duration?) -> Forecast {
+  var agents = List<Agent>(), busy = List<BusySeat>()
   for index, (agent, level) in team {
-    helpers.push(Helper { agent: index, level })
-    busy.grow_by(agent.chat_count, BusySeat {
-      agent: index,
-      chat_length: chat_length else continue,
-    })
+    agents.push(Agent { ..agent, profile: Frozen.of(profile(level, agent.profile.limit)) })
+    length = chat_length else continue
+    for _ in 0..agent.chat_count {
+      busy.push(BusySeat { agent: index, chat_length: length, older_chats: busy.size })
+    }
   }
 
-  var forecast = Forecast.new(new_desk().policy, team.map(member => member.0), busy, at(0s))
-  forecast.open_line(helpers)
-  Outlook { forecast, helpers, chat_length }
+  var recent = RecentChats.new()
+  if chat_length is some(length) { recent.add("billing", length) }
+  Forecast.new(new_desk().policy, recent, agents, busy, at(0s))
 }
 
-fn Outlook.estimate(self, position: Int, waited: Duration) -> Duration? {
-  var forecast = copy @forecast
-  for _ in 1..position { _ = forecast.book(@helpers, waited, @chat_length) }
-  forecast.book(@helpers, waited, @chat_length)
+fn Forecast.estimate(self, position: Int, waited: Duration) -> Duration? {
+  var forecast = copy self
+  for _ in 1..position { _ = forecast.book(billing, waited) }
+  forecast.book(billing, waited).wait
 }
 
 test "a topic goes by its own last twenty chats, or else by everyone's" {

@@ -1,7 +1,7 @@
 // Where everyone stands: each waiting customer's place in line, and each agent's load.
 import ./desk { Agent, AgentId, Desk, Priority, Ticket }
-import ./estimate { BusySeat, Forecast, Helper, RecentChats, time_until_ready }
-import ./policy { Level, Needs, Policy }
+import ./estimate { BusySeat, Forecast, RecentChats, time_until_ready }
+import ./policy { Level }
 
 // Estimates are rounded up to this, so that one that's counting down isn't news in every round.
 const estimate_step = 10s
@@ -16,28 +16,18 @@ pub data Load { availability: Availability, chats: Int, limit: Int, waiting: Int
 
 pub data Standings { places: Map<Ticket, Place>, loads: Map<AgentId, Load> }
 
-// How many calls with the same needs are waiting, and the agents who suit them.
-data Line { team: List<Helper>, size: Int = 0 }
-
-fn team_for(policy: Policy, agents: [Agent], needs: Needs) -> List<Helper> {
-  var team = List<Helper>()
-  for index, agent in agents {
-    level = policy.topic_level(agent.profile.skills, needs) else continue
-    team.push(Helper { agent: index, level })
-  }
-
-  team
-}
-
 // Until some chat has ended there's nothing to go by, and this is empty.
 fn busy_seats(desk: Desk, recent: RecentChats) -> List<BusySeat> {
   var index_of = Map<AgentId, Size>()
   for index, id in desk.agents.keys() { index_of[id] = index }
 
-  desk.calls
-    .filter_map(call => (try call.chat, try recent.typical_length(call.needs.topic)))
-    .sorted_by(((chat, _)) => chat.started)
-    .map(((chat, chat_length)) => BusySeat { agent: index_of[chat.agent], chat_length })
+  var chats =
+    desk.calls.filter_map(call => (try call.chat, try recent.typical_length(call.needs.topic)))
+  chats.sort_by(((chat, _)) => chat.started)
+  List.filled_by(chats.size, older_chats => {
+    (chat, chat_length) = chats[older_chats]
+    BusySeat { agent: index_of[chat.agent], chat_length, older_chats }
+  })
 }
 
 fn availability(agent: Agent, now: MonotonicTime) -> Availability {
@@ -49,50 +39,40 @@ fn availability(agent: Agent, now: MonotonicTime) -> Availability {
   if has_empty_seat and time_until_ready(agent, now) == 0s { :ready } else { :full }
 }
 
-fn loads_of(desk: Desk, lines: Map<Needs, Line>, now: MonotonicTime) -> Map<AgentId, Load> {
-  var loads = desk.agents.map(
-    (id, agent) => (
-      id,
-      Load {
-        availability: availability(agent, now),
-        chats: agent.chat_count,
-        limit: agent.profile.limit,
-        waiting: 0,
-      },
-    )
-  )
-
-  for _, line in lines {
-    for helper in line.team { loads[helper.agent].1.waiting += line.size }
+fn loads_of(desk: Desk, forecast: Forecast, now: MonotonicTime) -> Map<AgentId, Load> {
+  calls_suited = forecast.calls_suited()
+  var loads = Map<AgentId, Load>()
+  for index, id in desk.agents.keys() {
+    agent = desk.agents[id]
+    loads[id] = Load {
+      availability: availability(agent, now),
+      chats: agent.chat_count,
+      limit: agent.profile.limit,
+      waiting: calls_suited[index],
+    }
   }
 
-  Map.of_pairs(loads)
+  loads
 }
 
 pub fn Standings.new(desk: Desk, recent: RecentChats, now: MonotonicTime) -> Standings {
-  agents = desk.agents.values()
-  var forecast = Forecast.new(desk.policy, agents, busy_seats(desk, recent), now)
-  var lines = Map<Needs, Line>(), places = Map<Ticket, Place>()
+  busy = busy_seats(desk, recent)
+  var forecast = Forecast.new(desk.policy, recent, desk.agents.values(), busy, now)
+  var places = Map<Ticket, Place>()
 
   // This is the order in which calls are offered to agents.
   for priority in Priority.all {
     for call in desk.calls {
       if call.priority != priority or not call.is_waiting() { continue }
-      edit line = lines.get_or_insert_by(call.needs, () => Line {
-        team: team_for(desk.policy, agents, call.needs),
-      })
-
-      if line.size == 0 { forecast.open_line(line.team) }
-      line.size += 1
       waited = now - call.arrived
-      wait = forecast.book(line.team, waited, recent.typical_length(call.needs.topic))
+      booking = forecast.book(call.needs, waited)
       places[call.ticket] = Place {
-        position: line.size,
+        position: booking.position,
         bar: desk.policy.bar(waited),
-        estimate: wait?.round_up(estimate_step),
+        estimate: booking.wait?.round_up(estimate_step),
       }
     }
   }
 
-  Standings { places, loads: loads_of(desk, lines, now) }
+  Standings { places, loads: loads_of(desk, forecast, now) }
 }

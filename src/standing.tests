@@ -1,5 +1,5 @@
 import random
-import ./policy { Level, Policy }
+import ./policy { Needs, Policy }
 import ./samples { at, billing, home, new_desk, profile, tech }
 
 test "a position counts only the waiting calls with the same needs, and high priority is first" {
