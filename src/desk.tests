@@ -1,6 +1,6 @@
 import ./model { Model }
 import ./policy { Level }
-import ./samples { at, billing, home, new_desk, profile, tech }
+import ./samples { Few, Levels, at, billing, home, new_desk, profile, tech }
 
 fn Desk.connect(edit self, elapsed: Duration) -> List<(Ticket, AgentId)> {
   @connect_waiting(at(elapsed)).map(call => (call.ticket, call.chat?.agent else panic("no chat")))
@@ -142,19 +142,6 @@ test "a limit can come down to the chats that an agent has, and no further" {
   expect desk.connect(1h) == []
   expect desk.set_limit(agent, 3)
   expect desk.connect(1h) == [(tickets[0], agent)]
-}
-
-type Few = Int where 0 <= it <= 4
-
-// An agent's levels in two topics, or in two languages. They list at least one.
-type Levels = first(Level) | second(Level) | both(Level, Level)
-
-fn Levels.named(self, first: Text, second: Text) -> Map<Text, Level> {
-  match self {
-    :first(level) => Map.of_pairs([(first, level)])
-    :second(level) => Map.of_pairs([(second, level)])
-    :both(one, other) => Map.of_pairs([(first, one), (second, other)])
-  }
 }
 
 // A `pick` chooses any of the calls or agents at the desk, or the latest, even if it has left.

@@ -1,4 +1,5 @@
-// Values that several modules' tests share.
+// Values and helpers that several modules' tests share.
+import random { Rng }
 import ./desk { Address, ChatLimit, Desk, Profile }
 import ./menu { Menu }
 import ./policy { Level, Needs, Policy, Skills }
@@ -27,3 +28,18 @@ pub fn profile(
   topics: Map<Text, Level> = Map.of_pairs([("billing", level), ("tech", level)])
   Profile { name, limit, skills: Skills { topics, languages: Map.of_pairs([("en", english)]) } }
 }
+
+pub type Few = Int where 0 <= it <= 4
+
+// An agent's levels in two topics, or in two languages. They list at least one.
+pub type Levels = first(Level) | second(Level) | both(Level, Level)
+
+pub fn Levels.named(self, first: Text, second: Text) -> Map<Text, Level> {
+  match self {
+    :first(level) => Map.of_pairs([(first, level)])
+    :second(level) => Map.of_pairs([(second, level)])
+    :both(one, other) => Map.of_pairs([(first, one), (second, other)])
+  }
+}
+
+pub fn draw<T: Copy>(edit rng: Rng, items: [T]) -> T { items[rng.below(items.size)] }

@@ -1,6 +1,7 @@
-import random
+import random { Rng }
+import ./desk { ChatLimit, Profile }
 import ./policy { Needs, Policy }
-import ./samples { at, billing, home, new_desk, profile, tech }
+import ./samples { Few, Levels, at, billing, draw, home, new_desk, profile, tech }
 
 test "a position counts only the waiting calls with the same needs, and high priority is first" {
   var desk = new_desk()
@@ -22,28 +23,24 @@ test "a position counts only the waiting calls with the same needs, and high pri
   expect loads[agent] == Load { availability: :full, chats: 1, limit: 1, waiting: 4 }
 }
 
-test "an estimate allows for the other lines that an agent serves" {
+// Ann's one seat is taken, and by default a chat with its breather takes a minute.
+fn busy_desk(chat_length: Duration = 45s) -> (Desk, RecentChats) {
   var desk = new_desk(), recent = RecentChats.new()
-  recent.add("billing", 44s)
+  recent.add("billing", chat_length)
   _ = desk.sign_in(profile(level: 5), at(0s))
   _ = desk.arrive(billing, :normal, at(0s), home)
   _ = desk.connect_waiting(at(0s))
+  (desk, recent)
+}
+
+test "an estimate allows for the other lines that an agent serves" {
+  var (desk, recent) = busy_desk(chat_length: 44s)
   other = desk.arrive(tech, :normal, at(0s), home)
   ticket = desk.arrive(billing, :normal, at(0s), home)
   expect Standings.new(desk, recent, at(0s)).places[ticket].estimate == 2m
 
   _ = desk.end_call(other, at(0s))
   expect Standings.new(desk, recent, at(0s)).places[ticket].estimate == 1m
-}
-
-// Ann's one seat is taken, and a chat with its breather takes a minute.
-fn busy_desk() -> (Desk, RecentChats) {
-  var desk = new_desk(), recent = RecentChats.new()
-  recent.add("billing", 45s)
-  _ = desk.sign_in(profile(level: 5), at(0s))
-  _ = desk.arrive(billing, :normal, at(0s), home)
-  _ = desk.connect_waiting(at(0s))
-  (desk, recent)
 }
 
 test "a customer who is next isn't told to wait for the fifty behind them in another line" {
@@ -69,12 +66,7 @@ test "a customer isn't promised the seat that fifty in another line are ahead of
 
 test "those ahead in another line are shared among all of that line's agents" {
   var (desk, recent) = busy_desk()
-  for number in 0..49 {
-    var agent = profile(level: 5, name: "agent{number}")
-    agent.skills.topics.swap_remove("billing")
-    _ = desk.sign_in(agent, at(0s))
-  }
-
+  for number in 0..49 { _ = desk.sign_in(agent_with(:second(5), 1, number), at(0s)) }
   for _ in 0..49 + 50 { _ = desk.arrive(tech, :normal, at(0s), home) }
   _ = desk.connect_waiting(at(0s))
 
@@ -83,23 +75,26 @@ test "those ahead in another line are shared among all of that line's agents" {
   expect Standings.new(desk, recent, at(0s)).places[last].estimate == 80s
 }
 
-type Few = Int where 0 <= it <= 3
-
-// An agent's levels in billing and in tech, of which they may have only one.
-type Topics = billing(Level) | tech(Level) | both(Level, Level)
-
 type Event =
   | arrive(is_tech: Bool, priority: Priority, callers: Few)
-  | sign_in(topics: Topics, extra_seats: Few)
+  | sign_in(topics: Levels, extra_seats: Few)
   | end_first_call(is_attended: Bool)
   | pause_first_agent
   | wait(tens_of_seconds: Few)
   | round
 
-table levels_in(topics: Topics) -> List<(Text, Level)> {
-  :billing(level)   => [("billing", level)]
-  :tech(level)      => [("tech", level)]
-  :both(one, other) => [("billing", one), ("tech", other)]
+// An agent who speaks English, and has these levels in billing and in tech.
+fn agent_with(topics: Levels, limit: ChatLimit, number: Int) -> Profile {
+  var agent = profile(level: 5, limit, name: "agent{number}")
+  agent.skills.topics = topics.named("billing", "tech")
+  agent
+}
+
+// An agent who has just billing, just tech or both.
+fn draw_agent(edit rng: Rng, levels: (Level, Level), max_limit: ChatLimit, number: Int) -> Profile {
+  limit = rng.between(1, max_limit)
+  choices: List<Levels> = [:first(levels.0), :second(levels.1), :both(levels.0, levels.1)]
+  agent_with(draw(edit rng, choices), limit, number)
 }
 
 fn desk_after(events: [Event]) -> (Desk, MonotonicTime) {
@@ -109,11 +104,8 @@ fn desk_after(events: [Event]) -> (Desk, MonotonicTime) {
       :arrive(is_tech, priority, callers) => for _ in 0..callers {
         _ = desk.arrive(if is_tech { tech } else { billing }, priority, now, home)
       }
-      :sign_in(topics, extra_seats) => {
-        var agent = profile(level: 5, limit: 1 + extra_seats, name: "agent{number}")
-        agent.skills.topics = Map.of_pairs(levels_in(topics))
-        _ = desk.sign_in(agent, now)
-      }
+      :sign_in(topics, extra_seats) =>
+        _ = desk.sign_in(agent_with(topics, 1 + extra_seats, number), now)
       :end_first_call(is_attended) => if copy desk.calls.first() is some(call) {
         if is_attended and not call.is_waiting() { desk.attend(call.ticket) }
         _ = desk.end_call(call.ticket, now)
@@ -195,10 +187,7 @@ test "if each chat takes its topic's usual time, everyone waits as long as they 
   (breather, most_seats) = each((20s, 1), (0s, 3))
   var desk = Desk.new(Policy { step: 0s, language_level: 3, breather })
   for level in 1..=rng.between(1, 5) {
-    var agent = profile(level, limit: rng.between(1, most_seats), name: "agent{level}")
-    choices: List<Topics> = [:billing(level), :tech(6 - level), :both(level, 6 - level)]
-    agent.skills.topics = Map.of_pairs(levels_in(choices[rng.below(3)]))
-    _ = desk.sign_in(agent, at(0s))
+    _ = desk.sign_in(draw_agent(edit rng, (level, 6 - level), most_seats, number: level), at(0s))
   }
 
   for _ in 0..30 {
@@ -212,13 +201,11 @@ test "if each chat takes its topic's usual time, everyone waits as long as they 
 }
 
 // Agents with one or two topics and one or two languages, and more calls than they can take.
-fn draw_busy_desk(edit rng: random.Rng) -> Desk {
+fn draw_busy_desk(edit rng: Rng) -> Desk {
   var desk = Desk.new(Policy { step: 0s, language_level: 3, breather: 15s * rng.below(2) })
   for number in 0..rng.between(2, 6) {
-    var agent = profile(level: 5, limit: rng.between(1, 5), name: "agent{number}")
     level: Level = rng.between(1, 5)
-    choices: List<Topics> = [:billing(level), :tech(level), :both(level, level)]
-    agent.skills.topics = Map.of_pairs(levels_in(choices[rng.below(3)]))
+    var agent = draw_agent(edit rng, (level, level), max_limit: 5, number)
     agent.skills.languages = Map.of_pairs([("en", rng.between(2, 5)), ("es", rng.between(1, 3))])
     _ = desk.sign_in(agent, at(0s))
   }

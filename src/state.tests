@@ -4,7 +4,7 @@ import random { Rng }
 import tasks
 import ./model { Model, ModelAgent, ModelCall }
 import ./policy { Level, Skills }
-import ./samples { billing, home, new_desk, profile, usual_menu }
+import ./samples { billing, draw, home, new_desk, profile, usual_menu }
 
 const topics: List<Text> = ["billing", "tech"]
 const languages: List<Text> = ["en", "es"]
@@ -340,8 +340,6 @@ fn Day.compare(edit self) {
   }
 }
 
-fn draw<T: Copy>(edit rng: Rng, items: [T]) -> T { items[rng.below(items.size)] }
-
 fn draw_levels(edit rng: Rng, names: [Text]) -> Map<Text, Level> {
   Map.of(rng.sample(names, rng.between(1, names.size)), name => (name, rng.between(1, 5)))
 }
@@ -505,7 +503,7 @@ test "a customer is refused just once their agent is behind and has 8,192 bytes 
 test "whatever customers do, an agent who reads 125 KB a second stays, and misses nothing" {
   set_time_limit(120s)
   var rng = random.new(each(0..24)), state = new_state(5000), tx = Tx.for_test()
-  ann = state.sign_in(edit tx, Bell.new(), profile(level: 5, limit: [2, 5, 20, 20][rng.below(4)]))
+  ann = state.sign_in(edit tx, Bell.new(), profile(level: 5, limit: draw(edit rng, [2, 5, 20, 20])))
   modest = state.dial(:normal)
   state.hold_round(edit tx)
 

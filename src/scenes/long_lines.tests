@@ -5,6 +5,7 @@ import /src/main {
   chat_lines, dial, longest_say, no_delays, open, receive, send, sign_in, start_three_chats,
   with_server,
 }
+import /src/samples { draw }
 
 with scenarios
 
@@ -45,7 +46,7 @@ test "each line gets one reply, and is obeyed only if it fits, however it's spli
   var pieces = List<Text>(), replies = "", messages = ""
   var unsent = ""
   for _ in 0..6 {
-    size = [10, 2047, 2048, 2049, 2050, 4097, 70_000][rng.below(7)]
+    size = draw(edit rng, [10, 2047, 2048, 2049, 2050, 4097, 70_000])
     line = if rng.chance(0.5) { command.pad_start(size) } else { command.pad_end(size) }
     unsent += line + if rng.chance(0.5) { "\n" } else { "\r\n" }
     replies += if size <= 2048 { reply } else { "error line_too_long\n" }
@@ -53,7 +54,8 @@ test "each line gets one reply, and is obeyed only if it fits, however it's spli
 
     // A write may stop anywhere in a line, and often does so near its end.
     if rng.chance(0.7) {
-      cut = unsent.size - [0, 1, 2, 10, rng.below(size)][rng.below(5)]
+      anywhere = rng.below(size)
+      cut = unsent.size - draw(edit rng, [0, 1, 2, 10, anywhere])
       pieces.push(unsent[..cut])
       unsent = unsent[cut..]
     }
