@@ -3,6 +3,7 @@
 import random { Rng }
 import tasks
 import ./model { Model, ModelAgent, ModelCall }
+import ./outbox { pad }
 import ./policy { Level, Skills }
 import ./samples { billing, draw, home, new_desk, profile, usual_menu }
 
@@ -146,13 +147,12 @@ fn Day.unread_from(self, ticket: Int, id: Int) -> Int {
 }
 
 // An agent stops reading, with one long line that puts them close to being behind, or starts again.
-fn Day.toggle_stall(edit self, edit tx: Tx, client: Client, unread: Size) {
+fn Day.toggle_stall(edit self, client: Client, unread: Size) {
   edit peer = @peer(client)
   peer.is_stalled = not peer.is_stalled
-  if not peer.is_stalled { return }
-  filler = "x".repeat(unread - "welcome \n".size)
-  @state.outboxes.tell(edit tx, client, :welcome(filler))
-  @owe(client, "welcome {filler}")
+  if peer.is_stalled and not peer.is_closing {
+    peer.due.add(pad(edit @state.outboxes, client, unread))
+  }
 }
 
 // Each of these two returns the reply to a line.
@@ -393,7 +393,7 @@ fn Day.take_step(edit self, edit rng: Rng) {
     }
     16 => {
       peer = rng.choice(@peers.filter(other => other.client is :agent(_))) else return
-      @toggle_stall(edit tx, peer.client, draw(edit rng, [250_000, 262_143, 262_144]))
+      @toggle_stall(peer.client, draw(edit rng, [250_000, 262_143, 262_144]))
     }
     else => @hold_round(edit tx)
   }
@@ -489,7 +489,7 @@ test "a customer is refused just once their agent is behind and has 8,192 bytes 
     expect state.say(caller, "x".repeat(size - "message 1 \n".size))
   }
 
-  state.outboxes.tell(edit tx, ann, :welcome("x".repeat(unread - sent - "welcome \n".size)))
+  _ = pad(edit state.outboxes, ann, unread - sent)
   expect state.say(caller, "hi") == (unread < 262_144 or sent < 8192)
   for _ in 0..20 { expect not state.say(caller, "hi") }
   expect state.say(other, "hi")
