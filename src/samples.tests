@@ -1,5 +1,4 @@
-// Values and helpers that several modules' tests share.
-import random { Rng }
+// Values and types that several modules' tests share.
 import ./desk { Address, ChatLimit, Desk, Profile }
 import ./menu { Menu }
 import ./policy { Level, Needs, Policy, Skills }
@@ -41,5 +40,3 @@ pub fn Levels.named(self, first: Text, second: Text) -> Map<Text, Level> {
     :both(one, other) => Map.of_pairs([(first, one), (second, other)])
   }
 }
-
-pub fn draw<T: Copy>(edit rng: Rng, items: [T]) -> T { items[rng.below(items.size)] }

@@ -1,7 +1,8 @@
 import random { Rng }
+import /test/draws { draw }
 import ./desk { ChatLimit, Profile }
 import ./policy { Needs, Policy }
-import ./samples { Few, Levels, at, billing, draw, home, new_desk, profile, tech }
+import ./samples { Few, Levels, at, billing, home, new_desk, profile, tech }
 
 test "a position counts only the waiting calls with the same needs, and high priority is first" {
   var desk = new_desk()

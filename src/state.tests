@@ -2,10 +2,11 @@
 // supervisor's figures, with what README.md and NOTES.md say they should be.
 import random { Rng }
 import tasks
+import /test/draws { draw }
 import ./model { Model, ModelAgent, ModelCall }
 import ./outbox { pad }
 import ./policy { Level, Skills }
-import ./samples { billing, draw, home, new_desk, profile, usual_menu }
+import ./samples { billing, home, new_desk, profile, usual_menu }
 
 const topics: List<Text> = ["billing", "tech"]
 const languages: List<Text> = ["en", "es"]

@@ -1,19 +1,15 @@
 // Has a full line of customers send far more than the built server can keep up with.
 import net
-import ./harness { Peer, Setup, fill_line, max_line_size, token, with_server }
-
-fn next_reply(edit customer: Peer) -> Text {
-  loop {
-    line = customer.read_after("")
-    if not line.starts_with("waiting ") { return line }
-  }
+import ./harness {
+  Peer, Setup, expect_report, fill_line, max_line_size, normal_call, sign_in_line, supervisor_line,
+  with_server,
 }
 
 // After the first 20 messages, whether one is too fast depends on when the server gets to it.
 fn expect_replies(edit customer: Peer, flood: Str) {
   var accepted = 0
   for line in flood.lines() {
-    match next_reply(edit customer) {
+    match customer.read_news() {
       "error bad_command" if line.is_empty() => {}
       "error line_too_long" if line.size > max_line_size => {}
       "ok" if 0 < line.size <= max_line_size => accepted += 1
@@ -25,7 +21,7 @@ fn expect_replies(edit customer: Peer, flood: Str) {
 
 // Everyone who was let in keeps their connection and gets every reply, and leaves when they quit.
 fn outlast_a_flood(port: net.Port, flood: Str) {
-  var agent = Peer.new(port, "agent {token(0)} 1 tech=5 en=5\npause")
+  var agent = Peer.new(port, "{sign_in_line()}\npause")
   agent.expect_line("status paused", "")
   var customers = fill_line(port)
   for edit customer in customers { customer.send("{flood}quit") }
@@ -37,18 +33,13 @@ fn outlast_a_flood(port: net.Port, flood: Str) {
     customer.expect_line("bye ", "quit")
   }
 
-  var supervisor = Peer.new(port, "supervisor supervisor-0123456789\nreport")
-  supervisor.expect_line("topic tech ", "waiting=0 ")
+  expect_report(port, "waiting=0 ")
 }
 
 // Each kind of client sends one line that's four times the server's memory, and carries on.
 fn outlast_huge_lines(port: net.Port) {
   megabyte = " ".repeat(1 << 20)
-  openings: List<Text> = [
-    "call tech en",
-    "agent {token(0)} 1 tech=5 en=5",
-    "supervisor supervisor-0123456789",
-  ]
+  openings: List<Text> = [normal_call, sign_in_line(), supervisor_line]
   for opening in openings {
     var peer = Peer.new(port, opening)
     for _ in 0..256 { peer.connection.send(megabyte) }

@@ -2,7 +2,9 @@
 // dropped calls stay at the front, and then has all the calls answered at once, by agents who raise
 // their limits, with the longest message in each. It opens some 5,300 sockets.
 import net
-import ./harness { Peer, Setup, max_line_size, token, with_server }
+import ./harness {
+  Peer, Setup, expect_report, max_line_size, normal_call, priority_call, sign_in_line, with_server,
+}
 
 const max_calls = 5000
 const normal_calls = 4900
@@ -10,11 +12,6 @@ const chat_limit = 20
 const agent_count = max_calls / chat_limit
 
 const messages_per_history = 16
-
-const normal_call = "call tech en"
-const priority_call = "call tech en gold-0123456789abcdef"
-
-fn sign_in_line(agent: Int, limit: Int) -> Text { "agent {token(agent)} {limit} tech=5 en=5" }
 
 fn message(ticket: Int, at: Int) -> Text {
   "{ticket} {at} ".pad_end(8192 / messages_per_history, 'x')
@@ -90,11 +87,7 @@ fn work_a_full_line(port: net.Port) {
     }
   }
 
-  var supervisor = Peer.new(port, "supervisor supervisor-0123456789\nreport")
-  supervisor.expect_line(
-    "topic tech ",
-    "waiting=0 longest_wait=none chatting=0 answered={max_calls} ",
-  )
+  expect_report(port, "waiting=0 longest_wait=none chatting=0 answered={max_calls} ")
 }
 
 fn main() {

@@ -7,12 +7,27 @@ import server/listener { Connection }
 
 pub const max_line_size = 2048
 
-pub type Peer { socket: net.Conn, pub connection: Connection }
+const supervisor_token: Literal = "supervisor-0123456789"
+const priority_code: Literal = "gold-0123456789abcdef"
+
+pub const normal_call = "call tech en"
+pub const priority_call = "{normal_call} {priority_code}"
+pub const supervisor_line = "supervisor {supervisor_token}"
+
+fn token(agent: Int) -> Text { "agent-0123456789-{agent}" }
+
+pub fn sign_in_line(agent: Int = 0, limit: Int = 1, english: Int = 5) -> Text {
+  "agent {token(agent)} {limit} tech=5 en={english}"
+}
+
+// `standing` is how the lines begin that tell this kind of client where they stand.
+pub type Peer { socket: net.Conn, pub connection: Connection, standing: Text }
 
 pub fn Peer.new(port: net.Port, first_line: Str) -> Peer {
   socket = net.connect("127.0.0.1", port)
   connection = listener.wrap_outgoing(socket.id(), 60s)
-  var peer = Peer { socket, connection }
+  standing = if first_line.starts_with("agent ") { "status " } else { "waiting " }
+  var peer = Peer { socket, connection, standing }
   peer.send(first_line)
   peer
 }
@@ -45,24 +60,33 @@ pub fn Peer.expect_line(edit self, prefix: Str, start_of_rest: Str) {
   }
 }
 
-// Checks the whole of the next line, apart from those that say where someone stands.
-pub fn Peer.expect_news(edit self, due: Str) {
+// Returns the next line, apart from those that say where this client stands.
+pub fn Peer.read_news(edit self) -> Text {
   loop {
     line = @read_after("")
-    if line == due { return }
-    if line.starts_with("status ") or line.starts_with("waiting ") { continue }
+    if not line.starts_with(@standing) { return line }
+  }
+}
+
+pub fn Peer.expect_news(edit self, due: Str) {
+  line = @read_news()
+  if line != due {
     Log.line("expected {due.first_bytes(40)} but got {line.first_bytes(40)}")
     panic("the server sent a wrong line")
   }
 }
 
-pub fn token(agent: Int) -> Text { "agent-0123456789-{agent}" }
+// Checks how a new supervisor's report begins, after the topic's name.
+pub fn expect_report(port: net.Port, start_of_figures: Str) {
+  var supervisor = Peer.new(port, "{supervisor_line}\nreport")
+  supervisor.expect_line("topic tech ", start_of_figures)
+}
 
 // Calls until a caller is told that the line is full, and returns those who got in.
 pub fn fill_line(port: net.Port) -> List<Peer> {
   var customers = List<Peer>()
   loop {
-    var customer = Peer.new(port, "call tech en")
+    var customer = Peer.new(port, normal_call)
     customer.expect_line("", "hello ")
     if customer.read_after("") == "error line_full" { return customers }
     customers.push(customer)
@@ -89,8 +113,8 @@ pub fn with_server(setup: Setup, work: fn(net.Port) fails listener.EndReason | e
     limits: setup.limits,
     env: [exec.Variable { name: "AGENT_TOKENS", value: agent_tokens }],
     settings: [
-      exec.EnvVar { name: "SUPERVISOR_TOKENS", value: "sue:supervisor-0123456789" },
-      exec.EnvVar { name: "PRIORITY_CODES", value: "gold:gold-0123456789abcdef" },
+      exec.EnvVar { name: "SUPERVISOR_TOKENS", value: "sue:{supervisor_token}" },
+      exec.EnvVar { name: "PRIORITY_CODES", value: "gold:{priority_code}" },
       exec.EnvVar { name: "STET_MEMORY", value: setup.memory },
     ],
   }

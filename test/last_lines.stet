@@ -2,19 +2,18 @@
 // since a reset on the simulated network loses even what had already arrived.
 import net
 import random { Rng }
-import ./harness { Peer, Setup, max_line_size, token, with_server }
-
-fn sign_in_line() -> Text { "agent {token(0)} 20 tech=5 en=5" }
+import ./draws { draw }
+import ./harness { Peer, Setup, max_line_size, normal_call, sign_in_line, with_server }
 
 fn sign_in(port: net.Port) -> Peer {
-  var agent = Peer.new(port, sign_in_line())
+  var agent = Peer.new(port, sign_in_line(limit: 20))
   agent.expect_line("status ", "ready ")
   agent
 }
 
 // Replaces the agent's sign-in with one that suits no call.
 fn come_back(port: net.Port) {
-  var agent = Peer.new(port, "agent {token(0)} 1 tech=5 en=1")
+  var agent = Peer.new(port, sign_in_line(english: 1))
   agent.expect_line("welcome ", "")
 }
 
@@ -24,7 +23,7 @@ data Chat { customer: Peer, ticket: Text }
 fn start_chats(port: net.Port, edit agent: Peer, count: Size) -> List<Chat> {
   var chats = List<Chat>()
   for _ in 0..count {
-    var customer = Peer.new(port, "call tech en")
+    var customer = Peer.new(port, normal_call)
     ticket = customer.read_after("ticket ")
     chats.push(Chat { customer, ticket })
   }
@@ -79,14 +78,14 @@ fn draw_lines(edit rng: Rng, say: Str) -> (Text, List<Text>) {
   for at in 0..rng.between(1, 20) {
     if lines.size > 32_000 { break }
     if rng.chance(0.2) { lines += "\n".repeat(500) }
-    size = [20, 20, 1000, 2047, 2048, 2049, 2050, 9000][rng.below(8)]
+    size = draw(edit rng, [20, 20, 1000, 2047, 2048, 2049, 2050, 9000])
     is_say = rng.chance(0.8)
     line = "{if is_say { say } else { "dance " }}{at}".pad_end(size, 'x')
     lines += line + if rng.chance(0.5) { "\n" } else { "\r\n" }
     if is_say and size <= max_line_size { messages.push(line[say.size..]) }
   }
 
-  unfinished = "{say}never".pad_end([20, 2048, 3000][rng.below(3)], 'x')
+  unfinished = "{say}never".pad_end(draw(edit rng, [20, 2048, 3000]), 'x')
   (lines + if rng.chance(0.5) { unfinished } else { "" }, messages)
 }
 
@@ -114,7 +113,7 @@ fn either_side_says_anything(port: net.Port, edit rng: Rng) {
 fn an_agent_signs_in_and_resets(port: net.Port) {
   var earlier = sign_in(port)
   socket = net.connect("127.0.0.1", port)
-  socket.add("{sign_in_line()}\n")
+  socket.add("{sign_in_line(limit: 20)}\n")
   net.reset(socket)
   earlier.expect_news("bye replaced")
 }

@@ -1,27 +1,28 @@
 // Crowds the built server where it has too little room for a full line.
 import exec { ResourceLimit }
 import net
-import ./harness { Peer, Setup, fill_line, token, with_server }
+import ./harness {
+  Peer, Setup, expect_report, fill_line, sign_in_line, supervisor_line, with_server,
+}
 
 // However many have called, the whole staff can sign in, and each agent gets a customer.
 fn the_staff_get_in(port: net.Port, agent_count: Int) {
   var customers = fill_line(port), agents = List<Peer>()
   for number in 0..agent_count {
-    agents.push(Peer.new(port, "agent {token(number)} 1 tech=5 en=5"))
+    agents.push(Peer.new(port, sign_in_line(number)))
     agents[number].expect_line("welcome ", "agent{number}")
   }
 
   for number in 0..agent_count { customers[number].expect_line("connected ", "agent") }
 
-  var supervisor = Peer.new(port, "supervisor supervisor-0123456789\nreport")
-  supervisor.expect_line("topic tech ", "waiting={customers.size - agent_count} ")
+  expect_report(port, "waiting={customers.size - agent_count} ")
 }
 
 // Once every connection is taken, a newcomer is told so, and those who got in carry on.
 fn one_too_many_is_told(port: net.Port) {
   var supervisors = List<Peer>()
   loop {
-    var supervisor = Peer.new(port, "supervisor supervisor-0123456789")
+    var supervisor = Peer.new(port, supervisor_line)
     if supervisor.read_after("") == "bye server_full" { break }
     supervisor.expect_line("welcome ", "sue")
     supervisors.push(supervisor)

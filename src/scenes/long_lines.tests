@@ -5,7 +5,7 @@ import /src/main {
   chat_lines, dial, longest_say, no_delays, open, receive, send, sign_in, start_three_chats,
   with_server,
 }
-import /src/samples { draw }
+import /test/draws { draw }
 
 with scenarios
 
