@@ -1,9 +1,10 @@
 // A scene is a test that runs the real main on a simulated network and clock. This has the helpers
-// that the scenes share, and main's own test. The others are in scenes/, by subject.
+// that the scenes share, and the tests of main's options and README.md's example. The others are
+// in scenes/, by subject.
 import fake_net
 import net
 import server/listener
-import server/scenarios { run_command, write_bytes_until }
+import server/scenarios { run_command, wait, write_bytes_until }
 
 with scenarios
 
@@ -111,5 +112,30 @@ test "the server doesn't start with a bad option" {
   scenarios.run(main, autostart: false, settings: usual_tokens, () => {
     ending = run_command("{listen} --languages=en {options}")
     expect ending.exit_code == 2 and ending.stderr.contains(complaint)
+  })
+}
+
+test "README.md's example runs as shown" {
+  with_server(() => {
+    expect sign_in("ann", "2 billing=4 en=5") == "welcome ann\nstatus ready chats=0/2 waiting=0\n"
+    expect open("a", "call billing en") == "ticket 1\nwaiting position=1 level=5 estimate=30\n"
+    wait(30s)
+    expect receive("a").lines() == [
+      "waiting position=1 level=5 estimate=20",
+      "waiting position=1 level=5 estimate=10",
+      "connected ann",
+    ]
+    expect send("a", "say I was charged twice\n") == "ok\n"
+    expect send("ann", "say 1 I've refunded it\nend 1\n").lines() == [
+      "status ready chats=0/2 waiting=1",
+      "chat 1 topic=billing language=en priority=normal waited=30",
+      "status ready chats=1/2 waiting=0",
+      "message 1 I was charged twice",
+      "ok",
+      "ended 1",
+      "ok",
+      "status resting chats=0/2 waiting=0",
+    ]
+    expect receive("a") == "message I've refunded it\nbye chat_ended\n<closed>"
   })
 }
