@@ -23,7 +23,14 @@ pub fn Wire.send(edit self, edit connection: Connection, text: Str) {
 // Waits for the next line that isn't too long.
 pub fn Wire.read_line(edit self, edit connection: Connection) -> List<u8> {
   loop {
-    return @try_line(edit connection, live => live.read_line(max_line_size)) else continue
+    has_more_to_drop = @is_in_long_line and connection.buffered_size() == 0
+    line = @try_line(edit connection, live => {
+      // This takes in more at a time than read_line does, so a huge line goes by faster.
+      if has_more_to_drop { live.fill_buffer() }
+      live.read_line(max_line_size)
+    })
+
+    return line else continue
   }
 }
 
